@@ -1,0 +1,57 @@
+// An operator's connection. Each reply ends with a line that begins with `ok` or `error`.
+import shared_state
+import tasks
+import server/config
+import server/listener
+import ./cable_map { CableMap }
+import ./exchange { Shared }
+import ./map_text { words_of }
+import ./session
+
+const max_line_size = 8192
+
+pub const options: listener.Options = listener.Options {
+  max_connections: 32,
+  files_per_connection: 0,
+  shutdown_timeout: 4s,
+  limits: tasks.Limits { cpu: :per_slice(10s), memory: 256 << 20 },
+}
+
+pub fn handle_connection(edit connection: listener.Connection, tokens: config.Tokens) {
+  connection.mark_idle()
+  greeting = connection.read_line(session.max_greeting_size).utf8_lossy()
+  ["login", token] =
+    greeting.words().list() else return connection.send("error expected login TOKEN\n")
+
+  if session.sign_in(edit connection, token, tokens) is none { return }
+  connection.send("ok\n")
+
+  // An operator may watch a rehearsal for hours between commands.
+  connection.idle_timeout = forever
+  loop {
+    connection.mark_idle()
+    reply = match words_of(connection.read_line(max_line_size)) {
+      [] => continue
+      ["load"] => load(edit connection)
+      else => "error expected load\n"
+    }
+
+    connection.send(reply)
+  }
+}
+
+// Reads up to `end` even after a mistake, so that the rest of the map isn't taken for commands.
+fn load(edit connection: listener.Connection) -> Text {
+  var map = CableMap.new(), first_error: Text? = none, line_number = 0
+  loop {
+    words = words_of(connection.read_line(max_line_size))
+    line_number += 1
+    if words is ["end"] { break }
+    if first_error is not none { continue }
+    map_text.add_line(edit map, words) catch e { first_error = "error line {line_number}: {e}\n" }
+  }
+
+  if first_error is some(reply) { return reply }
+  shared_state.change(Shared, (state, _) => state.load(map))
+  "ok stations={map.stations.size} segments={map.segments.size}\n"
+}
