@@ -23,6 +23,7 @@ pub data Segment {
   length: Kilometers,
   capacity: Capacity,
   shares: Map<Text, Share>,
+  is_cut: Bool = false,
 }
 
 // Other modules refer to a segment by its position in `segments`.
@@ -35,6 +36,7 @@ pub type MapError =
   | repeated_station(Name)
   | repeated_segment(Name)
   | unknown_station(Name)
+  | unknown_segment(Name)
   | same_ends
   | too_many_stations
   | too_many_segments
@@ -45,6 +47,7 @@ pub MapError is Shown {
       :repeated_station(name) => "there's already a station {name}"
       :repeated_segment(name) => "there's already a segment {name}"
       :unknown_station(name) => "there's no station {name}"
+      :unknown_segment(name) => "there's no segment {name}"
       :same_ends => "a segment joins two different stations"
       :too_many_stations => "a map has at most {max_stations} stations"
       :too_many_segments => "a map has at most {max_segments} segments"
@@ -68,6 +71,11 @@ pub fn CableMap.add_segment(edit self, take segment: Segment) {
   if from == to { fail MapError.same_ends }
   if @segments.size >= max_segments { fail MapError.too_many_segments }
   @segments.push(segment)
+}
+
+pub fn CableMap.set_cut(edit self, name: Name, is_cut: Bool) {
+  position = @find_segment(name) else fail MapError.unknown_segment(name)
+  @segments[position].is_cut = is_cut
 }
 
 fn CableMap.find_segment(self, name: Str) -> Size? {

@@ -45,7 +45,7 @@ pub fn add_line(edit map: CableMap, words: [Text]) {
   }
 }
 
-fn parse_name(word: Str) -> Name { Name.of(word) else fail SyntaxError.bad_name }
+pub fn parse_name(word: Str) -> Name { Name.of(word) else fail SyntaxError.bad_name }
 
 fn parse_length(word: Str) -> Kilometers? { Kilometers.of(try number_before("km", word)) }
 
