@@ -1,0 +1,147 @@
+// Hands out the segments' capacity. The fairness module proposes the rates, but whatever it says,
+// this one never gives out more than a segment has, and leaves nothing that a pair could use.
+import ./cable_map { CableMap, Name }
+import ./fairness { Demand }
+import ./routing { Route }
+
+// Two callers of one member, who dialed the same call at different stations.
+pub data Pair {
+  id: Int,
+  member: Name,
+  call: Name,
+  from: Name,
+  to: Name,
+  route: Frozen<Route> = Frozen.of(Set()),
+  rate: Size = 0,       // Bits a second, in each direction.
+  limit: Size? = none,  // The segment that keeps the rate from being higher.
+}
+
+pub spec fn load(pairs: [Pair], segment: Size) -> Int {
+  pairs.sum(pair => if pair.route.has(segment) { pair.rate } else { 0 })
+}
+
+pub spec fn fits_capacity(map: CableMap, pairs: [Pair]) -> Bool {
+  every segment in 0..map.segments.size { load(pairs, segment) <= map.segments[segment].capacity }
+}
+
+// Each pair with a route names a segment on it that is full, so no rate can be raised by itself.
+pub spec fn wastes_nothing(map: CableMap, pairs: [Pair]) -> Bool {
+  every pair in pairs {
+    match pair.limit {
+      none => pair.route.is_empty()
+      some(segment) => pair.route.has(segment)
+        and segment < map.segments.size
+        and load(pairs, segment) == map.segments[segment].capacity
+    }
+  }
+}
+
+pub spec fn has_same_routes(before: [Pair], after: [Pair]) -> Bool {
+  before.size == after.size and every i in 0..before.size {
+    after[i].member == before[i].member and identical(after[i].route, before[i].route)
+  }
+}
+
+spec fn is_balanced(map: CableMap, pairs: [Pair], spare: [Size]) -> Bool {
+  spare.size == map.segments.size and every segment in 0..spare.size {
+    load(pairs, segment) + spare[segment] == map.segments[segment].capacity
+  }
+}
+
+// Sets every pair's rate and limit.
+pub fn share(map: CableMap, edit pairs: List<Pair>) {
+  claim fits_capacity(map, pairs)
+  claim wastes_nothing(map, pairs)
+  claim has_same_routes(old pairs, pairs)
+
+  fair =
+    fairness.fair_rates(map, pairs.map(pair => Demand { member: pair.member, route: pair.route }))
+  for edit pair in pairs { pair.rate = 0 }
+  var spare = map.segments.map(segment => Size(segment.capacity))
+  for i in 0..pairs.size {
+    invariant is_balanced(map, pairs, spare), has_same_routes(old pairs, pairs)
+
+    raise(edit pairs[i], edit spare, fair[i].rate)
+  }
+
+  // The fair rates were rounded down. This spreads what that left over, a bit a second to each.
+  for i in 0..pairs.size {
+    invariant is_balanced(map, pairs, spare), has_same_routes(old pairs, pairs)
+
+    raise(edit pairs[i], edit spare, 1)
+  }
+
+  for i in 0..pairs.size {
+    invariant is_balanced(map, pairs, spare), has_same_routes(old pairs, pairs)
+    invariant every j in 0..i { is_held_back(pairs[j], spare) }
+
+    fill(edit pairs[i], edit spare, fair[i].bottleneck)
+  }
+}
+
+spec fn is_held_back(pair: Pair, spare: [Size]) -> Bool {
+  match pair.limit {
+    none => pair.route.is_empty()
+    some(segment) => pair.route.has(segment) and segment < spare.size and spare[segment] == 0
+  }
+}
+
+spec fn is_paid_for(before: Pair, after: Pair, spare_before: [Size], spare_after: [Size]) -> Bool {
+  after.member == before.member
+    and identical(after.route, before.route)
+    and after.rate >= before.rate
+    and spare_after.size == spare_before.size
+    and every segment in 0..spare_before.size {
+      spare_before[segment] - spare_after[segment]
+        == if before.route.has(segment) { after.rate - before.rate } else { 0 }
+    }
+}
+
+// Adds `wanted` to the pair's rate, or as much of it as the route has room for.
+fn raise(edit pair: Pair, edit spare: List<Size>, wanted: Size) {
+  claim is_paid_for(old pair, pair, old spare, spare)
+
+  if tightest(pair.route, spare) is some(segment) {
+    grant(edit pair, edit spare, min(wanted, spare[segment]))
+  }
+}
+
+// Gives the pair all the room on its route, and names its limit. Several segments may be full by
+// then, and the one that fairness held it back at is the one to name.
+fn fill(edit pair: Pair, edit spare: List<Size>, bottleneck: Size?) {
+  claim is_paid_for(old pair, pair, old spare, spare)
+  claim is_held_back(pair, spare)
+
+  pair.limit = tightest(pair.route, spare)
+  if pair.limit is some(segment) { grant(edit pair, edit spare, spare[segment]) }
+  if bottleneck is some(segment) and pair.route.has(segment) and spare[segment] == 0 {
+    pair.limit = segment
+  }
+}
+
+fn tightest(route: Route, spare: [Size]) -> Size? {
+  claim match result {
+    none => route.is_empty()
+    some(least) => route.has(least)
+      and least < spare.size
+      and every segment in route { segment < spare.size and spare[least] <= spare[segment] }
+  }
+
+  route.keys().min_by(segment => spare[segment])
+}
+
+fn grant(edit pair: Pair, edit spare: List<Size>, amount: Size) {
+  claim is_paid_for(old pair, pair, old spare, spare)
+  claim pair.rate == old pair.rate + amount and pair.limit == old pair.limit
+
+  for segment in pair.route {
+    invariant every other in 0..spare.size {
+      (old spare)[other] - spare[other]
+        == if pair.route.has(other) and not _rest.has(other) { amount } else { 0 }
+    }
+
+    spare[segment] -= amount
+  }
+
+  pair.rate += amount
+}

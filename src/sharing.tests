@@ -1,0 +1,22 @@
+import ./samples { written_map }
+
+fn shared_out(map: CableMap, routes: [(Name, List<Size>)]) -> List<(Size, Size?)> {
+  var pairs = routes.map(((member, route)) => {
+    Pair { id: 1, member, call: "call", from: "a", to: "b", route: Frozen.of(Set.of(route)) }
+  })
+
+  share(map, edit pairs)
+  pairs.map(pair => (pair.rate, pair.limit))
+}
+
+test "what rounding leaves over is spread evenly" {
+  map = written_map(["ab a b 1km 2kbps red=1"])
+  expect shared_out(map, [("red", [0]), ("red", [0]), ("red", [0])])
+    == [(667, 0), (667, 0), (666, 0)]
+}
+
+test "the limit is where the pair was held back, and not a segment that others filled later" {
+  map = written_map(["ab a b 1km 100kbps red=9 blue=1", "bc b c 1km 10kbps red=1"])
+  expect shared_out(map, [("blue", [0]), ("red", [0, 1]), ("red", [])])
+    == [(90_000, 0), (10_000, 1), (0, none)]
+}
