@@ -1,13 +1,113 @@
-// The state that all connections share.
-import shared_state { SharedState }
-import ./cable_map { CableMap }
+// The state that all connections share: who has dialed in, who is paired, and the traffic.
+import net
+import shared_state { SharedState, Table, Tx, Visitor }
+import tasks
+import ./cable_map { CableMap, MapError, Name }
+import ./sharing { Pair }
+import ./traffic { Traffic }
+
+const max_callers_per_member = 500
+
+// Any change may move any pair's rate, so each change wakes every caller.
+pub const changed = tasks.Notify.new()
 
 pub shared port Shared = SharedState<Exchange>
 
-pub type Exchange { pub readonly map: Frozen<CableMap> }
+pub type CallerId = distinct Int
+pub data Dial { member: Name, station: Name, call: Name }
+pub data Partner { id: CallerId, station: Name, socket: net.ConnId, pair_id: Int }
 
-pub fn new() -> SharedState<Exchange> {
-  shared_state.new(Exchange { map: Frozen.of(CableMap.new()) })
+// A caller keeps its partner after that one has left, so it's never paired twice.
+data Caller { dial: Dial, socket: net.ConnId, partner: Partner? = none }
+
+pub type Exchange {
+  pub readonly traffic: Traffic,
+  callers: Table<CallerId, Caller> = Table(),
+  callers_so_far: Int = 0,
+  pairs_so_far: Int = 0,
 }
 
-pub fn Exchange.load(edit self, map: CableMap) { @map = Frozen.of(map) }
+pub data TooManyCallers {}
+
+pub TooManyCallers is Shown {
+  fn text(self) -> Text { "a member has at most {max_callers_per_member} callers" }
+}
+
+pub fn new() -> SharedState<Exchange> {
+  shared_state.new(Exchange { traffic: Traffic.new() }, Exchange.visit_tables)
+}
+
+fn Exchange.visit_tables(edit self, edit visitor: Visitor) { @callers.visit(edit visitor) }
+
+// ## For operators
+
+// Callers at a station that the new map lacks are dropped, and so are their partners.
+pub fn Exchange.load(edit self, edit tx: Tx, map: CableMap) {
+  @traffic.load(map)
+  for id in @callers.keys_where((_, caller) => not map.stations.has(caller.dial.station)) {
+    @leave(edit tx, id)
+  }
+
+  tx.wake_all(changed)
+}
+
+// ## For callers
+
+// Pairs the new caller with the one who has waited longest for it, if there is one.
+pub fn Exchange.join(edit self, edit tx: Tx, dial: Dial, socket: net.ConnId) -> CallerId {
+  if not @traffic.map.stations.has(dial.station) { fail MapError.unknown_station(dial.station) }
+  if @callers.count((_, caller) => caller.dial.member == dial.member) >= max_callers_per_member {
+    fail TooManyCallers {}
+  }
+
+  waiters =
+    @callers.keys_where((_, caller) => caller.partner is none and answers(dial, caller.dial))
+  @callers_so_far += 1
+  id = CallerId(@callers_so_far)
+  @callers.put(id, Caller { dial, socket })
+  if waiters.min() is some(waiter) { @pair_up(edit tx, waiter, id) }
+  id
+}
+
+fn answers(dial: Dial, other: Dial) -> Bool {
+  dial.member == other.member and dial.call == other.call and dial.station != other.station
+}
+
+fn Exchange.pair_up(edit self, edit tx: Tx, first: CallerId, second: CallerId) {
+  @pairs_so_far += 1
+  for (id, other_id) in [(first, second), (second, first)] {
+    other = copy @callers.at(other_id)
+    @callers.at_to_edit(id).partner = Partner {
+      id: other_id,
+      station: other.dial.station,
+      socket: other.socket,
+      pair_id: @pairs_so_far,
+    }
+  }
+
+  Dial { member, call, station: from } = @callers.at(first).dial
+  to = @callers.at(second).dial.station
+  @traffic.add_pair(Pair { id: @pairs_so_far, member, call, from, to })
+  tx.wake_all(changed)
+}
+
+// Ends the caller's pair too. It's safe to repeat.
+pub fn Exchange.leave(edit self, edit tx: Tx, id: CallerId) {
+  caller = @callers.get(id) else return
+  if caller.partner is some(partner) and @has_pair(partner.pair_id) {
+    @traffic.remove_pair(partner.pair_id)
+  }
+
+  @callers.remove(id)
+  tx.wake_all(changed)
+}
+
+pub fn Exchange.is_waiting(self, id: CallerId) -> Bool {
+  @callers.get(id) is some(caller) and caller.partner is none
+}
+
+pub fn Exchange.partner(self, id: CallerId) -> Partner? { (try @callers.get(id)).partner }
+
+pub fn Exchange.has_pair(self, pair_id: Int) -> Bool {
+  @traffic.pairs.any(pair => pair.id == pair_id)
+}

@@ -1,4 +1,4 @@
-// relay --control HOST:PORT
+// relay --listen HOST:PORT --control HOST:PORT
 //
 // Carries callers' traffic across an imaginary cable map. README.md has the protocol.
 import cli
@@ -6,19 +6,46 @@ import net
 import tasks
 import server/config
 import server/listener
+import ./cable_map
+import ./caller
 import ./exchange { Shared }
 import ./operator
 import ./session
 
+// Operators have a port of their own, so that callers can't take all the connections from them.
 data Options is cli.Cli {
+  listen: net.Address,   // where callers dial in, with a token from MEMBERS
   control: net.Address,  // where operators connect, with a token from OPERATORS
 }
 
 // The exit code is 2 for a bad setting, and 1 for any other failure.
 fn main() {
-  Options { control } = cli.read<Options>("relay")
+  Options { listen, control } = cli.read<Options>("relay")
+  members = config.tokens_from_env("MEMBERS")
   operators = config.tokens_from_env("OPERATORS")
-  with Shared = exchange.new() { serve_operators(control, operators) }
+  if members.overlaps(operators) {
+    fail config.exit_error(2, "MEMBERS and OPERATORS can't have a token in common")
+  }
+
+  if not members.names().all(name => cable_map.Name.of(name) is not none) {
+    fail config.exit_error(2, "MEMBERS has a name that a map couldn't give a share to")
+  }
+
+  with Shared = exchange.new() {
+    _ = tasks.all(() => serve_callers(listen, members), () => serve_operators(control, operators))
+  }
+}
+
+fn serve_callers(address: net.Address, tokens: config.Tokens) {
+  has_listened = listener.serve(
+    address.host,
+    address.port,
+    caller.options,
+    port => Console.line("listening for callers on {address.line_with_port(port)}"),
+    connection => caller.handle_connection(edit connection, tokens),
+    session.send_goodbye,
+  )
+  if not has_listened { tasks.quit(1) }
 }
 
 fn serve_operators(address: net.Address, tokens: config.Tokens) {

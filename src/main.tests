@@ -1,9 +1,11 @@
 // These tests run the real main on a simulated network and clock.
-import server/scenarios { checkpoint, connect_to, send_sigterm, write_bytes }
+import tasks
+import server/scenarios { checkpoint, close, connect_to, send_sigterm, wait, write_bytes }
+import ./map_text
 
 with scenarios
 
-const control_port = 8090
+const control_port = 9001
 
 // The direct route takes 40 ms, and the one by Hawaii 100 ms. Only kaiyo may use both.
 const pacific = """
@@ -17,12 +19,19 @@ const pacific = """
   end
   """
 
+fn token(owner: Str) -> Text { "{owner}-token-0123456789" }
+
 // Starts the relay, and has the connection "operator" sign in and load the map.
 fn with_relay(scenario: fn()) {
-  settings = ["--control", "127.0.0.1:{control_port}", "OPERATORS=olga:operator-token-0123456789"]
+  settings = [
+    "--listen=127.0.0.1:8090",
+    "--control=127.0.0.1:{control_port}",
+    "MEMBERS=kaiyo:{token("kaiyo")},redwood:{token("redwood")},moana:{token("moana")}",
+    "OPERATORS=olga:{token("operator")}",
+  ]
   scenarios.run(main, settings: settings, () => {
     connect_to("operator", control_port)
-    expect command("login operator-token-0123456789") == "ok\n"
+    expect command("login {token("operator")}") == "ok\n"
     expect command(pacific) == "ok stations=3 segments=3\n"
     scenario()
   })
@@ -33,13 +42,31 @@ fn send(connection: Str, text: Str) -> Text {
   write_bytes(connection, text, 1s).bytes().utf8_lossy()
 }
 
+fn receive(connection: Str) -> Text { send(connection, "") }
+
+fn is_closed(connection: Str) -> Bool { write_bytes(connection, "", 1s).is_closed() }
+
+fn dial(connection: Str, member: Str, station: Str, call: Str = "chat") -> Text {
+  send(connection, "dial {token(member)} {station} {call}\n")
+}
+
+// Pairs the connections "CALL FROM" and "CALL TO".
+fn pair_up(member: Str, call: Str, from: Str = "tokyo", to: Str = "oregon") {
+  expect dial("{call} {from}", member, from, call) == ""
+  expect dial("{call} {to}", member, to, call) == "paired {from}\n"
+  expect receive("{call} {from}") == "paired {to}\n"
+}
+
 fn command(line: Str) -> Text { send("operator", "{line}\n") }
+
+// ## Operators
 
 test "only an operator's token opens the control port" {
   with_relay(() => {
     connect_to("stranger", control_port)
     (greeting, error) = each(
       ("login guess", "error wrong token\n"),
+      ("login {token("kaiyo")}", "error wrong token\n"),
       ("load", "error expected login TOKEN\n"),
       ("x".repeat(600), "error that line is too long\n"),
     )
@@ -57,8 +84,76 @@ test "a bad map gets one error, which names its first bad line" {
   })
 }
 
-test "a shutdown doesn't wait for an idle operator" {
+// ## Pairing
+
+test "a caller is paired with its own member's longest waiting caller at another station" {
   with_relay(() => {
+    expect dial("other member", "redwood", "oregon") == ""
+    expect dial("other call", "kaiyo", "oregon", "mail") == ""
+    expect dial("first", "kaiyo", "tokyo") == ""
+    expect dial("second", "kaiyo", "tokyo") == ""
+
+    expect dial("third", "kaiyo", "oregon") == "paired tokyo\n"
+    expect receive("first") == "paired oregon\n"
+    expect dial("fourth", "kaiyo", "hawaii") == "paired tokyo\n"
+    expect receive("second") == "paired hawaii\n"
+    expect receive("other member") == "" and receive("other call") == ""
+  })
+}
+
+test "of callers who dial at once, only one gets the waiting partner" {
+  with_relay(() => {
+    _ = dial("waiter", "kaiyo", "tokyo")
+    replies =
+      simulate(only: [], () => tasks.map_index(3, i => dial("rival {i}", "kaiyo", "oregon")))
+    expect replies.sorted() == ["", "", "paired tokyo\n"]
+    expect receive("waiter") == "paired oregon\n"
+  })
+}
+
+test "a caller who hung up isn't paired" {
+  with_relay(() => {
+    _ = dial("gone", "kaiyo", "tokyo")
+    close("gone")
+    wait(1s)
+    expect dial("late", "kaiyo", "oregon") == ""
+  })
+}
+
+test "a bad dial is refused" {
+  with_relay(() => {
+    (greeting, error) = each(
+      ("dial guess tokyo chat", "error wrong token\n"),
+      ("dial {token("operator")} tokyo chat", "error wrong token\n"),
+      ("dial {token("kaiyo")} atlantis chat", "error there's no station atlantis\n"),
+      ("dial {token("kaiyo")} tokyo a=b", "error {map_text.SyntaxError.bad_name}\n"),
+      ("cut direct", "error expected dial TOKEN STATION CALL\n"),
+    )
+    reply = write_bytes("caller", "{greeting}\n", 1s)
+    expect reply.bytes() == error.bytes
+    expect reply.is_closed()
+  })
+}
+
+test "a new map drops only the callers whose stations it lacks, and their partners" {
+  with_relay(() => {
+    pair_up("kaiyo", "stays")
+    pair_up("kaiyo", "goes", to: "hawaii")
+    _ = dial("waiter", "kaiyo", "hawaii")
+    _ = command("load\nstation oregon\nstation tokyo\nend")
+
+    expect receive("waiter") == "error the map no longer has hawaii\n"
+    expect is_closed("goes tokyo") and is_closed("goes hawaii")
+    expect not is_closed("stays tokyo") and not is_closed("stays oregon")
+  })
+}
+
+// ## Starting and stopping
+
+test "a shutdown doesn't wait for operators or callers" {
+  with_relay(() => {
+    pair_up("kaiyo", "chat")
+    _ = dial("waiter", "kaiyo", "hawaii")
     since = checkpoint()
     send_sigterm()
     expect since.exit_codes() == [0]

@@ -52,6 +52,6 @@ fn load(edit connection: listener.Connection) -> Text {
   }
 
   if first_error is some(reply) { return reply }
-  shared_state.change(Shared, (state, _) => state.load(map))
+  shared_state.change(Shared, (state, tx) => state.load(edit tx, map))
   "ok stations={map.stations.size} segments={map.segments.size}\n"
 }

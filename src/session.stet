@@ -6,6 +6,9 @@ import server/listener
 
 pub const max_greeting_size = 512
 
+// SIGTERM doesn't end a caller's waits, so it looks for a shutdown at least this often.
+pub const longest_wait = 500ms
+
 // Returns the name of the token's owner. If there's none, it tells the client so.
 pub fn sign_in(edit connection: listener.Connection, token: Str, tokens: config.Tokens) -> Text? {
   match auth_throttle.verify_token_text(connection.socket, token, tokens) {

@@ -4,15 +4,20 @@ import os
 import socket
 import subprocess
 
-CONTROL_PORT = int(os.environ["PORT"])
-OPERATOR_TOKEN = "operator-token-0123456789"
+CALLER_PORT = int(os.environ["PORT"])
+CONTROL_PORT = CALLER_PORT + 1
+MEMBERS = ["member0", "member1", "member2"]
+
+
+def token(owner):
+    return f"{owner}-token-0123456789"
 
 
 class Operator:
     def __init__(self):
         self.socket = socket.create_connection(("127.0.0.1", CONTROL_PORT), timeout=60)
         self.lines = self.socket.makefile()
-        self.command(f"login {OPERATOR_TOKEN}")
+        self.command(f"login {token('operator')}")
 
     def command(self, text):
         """Returns the lines of the reply, which has to end with ok."""
@@ -41,13 +46,16 @@ def largest_map(operator):
 
 
 def main():
+    addresses = [f"--listen=127.0.0.1:{CALLER_PORT}", f"--control=127.0.0.1:{CONTROL_PORT}"]
+    members = ",".join(f"{member}:{token(member)}" for member in MEMBERS)
     relay = subprocess.Popen(
-        [os.environ["PROGRAM"], "--control", f"127.0.0.1:{CONTROL_PORT}"],
-        env={**os.environ, "OPERATORS": f"olga:{OPERATOR_TOKEN}"},
+        [os.environ["PROGRAM"], *addresses],
+        env={**os.environ, "MEMBERS": members, "OPERATORS": f"olga:{token('operator')}"},
         stdout=subprocess.PIPE,
     )
     try:
-        assert relay.stdout.readline().startswith(b"listening")
+        for _ in addresses:
+            assert relay.stdout.readline().startswith(b"listening")
         largest_map(Operator())
         relay.terminate()
         assert relay.wait(10) == 0
