@@ -3,7 +3,7 @@
 // A pair starts with its guarantee, which is what its member's shares entitle it to. Then all the
 // pairs grow in proportion to their guarantees, and each stops when a segment on its route is full.
 // That's weighted max-min fairness, with the guarantees as weights.
-import ./cable_map { CableMap, Name }
+import ./cable_map { CableMap, Name, Share }
 import ./routing { Route }
 
 pub data Demand { member: Name, route: Frozen<Route> }
@@ -61,25 +61,35 @@ fn Pool.is_tighter_than(self, other: Pool) -> Bool {
   i128(@spare) * other.weight < i128(other.spare) * @weight
 }
 
-// A member's part of a segment is split evenly among its pairs there. A pair is guaranteed the
-// least of those amounts along its route.
+// A segment is split among the members who have pairs on it, by their shares, and each member's
+// part is split evenly among those pairs. A pair is guaranteed the least of these amounts on its
+// route.
 fn guarantees(map: CableMap, demands: [Demand]) -> List<Size> {
-  share_totals = map.segments.map(segment => segment.shares.values().sum())
   var pair_counts = Map<Text, List<Size>>()  // By member, and then by segment.
+  var shares_in_use = List.filled(map.segments.size, 0)
   for demand in demands {
     edit counts =
       pair_counts.get_or_insert_by(demand.member, () => List.filled(map.segments.size, 0))
-    for segment in demand.route { counts[segment] += 1 }
+    for segment in demand.route {
+      if counts[segment] == 0 {
+        shares_in_use[segment] += share_of(map, demand.member, segment)
+      }
+
+      counts[segment] += 1
+    }
   }
 
   demands.map(demand => {
     counts = pair_counts.get(demand.member) else panic("every member was counted")
-    amounts = demand.route.map(position => {
-      segment = map.segments[position]
-      share = segment.shares.get(demand.member) else panic("a route is on its member's segments")
-      Size(i128(segment.capacity) * share / (share_totals[position] * counts[position]))
+    amounts = demand.route.map(segment => {
+      owned = i128(map.segments[segment].capacity) * share_of(map, demand.member, segment)
+      Size(owned / (shares_in_use[segment] * counts[segment]))
     })
 
     amounts.min() else 0
   })
+}
+
+fn share_of(map: CableMap, member: Str, segment: Size) -> Share {
+  map.segments[segment].shares.get(member) else panic("a route is on its member's segments")
 }

@@ -31,6 +31,11 @@ test "what a pair can't use, because it's limited elsewhere, goes to the others"
   ]
 }
 
+test "a small share of a segment that nobody else uses doesn't weaken a pair elsewhere" {
+  map = written_map(["ab a b 1km 100kbps red=9 blue=1", "bc b c 1km 200kbps red=1 green=99"])
+  expect rates_of(map, [demand("red", [0, 1]), demand("blue", [0])]) == [90_000, 10_000]
+}
+
 test "the largest and the smallest capacities and shares work" {
   map = written_map([
     "huge a b 1km 1000Tbps red=1000000 blue=1000000",
@@ -46,7 +51,12 @@ test "the largest and the smallest capacities and shares work" {
 fn promised(map: CableMap, demands: [Demand], own: Demand) -> Int {
   amounts = own.route.map(position => {
     Segment { capacity, shares, .. } = map.segments[position]
-    owned = capacity * (shares.get(own.member) else panic("no share")) / shares.values().sum()
+    shares_in_use = shares.filter((member, _) => {
+      demands.any(other => other.member == member and other.route.has(position))
+    })
+
+    owned =
+      capacity * (shares.get(own.member) else panic("no share")) / shares_in_use.values().sum()
     owned / demands.count(other => other.member == own.member and other.route.has(position))
   })
 
