@@ -51,6 +51,17 @@ pub fn Exchange.load(edit self, edit tx: Tx, map: CableMap) {
   tx.wake_all(changed)
 }
 
+pub fn Exchange.set_cut(edit self, edit tx: Tx, segment: Name, is_cut: Bool) {
+  @traffic.set_cut(segment, is_cut)
+  tx.wake_all(changed)
+}
+
+// The callers who have no partner yet, with the longest waiting first.
+pub fn Exchange.waiters(self) -> List<Dial> {
+  ids = @callers.keys_where((_, caller) => caller.partner is none)
+  ids.sorted().map(id => @callers.at(id).dial)
+}
+
 // ## For callers
 
 // Pairs the new caller with the one who has waited longest for it, if there is one.

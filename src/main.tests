@@ -84,6 +84,64 @@ test "a bad map gets one error, which names its first bad line" {
   })
 }
 
+test "each cut and repair reports every pair's route, rate and limit" {
+  with_relay(() => {
+    pair_up("kaiyo", "video")
+    pair_up("redwood", "backup")
+    pair_up("moana", "voice", to: "hawaii")
+    video = "pair 1 member=kaiyo call=video from=tokyo to=oregon"
+    backup = "pair 2 member=redwood call=backup from=tokyo to=oregon"
+    voice = "pair 3 member=moana call=voice from=tokyo to=hawaii"
+
+    expect command("cut direct").lines() == [
+      "{video} route=west,east delay=100ms rate=80kbps limit=east",
+      "{backup} stranded",
+      "{voice} route=west delay=60ms rate=320kbps limit=west",
+      "ok",
+    ]
+    expect command("repair direct").lines() == [
+      "{video} route=direct delay=40ms rate=600kbps limit=direct",
+      "{backup} route=direct delay=40ms rate=200kbps limit=direct",
+      "{voice} route=west delay=60ms rate=400kbps limit=west",
+      "ok",
+    ]
+  })
+}
+
+test "status shows segments, pairs and waiting callers, and not a pair that has ended" {
+  with_relay(() => {
+    pair_up("kaiyo", "video")
+    pair_up("redwood", "backup")
+    _ = dial("waiter", "moana", "hawaii")
+    _ = command("cut east")
+    close("video tokyo")
+    close("video oregon")
+    wait(1s)
+
+    expect command("status").lines() == [
+      "segment direct capacity=800kbps assigned=800kbps",
+      "segment west capacity=400kbps assigned=0bps",
+      "segment east capacity=80kbps cut",
+      "pair 2 member=redwood call=backup from=tokyo to=oregon"
+        + " route=direct delay=40ms rate=800kbps limit=direct",
+      "waiting member=moana call=chat at=hawaii",
+      "ok",
+    ]
+  })
+}
+
+test "a mistaken or repeated command changes nothing" {
+  with_relay(() => {
+    _ = command("cut east")
+    before = command("status")
+    expect command("cut atlantic") == "error there's no segment atlantic\n"
+    expect command("cut") == "error expected load, cut SEGMENT, repair SEGMENT or status\n"
+    expect command("load\nstation\nend").starts_with("error line 1: expected station NAME")
+    expect command("cut east\nrepair west") == "ok\nok\n"
+    expect command("status") == before
+  })
+}
+
 // ## Pairing
 
 test "a caller is paired with its own member's longest waiting caller at another station" {

@@ -6,7 +6,7 @@ import ./cable_map { CableMap, Capacity, Kilometers, Name, Segment, Share }
 
 const max_owners = 64
 
-const capacity_units: List<(Text, Int)> = [
+pub const capacity_units: List<(Text, Int)> = [
   ("kbps", 1000),
   ("Mbps", 1_000_000),
   ("Gbps", 1_000_000_000),

@@ -5,7 +5,8 @@ import server/config
 import server/listener
 import ./cable_map { CableMap }
 import ./exchange { Shared }
-import ./map_text { words_of }
+import ./map_text { parse_name, words_of }
+import ./report
 import ./session
 
 const max_line_size = 8192
@@ -33,7 +34,10 @@ pub fn handle_connection(edit connection: listener.Connection, tokens: config.To
     reply = match words_of(connection.read_line(max_line_size)) {
       [] => continue
       ["load"] => load(edit connection)
-      else => "error expected load\n"
+      ["cut", segment] => set_cut(segment, true)
+      ["repair", segment] => set_cut(segment, false)
+      ["status"] => status()
+      else => "error expected load, cut SEGMENT, repair SEGMENT or status\n"
     }
 
     connection.send(reply)
@@ -52,6 +56,27 @@ fn load(edit connection: listener.Connection) -> Text {
   }
 
   if first_error is some(reply) { return reply }
-  shared_state.change(Shared, (state, tx) => state.load(edit tx, map))
-  "ok stations={map.stations.size} segments={map.segments.size}\n"
+  shared_state.change(Shared, (state, tx) => {
+    state.load(edit tx, map)
+    report.pair_lines(state.traffic)
+      + "ok stations={map.stations.size} segments={map.segments.size}\n"
+  })
+}
+
+fn set_cut(segment: Str, is_cut: Bool) -> Text {
+  shared_state.change(Shared, (state, tx) => {
+    state.set_cut(edit tx, parse_name(segment), is_cut)
+    report.pair_lines(state.traffic) + "ok\n"
+  }) catch e {
+    "error {e}\n"
+  }
+}
+
+fn status() -> Text {
+  shared_state.read(Shared, state => {
+    report.segment_lines(state.traffic)
+      + report.pair_lines(state.traffic)
+      + report.waiter_lines(state.waiters())
+      + "ok\n"
+  })
 }

@@ -1,0 +1,53 @@
+// The lines that tell an operator how things stand.
+import ./cable_map { CableMap }
+import ./exchange { Dial }
+import ./map_text { capacity_units }
+import ./routing
+import ./sharing { Pair }
+import ./traffic { Traffic }
+
+pub fn pair_lines(traffic: Traffic) -> Text {
+  traffic.pairs.map(pair => pair_line(traffic.map, pair)).join("")
+}
+
+fn pair_line(map: CableMap, pair: Pair) -> Text {
+  who = "pair {pair.id} member={pair.member} call={pair.call} from={pair.from} to={pair.to}"
+  limit = map.segments[pair.limit else return "{who} stranded\n"].name
+  route = pair.route.map(segment => map.segments[segment].name).join(",")
+  delay = routing.delay(map, pair.route)
+  "{who} route={route} delay={delay} rate={rate_text(pair.rate)} limit={limit}\n"
+}
+
+pub fn segment_lines(traffic: Traffic) -> Text {
+  var loads = List.filled(traffic.map.segments.size, 0)
+  for pair in traffic.pairs {
+    for segment in pair.route { loads[segment] += pair.rate }
+  }
+
+  var lines = ""
+  for position, segment in traffic.map.segments {
+    state = if segment.is_cut { "cut" } else { "assigned={rate_text(loads[position])}" }
+    lines.add("segment {segment.name} capacity={rate_text(segment.capacity)} {state}\n")
+  }
+
+  lines
+}
+
+pub fn waiter_lines(dials: [Dial]) -> Text {
+  dials.map(dial => "waiting member={dial.member} call={dial.call} at={dial.station}\n").join("")
+}
+
+// Writes a rate exactly, in the largest unit that it reaches.
+fn rate_text(rate: Size) -> Text {
+  (unit, scale) = capacity_units.last_where(((_, least)) => least <= rate) else return "{rate}bps"
+  var fraction = (rate % scale).zero_pad("{scale}".size - 1)
+  while fraction.ends_with("0") { _ = fraction.pop() }
+  if fraction.is_empty() { "{rate / scale}{unit}" } else { "{rate / scale}.{fraction}{unit}" }
+}
+
+expect rate_text(0) == "0bps"
+expect rate_text(999) == "999bps"
+expect rate_text(1000) == "1kbps"
+expect rate_text(10_050_000) == "10.05Mbps"
+expect rate_text(33_333_334) == "33.333334Mbps"
+expect rate_text(cable_map.max_capacity) == "1000Tbps"
