@@ -1,0 +1,107 @@
+fn at(time: Duration) -> MonotonicTime { MonotonicTime.distant_past() + time }
+
+// At 8 kbps, a byte takes a millisecond to send.
+fn slow_link(delay: Duration) -> Link { Link { rate: 8000, delay } }
+
+fn lane_on(link: Link?) -> Lane {
+  var lane = Lane.new(at(0s))
+  lane.set_link(link, at(0s))
+  lane
+}
+
+test "bytes take their time to send, and then the route's delay, however long the lane was idle" {
+  var lane = lane_on(slow_link(40ms))
+  lane.accept("hello", at(10s))
+  expect lane.next_event() == at(10s + 5ms)
+  expect lane.take_arrived(at(10s + 45ms - 1us)) == ""
+  expect lane.next_event() == at(10s + 45ms)
+  expect lane.take_arrived(at(10s + 45ms)) == "hello"
+  expect lane.next_event() == MonotonicTime.distant_future()
+}
+
+test "bytes and an end that took a shorter route wait for those that took the longer one" {
+  var lane = lane_on(slow_link(100ms))
+  lane.accept("first", at(0s))
+  lane.set_link(slow_link(1ms), at(10ms))
+  lane.accept("second", at(10ms))
+  lane.close(at(20ms))
+  expect lane.take_arrived(at(104ms)) == "" and not lane.has_ended(at(104ms))
+  expect lane.take_arrived(at(105ms)) == "firstsecond" and lane.has_ended(at(105ms))
+}
+
+test "with no link, bytes wait, and then start from the repair" {
+  var lane = lane_on(none)
+  expect lane.stuck_since() is none
+  lane.accept("held", at(1s))
+  lane.close(at(2s))
+  lane.set_link(none, at(3s))
+  expect lane.take_arrived(at(60s)) == "" and lane.stuck_since() == at(1s)
+
+  lane.set_link(slow_link(10ms), at(60s))
+  expect lane.take_arrived(at(60s + 13ms)) == "" and lane.stuck_since() is none
+  expect lane.take_arrived(at(60s + 14ms)) == "held" and lane.has_ended(at(60s + 14ms))
+}
+
+test "a busy lane delivers at its rate" {
+  rate = each(1000, 77_777, 8_000_000)
+  var lane = lane_on(Link { rate, delay: 50ms }), now = at(0s), received = 0
+  while now < at(2050ms) {
+    lane.accept(List.filled(lane.room(), u8(0)), now)
+    now = min(lane.next_event() + 3ms, at(2050ms))  // Every timer is late.
+    received += lane.take_arrived(now).size
+  }
+
+  most = 2 * rate / 8
+  expect most * 99 / 100 <= received <= most
+}
+
+test "the fastest link fills the window and no more" {
+  var lane = lane_on(Link { rate: max_capacity, delay: 1s })
+  expect lane.room() == 4 << 20
+  lane.accept(List.filled(lane.room(), u8(7)), at(0s))
+  expect lane.take_arrived(at(1s)).is_empty() and lane.room() == 0
+  expect lane.take_arrived(at(1s + 1us)).size == 4 << 20
+}
+
+type Millis = Int where 0 <= it <= 60
+type BytesPerMilli = Int where 1 <= it <= 4
+type Step = write(u8) | wait(Millis) | reroute(BytesPerMilli, delay: Millis) | strand
+
+// The model sends a byte at a time, with no packets, and notes when each has left.
+test "a stream comes out whole, in order, and no sooner than its links could send it" (
+  steps: [Step; 24],
+) {
+  var lane = lane_on(none), now = 0, speed = 0, written = List<u8>(), received = List<u8>()
+  var sent = 0, least_delay = 60, departures = List<Int>()
+  for step in steps[..] + [Step.reroute(4, 60), :wait(60)] {
+    match step {
+      :write(count) => {
+        bytes = List.filled_by(count, i => u8((written.size + i) % 251))
+        lane.accept(bytes, at(1ms * now))
+        written.extend(bytes)
+      }
+      :reroute(new_speed, delay) => {
+        speed = new_speed
+        least_delay = min(least_delay, delay)
+        lane.set_link(Link { rate: 8000 * speed, delay: 1ms * delay }, at(1ms * now))
+      }
+      :strand => {
+        speed = 0
+        lane.set_link(none, at(1ms * now))
+      }
+      :wait(millis) => for _ in 0..millis {
+        now += 1
+        sent = min(sent + speed, written.size)
+        departures.grow_to(sent, now)
+        received.extend(lane.take_arrived(at(1ms * now)))
+        expect received.size <= departures.partition_point(time => time + least_delay <= now)
+      }
+    }
+  }
+
+  // The last link sends 4 bytes in a millisecond, and takes 60 ms to cross.
+  lane.close(at(1ms * now))
+  done = at(1ms * (now + (written.size - sent).ceil_div(4) + 60))
+  received.extend(lane.take_arrived(done))
+  expect received == written and lane.has_ended(done)
+}
