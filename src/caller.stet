@@ -1,15 +1,18 @@
-// A caller's connection: it dials in, and waits for a partner.
+// A caller's connection: it dials in, waits for a partner, and then carries a raw stream.
 import shared_state
 import tasks
 import server/config
 import server/listener
-import ./exchange { CallerId, Dial, Partner, Shared, changed }
+import ./carry
+import ./exchange { CallerId, Dial, Partner, Shared, Stream, changed }
+import ./lane
 import ./map_text { parse_name }
 import ./session
 
 pub const options: listener.Options = listener.Options {
   max_connections: 1000,
   files_per_connection: 0,
+  memory_per_connection: 2 * lane.window,
   shutdown_timeout: 4s,
 }
 
@@ -39,17 +42,37 @@ pub fn handle_connection(edit connection: listener.Connection, tokens: config.To
   partner = wait_for_partner(edit connection, place.id)
     else return connection.send("error the map no longer has {station}\n")
 
-  connection.send("paired {partner.station}\n")
-  while shared_state.read(Shared, state => state.has_pair(partner.pair_id)) {
-    if listener.is_draining() { fail listener.EndReason.draining }
-    if connection.wait_for(changed, session.longest_wait, () => false) is :peer_closed { return }
+  // The connection is now a raw stream. A reset is the only error that can't pass for its bytes.
+  if not converse(edit connection, place.id, station, partner) { fail listener.EndReason.aborted }
+}
+
+// Returns whether the streams in both directions were delivered in full. The connection has to stay
+// open until both have ended, since the partner's task writes to it.
+fn converse(
+  edit connection: listener.Connection,
+  id: CallerId,
+  station: Str,
+  partner: Partner,
+) -> Bool {
+  outcome = carry.carry(edit connection, station, partner)
+
+  // A read can't tell a reset from a close if the partner's write saw the reset first.
+  if outcome is :abandoned or incoming(id) is :broken { return false }
+
+  outgoing: Stream = if outcome is :delivered { :whole } else { :broken }
+  if outgoing is :whole { Net.shutdown(partner.socket) }
+  shared_state.change(Shared, (state, tx) => state.end_stream(edit tx, partner.id, outgoing))
+  while incoming(id) is :open and not session.is_ending() {
+    _ = changed.wait_until(session.longest_wait, () => incoming(id) is not :open)
   }
+
+  outgoing is :whole and incoming(id) is :whole
 }
 
 // Returns none if the caller was dropped.
 fn wait_for_partner(edit connection: listener.Connection, id: CallerId) -> Partner? {
   while is_waiting(id) {
-    if listener.is_draining() { fail listener.EndReason.draining }
+    if session.is_ending() { fail listener.EndReason.draining }
     event = connection.wait_for(changed, session.longest_wait, () => not is_waiting(id))
 
     // There's no telling whether it would still listen, and nobody wants a dead caller as a
@@ -61,3 +84,5 @@ fn wait_for_partner(edit connection: listener.Connection, id: CallerId) -> Partn
 }
 
 fn is_waiting(id: CallerId) -> Bool { shared_state.read(Shared, state => state.is_waiting(id)) }
+
+fn incoming(id: CallerId) -> Stream { shared_state.read(Shared, state => state.incoming(id)) }

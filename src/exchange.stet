@@ -15,10 +15,13 @@ pub shared port Shared = SharedState<Exchange>
 
 pub type CallerId = distinct Int
 pub data Dial { member: Name, station: Name, call: Name }
-pub data Partner { id: CallerId, station: Name, socket: net.ConnId, pair_id: Int }
+pub data Partner { id: CallerId, socket: net.ConnId, pair_id: Int }
+
+// How far the stream from a caller's partner has got.
+pub type Stream = open | whole | broken
 
 // A caller keeps its partner after that one has left, so it's never paired twice.
-data Caller { dial: Dial, socket: net.ConnId, partner: Partner? = none }
+data Caller { dial: Dial, socket: net.ConnId, partner: Partner? = none, incoming: Stream = :open }
 
 pub type Exchange {
   pub readonly traffic: Traffic,
@@ -87,13 +90,8 @@ fn answers(dial: Dial, other: Dial) -> Bool {
 fn Exchange.pair_up(edit self, edit tx: Tx, first: CallerId, second: CallerId) {
   @pairs_so_far += 1
   for (id, other_id) in [(first, second), (second, first)] {
-    other = copy @callers.at(other_id)
-    @callers.at_to_edit(id).partner = Partner {
-      id: other_id,
-      station: other.dial.station,
-      socket: other.socket,
-      pair_id: @pairs_so_far,
-    }
+    partner = Partner { id: other_id, socket: @callers.at(other_id).socket, pair_id: @pairs_so_far }
+    @callers.at_to_edit(id).partner = partner
   }
 
   Dial { member, call, station: from } = @callers.at(first).dial
@@ -102,10 +100,19 @@ fn Exchange.pair_up(edit self, edit tx: Tx, first: CallerId, second: CallerId) {
   tx.wake_all(changed)
 }
 
+// Notes how the stream to `receiver` ended, unless it already has.
+pub fn Exchange.end_stream(edit self, edit tx: Tx, receiver: CallerId, ending: Stream) {
+  if edit @callers.get_to_edit(receiver) is some(caller) and caller.incoming is :open {
+    caller.incoming = ending
+    tx.wake_all(changed)
+  }
+}
+
 // Ends the caller's pair too. It's safe to repeat.
 pub fn Exchange.leave(edit self, edit tx: Tx, id: CallerId) {
   caller = @callers.get(id) else return
-  if caller.partner is some(partner) and @has_pair(partner.pair_id) {
+  if caller.partner is some(partner) {
+    @end_stream(edit tx, partner.id, :broken)
     @traffic.remove_pair(partner.pair_id)
   }
 
@@ -119,6 +126,5 @@ pub fn Exchange.is_waiting(self, id: CallerId) -> Bool {
 
 pub fn Exchange.partner(self, id: CallerId) -> Partner? { (try @callers.get(id)).partner }
 
-pub fn Exchange.has_pair(self, pair_id: Int) -> Bool {
-  @traffic.pairs.any(pair => pair.id == pair_id)
-}
+// A caller who was dropped gets no more.
+pub fn Exchange.incoming(self, id: CallerId) -> Stream { @callers.get(id)?.incoming else :broken }

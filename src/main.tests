@@ -1,6 +1,9 @@
 // These tests run the real main on a simulated network and clock.
+import random
 import tasks
-import server/scenarios { checkpoint, close, connect_to, send_sigterm, wait, write_bytes }
+import server/scenarios {
+  checkpoint, close, connect_to, send_sigterm, wait, write_bytes, write_bytes_until,
+}
 import ./map_text
 
 with scenarios
@@ -203,6 +206,57 @@ test "a new map drops only the callers whose stations it lacks, and their partne
     expect receive("waiter") == "error the map no longer has hawaii\n"
     expect is_closed("goes tokyo") and is_closed("goes hawaii")
     expect not is_closed("stays tokyo") and not is_closed("stays oregon")
+  })
+}
+
+// ## Carrying bytes
+
+fn post(connection: Str, bytes: [u8]) { _ = write_bytes_until(connection, bytes, 0s, _ => true) }
+
+fn receive_bytes(connection: Str, count: Int, limit: Duration = 30s) -> List<u8> {
+  write_bytes_until(connection, "", limit, reply => reply.bytes().size >= count).bytes()
+}
+
+// No stretch of these looks like another, so any that's moved shows.
+fn numbered_bytes(count: Int, seed: Int = 0) -> List<u8> {
+  var rng = random.new(seed)
+  List.filled_by(count, _ => u8(rng.below(256)))
+}
+
+test "any bytes cross in both directions, even those sent before the partner came" {
+  with_relay(() => {
+    request = "GET / HTTP/1.1\r\nHost: oregon\r\n\r\n"
+    expect send("west", "dial {token("kaiyo")} tokyo web\n{request}") == ""
+    expect dial("east", "kaiyo", "oregon", "web") == "paired tokyo\n{request}"
+    post("east", [0, 255, 10])
+    expect receive_bytes("west", 17) == concat(["paired oregon\n", [0, 255, 10]])
+  })
+}
+
+test "a stream arrives in order when a repair shortens its route" {
+  with_relay(() => {
+    pair_up("kaiyo", "chat")
+    _ = command("cut direct")
+    bytes = numbered_bytes(20_000)
+    post("chat tokyo", bytes)
+    wait(250ms)
+    post("operator", "repair direct\n")
+    expect receive_bytes("chat oregon", bytes.size) == bytes
+  })
+}
+
+test "bytes wait out an outage, and the close comes after them" {
+  with_relay(() => {
+    pair_up("redwood", "chat")
+    _ = command("cut direct")
+    post("chat tokyo", "still there?")
+    close("chat tokyo")
+    wait(2m)
+    expect receive("chat oregon") == "" and not is_closed("chat oregon")
+
+    _ = command("repair direct")
+    reply = write_bytes("chat oregon", "", 1s)
+    expect reply.bytes() == "still there?" and reply.is_closed()
   })
 }
 

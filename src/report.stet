@@ -2,7 +2,6 @@
 import ./cable_map { CableMap }
 import ./exchange { Dial }
 import ./map_text { capacity_units }
-import ./routing
 import ./sharing { Pair }
 import ./traffic { Traffic }
 
@@ -14,8 +13,7 @@ fn pair_line(map: CableMap, pair: Pair) -> Text {
   who = "pair {pair.id} member={pair.member} call={pair.call} from={pair.from} to={pair.to}"
   limit = map.segments[pair.limit else return "{who} stranded\n"].name
   route = pair.route.map(segment => map.segments[segment].name).join(",")
-  delay = routing.delay(map, pair.route)
-  "{who} route={route} delay={delay} rate={rate_text(pair.rate)} limit={limit}\n"
+  "{who} route={route} delay={pair.delay} rate={rate_text(pair.rate)} limit={limit}\n"
 }
 
 pub fn segment_lines(traffic: Traffic) -> Text {

@@ -1,5 +1,6 @@
 // What the operators' connections and the callers' have in common.
 import net
+import tasks
 import server/auth_throttle
 import server/config
 import server/listener
@@ -19,6 +20,8 @@ pub fn sign_in(edit connection: listener.Connection, token: Str, tokens: config.
 
   none
 }
+
+pub fn is_ending() -> Bool { listener.is_draining() or tasks.is_canceled() }
 
 pub fn send_goodbye(socket: net.Conn, reason: listener.EndReason) {
   match reason {

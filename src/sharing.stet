@@ -12,6 +12,7 @@ pub data Pair {
   from: Name,
   to: Name,
   route: Frozen<Route> = Frozen.of(Set()),
+  delay: Duration = 0s,
   rate: Size = 0,       // Bits a second, in each direction.
   limit: Size? = none,  // The segment that keeps the rate from being higher.
 }

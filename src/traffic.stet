@@ -1,5 +1,6 @@
 // The map and the pairs that cross it. Every change leaves each pair routed and its rate set.
 import ./cable_map { CableMap, Name }
+import ./lane { Link }
 import ./routing { may_use }
 import ./sharing { Pair, fits_capacity, wastes_nothing }
 
@@ -38,8 +39,16 @@ pub fn Traffic.add_pair(edit self, take pair: Pair) {
 }
 
 pub fn Traffic.remove_pair(edit self, id: Int) {
-  @pairs.retain(pair => pair.id != id)
+  _ = @pairs.remove(@pairs.find_where(pair => pair.id == id) else return)
   sharing.share(@map, edit @pairs)
+}
+
+pub data PairEnded {}
+
+// Returns none while the pair can't send.
+pub fn Traffic.link(self, id: Int) -> Link? {
+  pair = @pairs.first_where(each => each.id == id) else fail PairEnded {}
+  if pair.rate == 0 { none } else { Link { rate: pair.rate, delay: pair.delay } }
 }
 
 fn rerouted(take map: Frozen<CableMap>, take pairs: List<Pair>) -> Traffic {
@@ -50,4 +59,5 @@ fn rerouted(take map: Frozen<CableMap>, take pairs: List<Pair>) -> Traffic {
 
 fn reroute(map: CableMap, edit pair: Pair) {
   pair.route = Frozen.of(routing.shortest_route(map, pair.member, pair.from, pair.to))
+  pair.delay = routing.delay(map, pair.route)
 }
