@@ -1,5 +1,6 @@
 // These tests run the real main on a simulated network and clock.
 import random
+import sim
 import tasks
 import server/scenarios {
   checkpoint, close, connect_to, send_sigterm, wait, write_bytes, write_bytes_until,
@@ -260,7 +261,116 @@ test "bytes wait out an outage, and the close comes after them" {
   })
 }
 
+// Returns how many milliseconds it takes for this many bytes to get from Tokyo to Oregon.
+fn crossing_time(call: Str, size: Int) -> Int {
+  start = checkpoint().at
+  (_, end) = tasks.all(
+    () => post("{call} tokyo", numbered_bytes(size)),
+    () => {
+      expect receive_bytes("{call} oregon", size).size == size
+      checkpoint().at
+    },
+  )
+
+  end - start - 150  // A scene adds this much even to a reply that the relay sends at once.
+}
+
+test "bytes suffer the delay and the crowding of the current route" {
+  with_relay(() => {
+    pair_up("kaiyo", "chat")
+    expect 40 <= crossing_time("chat", 1) <= 45
+    expect 340 <= crossing_time("chat", 30_000) <= 345
+
+    pair_up("redwood", "rival")
+    expect 440 <= crossing_time("chat", 30_000) <= 445
+
+    _ = command("cut direct")
+    expect 100 <= crossing_time("chat", 1) <= 105
+    expect 3100 <= crossing_time("chat", 30_000) <= 3105
+  })
+}
+
+test "streams stay whole while an operator cuts and repairs under them" {
+  with_relay(() => {
+    calls = ["one", "two", "three"]
+    for i, member in ["kaiyo", "kaiyo", "redwood"] { pair_up(member, calls[i]) }
+
+    simulate(only: [], () => tasks.each_index(4, i => {
+      if i < calls.size {
+        bytes = numbered_bytes(8000, seed: i)
+        post("{calls[i]} tokyo", bytes)
+        expect receive_bytes("{calls[i]} oregon", bytes.size) == bytes
+        return
+      }
+
+      for line in ["cut direct", "cut east", "repair east", "repair direct"] {
+        post("operator", "{line}\n")
+        wait(1ms * Sim.below(150))
+      }
+    }))
+  })
+}
+
+test "a caller's last words arrive, though its partner writes to it after it has gone" {
+  with_relay(() => {
+    pair_up("kaiyo", "chat")
+    _ = command("cut direct")
+    post("chat oregon", numbered_bytes(5000))
+    wait(50ms)  // So the first of those bytes reach Tokyo while its goodbye is half way across.
+    post("chat tokyo", "goodbye")
+    close("chat tokyo")
+
+    reply = write_bytes_until("chat oregon", "", 2s, _ => false)
+    expect reply.bytes() == "goodbye" and reply.is_closed()
+    wait(1s)
+    expect not command("status").contains("pair")
+  })
+}
+
+test "a caller who stops reading holds up nobody else, and is dropped after a minute" {
+  with_relay(() => {
+    pair_up("kaiyo", "deaf")
+    pair_up("kaiyo", "chat")
+    for _ in 0..3 {
+      post("deaf tokyo", numbered_bytes(40_000))
+      wait(1s)
+    }
+
+    expect crossing_time("chat", 1) <= 45
+    wait(50s)
+    expect command("status").contains("call=deaf")
+    wait(20s)
+    expect not command("status").contains("call=deaf")
+    expect is_closed("deaf tokyo")
+  })
+}
+
+test "a pair is dropped once its bytes have been stranded for 15 minutes, but not for being idle" {
+  with_relay(() => {
+    pair_up("redwood", "idle")
+    pair_up("redwood", "busy")
+    _ = command("cut direct")
+    post("busy tokyo", "hello")
+    wait(14m, jumps: 10)
+    expect not is_closed("busy oregon")
+    wait(2m, jumps: 10)
+    expect is_closed("busy tokyo") and is_closed("busy oregon")
+
+    _ = command("repair direct")
+    expect crossing_time("idle", 1) <= 45
+  })
+}
+
 // ## Starting and stopping
+
+test "the relay doesn't start with tokens that can't work" {
+  members = each("kaiyo:{token("operator")}", "two words:{token("kaiyo")}")
+  settings = ["MEMBERS={members}", "OPERATORS=olga:{token("operator")}"]
+  scenarios.run(main, autostart: false, settings: settings, () => {
+    result = scenarios.run_command("--listen=127.0.0.1:8090 --control=127.0.0.1:9001")
+    expect result.exit_code == 2 and result.stderr.contains("MEMBERS")
+  })
+}
 
 test "a shutdown doesn't wait for operators or callers" {
   with_relay(() => {
