@@ -1,12 +1,24 @@
 #!/usr/bin/env python3
-"""Checks the built relay over real sockets."""
+"""Checks the built relay over real sockets: half-closes, resets, real time and the largest sizes."""
 import os
+import random
+import resource
 import socket
+import struct
 import subprocess
+import time
+from concurrent.futures import ThreadPoolExecutor
 
 CALLER_PORT = int(os.environ["PORT"])
 CONTROL_PORT = CALLER_PORT + 1
 MEMBERS = ["member0", "member1", "member2"]
+PAIRS = 500
+TWO_ROUTES = [
+    "station a",
+    "station b",
+    "segment short a b 2000km 80Mbps member0=3 member1=1",
+    "segment long a b 30000km 40Mbps member0=1",
+]
 
 
 def token(owner):
@@ -31,11 +43,107 @@ class Operator:
         raise AssertionError("the relay hung up")
 
     def load(self, lines):
+        """Drops every caller, and loads this map."""
+        self.command("load\nend")
         return self.command("\n".join(["load", *lines, "end"]))
 
 
-def largest_map(operator):
-    """Loads two chains through 1,000 stations, with 64 owners on each segment."""
+def dial(member, station, call):
+    caller = socket.create_connection(("127.0.0.1", CALLER_PORT), timeout=60)
+    caller.sendall(f"dial {token(member)} {station} {call}\n".encode())
+    return caller
+
+
+def read_line(caller):
+    line = b""
+    while not line.endswith(b"\n") and (byte := caller.recv(1)):
+        line += byte
+    return line.decode()
+
+
+def pair(member, west="a", east="b", call="call"):
+    callers = dial(member, west, call), dial(member, east, call)
+    greetings = [read_line(caller) for caller in callers]
+    assert greetings == [f"paired {east}\n", f"paired {west}\n"], greetings
+    return callers
+
+
+def send_and_close(caller, data):
+    caller.sendall(data)
+    caller.shutdown(socket.SHUT_WR)
+
+
+def read_to_end(caller):
+    return b"".join(iter(lambda: caller.recv(1 << 20), b""))
+
+
+def expect_reset(caller):
+    try:
+        read_to_end(caller)
+    except ConnectionResetError:
+        return
+    raise AssertionError("a broken stream looked complete")
+
+
+def a_reply_follows_a_half_close(operator):
+    operator.load(TWO_ROUTES)
+    operator.command("cut short")
+    west, east = pair("member0")
+    start = time.monotonic()
+    send_and_close(west, b"ping")
+    assert read_to_end(east) == b"ping"
+    send_and_close(east, b"pong")
+    assert read_to_end(west) == b"pong"
+    assert time.monotonic() - start >= 0.3
+
+
+def a_reset_is_passed_on(operator):
+    operator.load(TWO_ROUTES)
+    west, east = pair("member0")
+    west.sendall(b"half a message")
+    assert east.recv(4) == b"half"
+    west.setsockopt(socket.SOL_SOCKET, socket.SO_LINGER, struct.pack("ii", 1, 0))
+    west.close()
+    expect_reset(east)
+
+
+def rates_hold_in_real_time(operator):
+    """Each pair sends two seconds' worth, both ways. The upper bound allows for a busy machine."""
+    operator.load(TWO_ROUTES)
+    streams = []
+    for member, size in [("member0", 15_000_000), ("member1", 5_000_000)]:
+        west, east = pair(member)
+        streams += [(west, east, random.randbytes(size)), (east, west, random.randbytes(size))]
+
+    def receive(caller, data):
+        assert caller.makefile("rb").read(len(data)) == data
+        return time.monotonic() - start
+
+    start = time.monotonic()
+    with ThreadPoolExecutor(8) as pool:
+        times = [pool.submit(receive, receiver, data) for _, receiver, data in streams]
+        for sender, _, data in streams:
+            pool.submit(sender.sendall, data)
+    seconds = [each.result() for each in times]
+    assert all(2.0 <= each < 6.0 for each in seconds), seconds
+    print("  two seconds' worth took", [round(each, 3) for each in seconds])
+
+
+def a_stream_survives_a_flapping_segment(operator):
+    operator.load(TWO_ROUTES)
+    west, east = pair("member0")
+    data = random.randbytes(20_000_000)
+    with ThreadPoolExecutor(2) as pool:
+        pool.submit(send_and_close, west, data)
+        received = pool.submit(read_to_end, east)
+        while not received.done():
+            operator.command(f"{random.choice(['cut', 'repair'])} short")
+            time.sleep(0.03)
+    assert received.result() == data
+
+
+def the_largest_map_carries_the_most_callers(operator):
+    """A double ring of 1,000 stations, with 64 owners on each segment and routes of up to 999 hops."""
     owners = " ".join(f"member{n}={n + 1}" for n in range(64))
     stations = [f"station s{n}" for n in range(1000)]
     segments = [
@@ -44,8 +152,32 @@ def largest_map(operator):
     ]
     assert operator.load(stations + segments) == ["ok stations=1000 segments=2000"]
 
+    pairs = [pair(MEMBERS[n % 2], f"s{n}", f"s{999 - n}", f"call{n}") for n in range(PAIRS)]
+    start = time.monotonic()
+    operator.command("cut c1998")
+    report = operator.command("cut c1999")
+    print(f"  two cuts took {time.monotonic() - start:.2f} s")
+    assert len(report) == PAIRS + 1 and all(" limit=" in line for line in report[:-1])
+
+    for n, (west, east) in enumerate(pairs):
+        send_and_close(west, f"east {n}".encode())
+        send_and_close(east, f"west {n}".encode())
+    for n, (west, east) in enumerate(pairs):
+        assert (read_to_end(west), read_to_end(east)) == (b"west %d" % n, b"east %d" % n)
+
+
+def a_member_has_at_most_500_callers(operator):
+    operator.load(TWO_ROUTES)
+    waiters = [dial("member2", "a", "call") for _ in range(500)]
+    while sum(line.startswith("waiting") for line in operator.command("status")) < len(waiters):
+        time.sleep(0.05)
+    assert read_line(dial("member2", "a", "call")) == "error a member has at most 500 callers\n"
+    pair("member0")
+
 
 def main():
+    _, most_files = resource.getrlimit(resource.RLIMIT_NOFILE)
+    resource.setrlimit(resource.RLIMIT_NOFILE, (most_files, most_files))
     addresses = [f"--listen=127.0.0.1:{CALLER_PORT}", f"--control=127.0.0.1:{CONTROL_PORT}"]
     members = ",".join(f"{member}:{token(member)}" for member in MEMBERS)
     relay = subprocess.Popen(
@@ -56,9 +188,24 @@ def main():
     try:
         for _ in addresses:
             assert relay.stdout.readline().startswith(b"listening")
-        largest_map(Operator())
+        operator = Operator()
+        for check in [
+            the_largest_map_carries_the_most_callers,
+            a_member_has_at_most_500_callers,
+            a_reply_follows_a_half_close,
+            a_reset_is_passed_on,
+            rates_hold_in_real_time,
+            a_stream_survives_a_flapping_segment,
+        ]:
+            start = time.monotonic()
+            check(operator)
+            print(f"{check.__name__}: {time.monotonic() - start:.1f} s")
+
+        callers = pair("member0")
         relay.terminate()
         assert relay.wait(10) == 0
+        for caller in callers:
+            expect_reset(caller)
     finally:
         relay.kill()
 
