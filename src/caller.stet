@@ -12,7 +12,7 @@ import ./session
 pub const options: listener.Options = listener.Options {
   max_connections: 1000,
   files_per_connection: 0,
-  memory_per_connection: 2 * lane.window,
+  memory_per_connection: lane.max_memory,
   shutdown_timeout: 4s,
 }
 

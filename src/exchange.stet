@@ -24,7 +24,7 @@ pub type Stream = open | whole | broken
 data Caller { dial: Dial, socket: net.ConnId, partner: Partner? = none, incoming: Stream = :open }
 
 pub type Exchange {
-  pub readonly traffic: Traffic,
+  pub readonly traffic: Frozen<Traffic>,  // Frozen, so that only a change to it copies the pairs.
   callers: Table<CallerId, Caller> = Table(),
   callers_so_far: Int = 0,
   pairs_so_far: Int = 0,
@@ -37,7 +37,7 @@ pub TooManyCallers is Shown {
 }
 
 pub fn new() -> SharedState<Exchange> {
-  shared_state.new(Exchange { traffic: Traffic.new() }, Exchange.visit_tables)
+  shared_state.new(Exchange { traffic: Frozen.of(Traffic.new()) }, Exchange.visit_tables)
 }
 
 fn Exchange.visit_tables(edit self, edit visitor: Visitor) { @callers.visit(edit visitor) }
@@ -46,7 +46,7 @@ fn Exchange.visit_tables(edit self, edit visitor: Visitor) { @callers.visit(edit
 
 // Callers at a station that the new map lacks are dropped, and so are their partners.
 pub fn Exchange.load(edit self, edit tx: Tx, map: CableMap) {
-  @traffic.load(map)
+  @traffic.edit_value(traffic => traffic.load(map))
   for id in @callers.keys_where((_, caller) => not map.stations.has(caller.dial.station)) {
     @leave(edit tx, id)
   }
@@ -55,7 +55,7 @@ pub fn Exchange.load(edit self, edit tx: Tx, map: CableMap) {
 }
 
 pub fn Exchange.set_cut(edit self, edit tx: Tx, segment: Name, is_cut: Bool) {
-  @traffic.set_cut(segment, is_cut)
+  @traffic.edit_value(traffic => traffic.set_cut(segment, is_cut))
   tx.wake_all(changed)
 }
 
@@ -96,7 +96,8 @@ fn Exchange.pair_up(edit self, edit tx: Tx, first: CallerId, second: CallerId) {
 
   Dial { member, call, station: from } = @callers.at(first).dial
   to = @callers.at(second).dial.station
-  @traffic.add_pair(Pair { id: @pairs_so_far, member, call, from, to })
+  pair = Pair { id: @pairs_so_far, member, call, from, to }
+  @traffic.edit_value(traffic => traffic.add_pair(pair))
   tx.wake_all(changed)
 }
 
@@ -113,7 +114,7 @@ pub fn Exchange.leave(edit self, edit tx: Tx, id: CallerId) {
   caller = @callers.get(id) else return
   if caller.partner is some(partner) {
     @end_stream(edit tx, partner.id, :broken)
-    @traffic.remove_pair(partner.pair_id)
+    @traffic.edit_value(traffic => traffic.remove_pair(partner.pair_id))
   }
 
   @callers.remove(id)

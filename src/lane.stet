@@ -14,7 +14,8 @@ const queue_time = 50ms
 const min_queue_size = 1500
 
 // The most that a lane holds, queued and in flight. Like TCP's window, it limits a long fast route.
-pub const window = 4 << 20
+const window = 4 << 20
+pub const max_memory = window * 5 / 4  // The buffer also has some bytes that were delivered.
 const packet_overhead = 32  // Counting this keeps a stream of tiny packets from using more memory.
 
 // Work is a rate in bits a second, times a time in microseconds.
