@@ -1,5 +1,6 @@
 #!/usr/bin/env python3
 """Checks the built relay over real sockets: half-closes, resets, real time and the largest sizes."""
+import contextlib
 import os
 import random
 import resource
@@ -77,6 +78,11 @@ def read_to_end(caller):
     return b"".join(iter(lambda: caller.recv(1 << 20), b""))
 
 
+def reset(caller):
+    caller.setsockopt(socket.SOL_SOCKET, socket.SO_LINGER, struct.pack("ii", 1, 0))
+    caller.close()
+
+
 def expect_reset(caller):
     try:
         read_to_end(caller)
@@ -102,9 +108,32 @@ def a_reset_is_passed_on(operator):
     west, east = pair("member0")
     west.sendall(b"half a message")
     assert east.recv(4) == b"half"
-    west.setsockopt(socket.SOL_SOCKET, socket.SO_LINGER, struct.pack("ii", 1, 0))
-    west.close()
+    reset(west)
     expect_reset(east)
+
+
+def a_reset_behind_a_backlog_is_passed_on(operator):
+    operator.load(TWO_ROUTES)
+    west, east = pair("member1")
+    operator.command("cut short")
+    west.settimeout(0.5)
+    with contextlib.suppress(TimeoutError):
+        west.sendall(bytes(50_000_000))
+    reset(west)
+    time.sleep(0.2)
+    operator.command("repair short")
+    expect_reset(east)
+
+
+def a_late_reader_gets_everything(operator):
+    """The relay is done with both callers while most of the bytes are still in its kernel's buffer."""
+    operator.load(TWO_ROUTES)
+    west, east = pair("member0")
+    data = random.randbytes(1_000_000)
+    send_and_close(east, b"")
+    send_and_close(west, data)
+    time.sleep(5)
+    assert read_to_end(east) == data
 
 
 def rates_hold_in_real_time(operator):
@@ -147,15 +176,15 @@ def the_largest_map_carries_the_most_callers(operator):
     owners = " ".join(f"member{n}={n + 1}" for n in range(64))
     stations = [f"station s{n}" for n in range(1000)]
     segments = [
-        f"segment c{n} s{n // 2} s{(n // 2 + 1) % 1000} {1 + n % 2}km {1000 + n}Mbps {owners}"
+        f"segment {n:064} s{n // 2} s{(n // 2 + 1) % 1000} {1 + n % 2}km {1000 + n}Mbps {owners}"
         for n in range(2000)
     ]
     assert operator.load(stations + segments) == ["ok stations=1000 segments=2000"]
 
     pairs = [pair(MEMBERS[n % 2], f"s{n}", f"s{999 - n}", f"call{n}") for n in range(PAIRS)]
     start = time.monotonic()
-    operator.command("cut c1998")
-    report = operator.command("cut c1999")
+    operator.command(f"cut {1998:064}")
+    report = operator.command(f"cut {1999:064}")
     print(f"  two cuts took {time.monotonic() - start:.2f} s")
     assert len(report) == PAIRS + 1 and all(" limit=" in line for line in report[:-1])
 
@@ -169,7 +198,9 @@ def the_largest_map_carries_the_most_callers(operator):
 def a_member_has_at_most_500_callers(operator):
     operator.load(TWO_ROUTES)
     waiters = [dial("member2", "a", "call") for _ in range(500)]
+    deadline = time.monotonic() + 60
     while sum(line.startswith("waiting") for line in operator.command("status")) < len(waiters):
+        assert time.monotonic() < deadline, "some callers weren't let in"
         time.sleep(0.05)
     assert read_line(dial("member2", "a", "call")) == "error a member has at most 500 callers\n"
     pair("member0")
@@ -194,6 +225,8 @@ def main():
             a_member_has_at_most_500_callers,
             a_reply_follows_a_half_close,
             a_reset_is_passed_on,
+            a_late_reader_gets_everything,
+            a_reset_behind_a_backlog_is_passed_on,
             rates_hold_in_real_time,
             a_stream_survives_a_flapping_segment,
         ]:
