@@ -24,3 +24,31 @@
 6. My pair always gets at least its part, by my shares, of the segment where that part is smallest,
    however many pairs other members open.
 7. Only an operator changes the map, and only a caller of my own member is paired with me.
+
+## Other rules
+- A caller who closes its sending side before it's paired has hung up. Bytes that it sends while it
+  waits are kept for its partner.
+- Once a caller is paired, its close crosses the cable after its last byte, and the other direction
+  stays open. The pair keeps its rate until both directions have ended.
+- A stream that ends any other way ends in a reset, so that it can't look complete. That includes a
+  shutdown of the relay.
+- If a caller's connection breaks, the bytes that the relay was already carrying for it go on to the
+  partner before the reset.
+- A pair is reset if a caller reads nothing for 60 s while bytes wait for it, or if the pair has had
+  something to send and no route for 15 minutes. A pair that's only idle is never dropped.
+- Rates are whole bits a second. On an absurdly crowded segment one may be 0, and that pair waits as
+  a stranded one does.
+- Bytes cross in packets of up to 10 ms at the pair's rate. At most 4 MiB is on its way in each
+  direction, so a route of 9,000 km carries about 700 Mbps for one pair, whatever its rate.
+- `from` in a report is the station of the caller who dialed first.
+- A new map starts with nothing cut. Callers at a station that it lacks are dropped with their
+  partners, and all other pairs are rerouted.
+- Cutting a segment that's cut, or repairing one that isn't, is no error.
+- A map may give shares to members who have no token. In a map or a command, `#` starts a comment.
+- A name is 1 to 64 letters, digits, hyphens, underscores or dots, and its case matters.
+- A map has at most 1,000 stations and 2,000 segments. A segment has 1 to 40,000 km, 1 kbps to
+  1,000 Tbps, and 1 to 64 owners with shares of 1 to 1,000,000.
+- There are at most 32 operators and 1,000 callers, and 500 callers for one member. With under 10 GiB
+  of memory, fewer callers are let in.
+- A first line has at most 512 bytes, and an operator's later lines 8,192.
+- The relay doesn't start if a member and an operator have the same token.
