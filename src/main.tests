@@ -6,6 +6,7 @@ import server/scenarios {
   checkpoint, close, connect_to, send_sigterm, wait, write_bytes, write_bytes_until,
 }
 import ./map_text
+import ./samples { pacific_file }
 
 with scenarios
 
@@ -109,6 +110,31 @@ test "each cut and repair reports every pair's route, rate and limit" {
       "{voice} route=west delay=60ms rate=400kbps limit=west",
       "ok",
     ]
+  })
+}
+
+fn limits_in(reply: Str) -> List<Text> {
+  reply.words().filter_map(word => Text(try word.strip_prefix("limit=")))
+}
+
+test "every kind of report names the segment that stopped each pair" {
+  with_relay(() => {
+    map = pacific_file.utf8_lossy()
+    _ = command("load\n{map}end")
+    pair_up("moana", "one", from: "oregon", to: "tokyo")
+    pair_up("moana", "two", from: "oregon", to: "sydney")
+    pair_up("redwood", "three", from: "oregon", to: "tokyo")
+
+    limits: List<Text> = ["aloha", "southern", "southern"]
+    expect limits_in(command("cut northern")) == limits
+    status = command("status")
+    expect limits_in(status) == limits
+    expect status.contains("segment southern capacity=30Mbps assigned=30Mbps\n")
+
+    _ = command("cut coral")
+    expect limits_in(command("repair coral")) == limits
+    without_northern = map.replace("segment northern", "# segment northern")
+    expect limits_in(command("load\n{without_northern}end")) == limits
   })
 }
 

@@ -41,3 +41,11 @@ pub fn written_map(segments: [Str]) -> CableMap {
 
   map
 }
+
+pub const pacific_file: [u8] = embed "../maps/pacific.map"
+
+pub fn pacific_map() -> CableMap {
+  var map = CableMap.new()
+  for line in pacific_file.split('\n') { map_text.add_line(edit map, map_text.words_of(line)) }
+  map
+}

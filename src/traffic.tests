@@ -1,4 +1,4 @@
-import ./samples { Member, SampleSegment, Station, sample_map, written_map }
+import ./samples { Member, SampleSegment, Station, pacific_map, sample_map, written_map }
 
 fn summary(traffic: Traffic) -> List<(List<Size>, Size, Size?)> {
   traffic.pairs.map(pair => (pair.route.keys(), pair.rate, pair.limit))
@@ -50,4 +50,81 @@ test "routes and rates depend on how things stand, and not on how they came to" 
     for pair in pairs { fresh.add_pair(pair) }
     expect summary(traffic) == summary(fresh)
   }
+}
+
+// ## Which segment is named as the limit
+
+// Each call is a member and its two stations.
+fn with_pairs(map: CableMap, calls: [(Str, Str, Str)]) -> Traffic {
+  var traffic = Traffic.new()
+  traffic.load(map)
+  for id, (member, from, to) in calls { traffic.add_pair(Pair { id, member, call: "x", from, to }) }
+  traffic
+}
+
+fn Traffic.limits(self) -> List<Text> {
+  @pairs.map(pair => Text(@map.segments[pair.limit else panic("stranded")].name))
+}
+
+fn Traffic.rates(self) -> List<Size> { @pairs.map(pair => pair.rate) }
+
+fn is_about(rate: Size, expected: Int) -> Bool { (rate - expected).abs() <= 2 }
+
+test "pairs that stop at southern don't blame aloha, whichever was made first" {
+  var calls: List<(Str, Str, Str)> = [
+    ("moana", "oregon", "tokyo"),
+    ("moana", "oregon", "sydney"),
+    ("redwood", "oregon", "tokyo"),
+  ]
+  is_reversed = each(false, true)
+  if is_reversed { calls.reverse() }
+  var traffic = with_pairs(pacific_map(), calls)
+  traffic.set_cut("northern", true)
+
+  var limits = traffic.limits(), rates = traffic.rates()
+  if is_reversed {
+    limits.reverse()
+    rates.reverse()
+  }
+
+  expect limits == ["aloha", "southern", "southern"]
+  expect rates[0] == 30_000_000 and rates[1] + rates[2] == 30_000_000
+  expect is_about(rates[1], 20_869_565) and is_about(rates[2], 9_130_435)
+}
+
+test "pairs that stop at central don't blame mariana" {
+  calls = [("redwood", "tokyo", "guam"), ("moana", "tokyo", "hawaii"), ("kaiyo", "tokyo", "hawaii")]
+  var traffic = with_pairs(pacific_map(), calls)
+  traffic.set_cut("northern", true)
+
+  rates = traffic.rates()
+  expect traffic.limits() == ["mariana", "central", "central"]
+  expect rates[0] == 40_000_000 and rates[1] + rates[2] == 40_000_000
+  expect is_about(rates[1], 28_235_294) and is_about(rates[2], 11_764_706)
+}
+
+// One pair crosses only the wide segment, and three cross both.
+fn wide_and_narrow(wide: Str, narrow: Str) -> Traffic {
+  map = written_map(["wide a b 100km {wide} kaiyo=1", "narrow b c 100km {narrow} kaiyo=1"])
+  with_pairs(map, ["b", "c", "c", "c"].map(to => ("kaiyo", "a", to)))
+}
+
+test "a segment that doesn't divide evenly is still the limit, at any scale" {
+  (wide, narrow, half) = each(
+    ("20Mbps", "10Mbps", 10_000_000),
+    ("2kbps", "1kbps", 1000),
+    ("1000Tbps", "500Tbps", 500_000_000_000_000),
+  )
+  traffic = wide_and_narrow(wide, narrow)
+
+  rates = traffic.rates()
+  expect traffic.limits() == ["wide", "narrow", "narrow", "narrow"]
+  expect rates[0] == half and rates[1..].sum() == half
+  expect rates[1..].all(rate => is_about(rate, half / 3))
+}
+
+test "the wider segment is the limit when it fills first" {
+  traffic = wide_and_narrow("12Mbps", "10Mbps")
+  expect traffic.limits() == ["wide", "wide", "wide", "wide"]
+  expect traffic.rates() == [3_000_000, 3_000_000, 3_000_000, 3_000_000]
 }
