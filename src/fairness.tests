@@ -1,5 +1,5 @@
-import ./cable_map { Segment }
-import ./samples { Member, SampleSegment, sample_map, written_map }
+import ./exact_rule { promised }
+import ./samples { SampleSegment, Wish, sample_map, sample_pairs, written_map }
 
 fn demand(member: Name, route: [Size]) -> Demand {
   Demand { member, route: Frozen.of(Set.of(route)) }
@@ -47,39 +47,17 @@ test "the largest and the smallest capacities and shares work" {
   expect rates_of(map, [demand("red", [1]), demand("blue", [1])]) == [0, 999]
 }
 
-// The least that the README promises a pair, worked out without the code's tables.
-fn promised(map: CableMap, demands: [Demand], own: Demand) -> Int {
-  amounts = own.route.map(position => {
-    Segment { capacity, shares, .. } = map.segments[position]
-    shares_in_use = shares.filter((member, _) => {
-      demands.any(other => other.member == member and other.route.has(position))
-    })
-
-    owned =
-      capacity * (shares.get(own.member) else panic("no share")) / shares_in_use.values().sum()
-    owned / demands.count(other => other.member == own.member and other.route.has(position))
-  })
-
-  amounts.min() else 0
-}
-
 // This is the textbook test of max-min fairness: a pair could only gain at the cost of one that has
 // grown no more than it has. Each rate may be rounded down by less than 1.
 test "a pair gets its guarantee, and nobody at its bottleneck has grown more" (
   segments: [SampleSegment; 6],
-  wishes: [(Member, [Bool; 6]); 8],
+  wishes: [Wish; 8],
 ) {
   map = sample_map(segments)
-  demands = wishes.map(((member, crosses)) => {
-    positions = List.filled_by(map.segments.size, position => Size(position))
-    demand(
-      member.name,
-      positions.filter(at => crosses[at] and map.segments[at].shares.has(member.name)),
-    )
-  })
-
+  pairs = sample_pairs(map, wishes)
+  demands = pairs.map(pair => Demand { member: pair.member, route: pair.route })
   fair = fair_rates(map, demands)
-  floors = demands.map(own => promised(map, demands, own))
+  floors = pairs.map(own => promised(map, pairs, own))
   for i, own in demands {
     expect fair[i].rate >= floors[i]
     expect (fair[i].bottleneck is none) == own.route.is_empty()

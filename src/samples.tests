@@ -1,6 +1,7 @@
 // Small maps for tests. With few stations and members, generated segments often meet.
-import ./cable_map { CableMap, Capacity, Segment }
+import ./cable_map { CableMap, Capacity, Name, Segment }
 import ./map_text
+import ./sharing { Pair }
 
 pub type Station = a | b | c | d | e
 pub type Member = red | green | blue
@@ -30,6 +31,22 @@ pub fn sample_map(segments: [SampleSegment]) -> CableMap {
   }
 
   map
+}
+
+pub fn pair_over(member: Name, route: [Size]) -> Pair {
+  Pair { id: 1, member, call: "call", from: "a", to: "b", route: Frozen.of(Set.of(route)) }
+}
+
+// A pair's member, and the segments that it would cross. They needn't join up.
+pub type Wish = (Member, [Bool; 6])
+
+// Each pair crosses those of its segments in which its member holds a share.
+pub fn sample_pairs(map: CableMap, wishes: [Wish]) -> List<Pair> {
+  positions = List.filled_by(map.segments.size, position => Size(position))
+  wishes.map(((member, crosses)) => {
+    route = positions.filter(at => crosses[at] and map.segments[at].shares.has(member.name))
+    pair_over(member.name, route)
+  })
 }
 
 // Returns the stations a to e, joined by these segments, each written as in `ab a b 1km 1kbps x=1`.

@@ -1,10 +1,8 @@
-import ./samples { written_map }
+import ./exact_rule { expect_rule_followed }
+import ./samples { SampleSegment, Wish, pair_over, sample_map, sample_pairs, written_map }
 
 fn shared_out(map: CableMap, routes: [(Name, List<Size>)]) -> List<(Size, Size?)> {
-  var pairs = routes.map(((member, route)) => {
-    Pair { id: 1, member, call: "call", from: "a", to: "b", route: Frozen.of(Set.of(route)) }
-  })
-
+  var pairs = routes.map(((member, route)) => pair_over(member, route))
   share(map, edit pairs)
   pairs.map(pair => (pair.rate, pair.limit))
 }
@@ -19,4 +17,14 @@ test "the limit is where the pair was held back, and not a segment that others f
   map = written_map(["ab a b 1km 100kbps red=9 blue=1", "bc b c 1km 10kbps red=1"])
   expect shared_out(map, [("blue", [0]), ("red", [0, 1]), ("red", [])])
     == [(90_000, 0), (10_000, 1), (0, none)]
+}
+
+test "on any map, each pair's rate and limit are the rule's" (
+  segments: [SampleSegment; 6],
+  wishes: [Wish; 8],
+) {
+  map = sample_map(segments)
+  var pairs = sample_pairs(map, wishes)
+  share(map, edit pairs)
+  expect_rule_followed(map, pairs)
 }

@@ -1,3 +1,5 @@
+import random
+import ./exact_rule { expect_rule_followed }
 import ./samples { Member, SampleSegment, Station, pacific_map, sample_map, written_map }
 
 fn summary(traffic: Traffic) -> List<(List<Size>, Size, Size?)> {
@@ -127,4 +129,25 @@ test "the wider segment is the limit when it fills first" {
   traffic = wide_and_narrow("12Mbps", "10Mbps")
   expect traffic.limits() == ["wide", "wide", "wide", "wide"]
   expect traffic.rates() == [3_000_000, 3_000_000, 3_000_000, 3_000_000]
+}
+
+test "on the Pacific map, each pair's rate and limit are the rule's after any cut" (seed: Int) {
+  var rng = random.new(seed)
+  map = pacific_map()
+  stations = map.stations.keys()
+  var calls = List<(Str, Str, Str)>()
+  for _ in 0..3 + rng.below(10) {
+    from = rng.below(stations.size)
+    to = (from + 1 + rng.below(stations.size - 1)) % stations.size
+    calls.push((["kaiyo", "redwood", "moana"][rng.below(3)], stations[from], stations[to]))
+  }
+
+  var traffic = with_pairs(map, calls)
+  for segment in map.segments {
+    traffic.set_cut(segment.name, true)
+    expect_rule_followed(traffic.map, traffic.pairs)
+    traffic.set_cut(segment.name, false)
+  }
+
+  expect_rule_followed(traffic.map, traffic.pairs)
 }
