@@ -16,14 +16,16 @@
 ## Rules that must always hold
 1. The rates of the pairs on a segment never add up to more than its capacity.
 2. My traffic is routed only over segments where I hold a share, and never over one that's cut.
-3. Capacity is left spare only if nobody can use it: each pair with a route is told of a segment on
-   that route which is full.
+3. Capacity is left spare only if nobody can use it: each pair with a route has as its limit a
+   segment on that route whose rates add up to exactly its capacity.
 4. My bytes arrive once each and in the order that I sent them, even when my route gets shorter.
 5. My pair takes the shortest surviving route that I may use, and its bytes travel no faster than
    that route's delay and the pair's rate allow.
 6. My pair always gets at least its part, by my shares, of the segment where that part is smallest,
    however many pairs other members open.
 7. Only an operator changes the map, and only a caller of my own member is paired with me.
+8. My pair's limit is the segment that held it back, and never one that other pairs filled
+   afterwards.
 
 ## Other rules
 - A caller who closes its sending side before it's paired has hung up. Bytes that it sends while it

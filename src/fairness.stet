@@ -8,57 +8,52 @@ import ./routing { Route }
 
 pub data Demand { member: Name, route: Frozen<Route> }
 
-// The rate is rounded down. The bottleneck is where it stopped growing, and is none with no route.
-pub data FairRate { rate: Size, bottleneck: Size? = none }
-
-// What is left of a segment, and the total weight of the pairs on it that are still growing.
-data Pool { spare: Size, weight: Size = 0 }
-
-pub fn fair_rates(map: CableMap, demands: [Demand]) -> List<FairRate> {
-  claim result.size == demands.size
-
-  floors = guarantees(map, demands)
-  weights = floors.map(floor => max(floor, 1))  // A guarantee that rounds down to 0 may still grow.
-  var pools = map.segments.map(segment => Pool { spare: segment.capacity })
-  for i, demand in demands {
-    for segment in demand.route {
-      pools[segment].spare -= floors[i]
-      pools[segment].weight += weights[i]
-    }
-  }
-
-  var rates = List.filled_by(demands.size, i => FairRate { rate: floors[i] })
-  while next_to_fill(pools) is some(bottleneck) {
-    Pool { spare, weight } = pools[bottleneck]
-    for i, demand in demands {
-      if rates[i].bottleneck is not none or not demand.route.has(bottleneck) { continue }
-      growth = spare.mul_div(weights[i], weight, :floor) else panic("a part exceeds the whole")
-      rates[i] = FairRate { rate: floors[i] + growth, bottleneck }
-      for segment in demand.route {
-        pools[segment].spare -= growth
-        pools[segment].weight -= weights[i]
-      }
-    }
-  }
-
-  rates
+// The pairs that are still growing. A pair is known by its position among the demands.
+pub type Growth {
+  pub readonly guarantees: List<Size>,
+  weights: List<Size>,  // The total weight of those pairs on each segment.
 }
 
+pub fn Growth.new(map: CableMap, demands: [Demand]) -> Growth {
+  var growth = Growth {
+    guarantees: guarantees(map, demands),
+    weights: List.filled(map.segments.size, 0),
+  }
+
+  for pair, demand in demands {
+    for segment in demand.route { growth.weights[segment] += growth.weight_of(pair) }
+  }
+
+  growth
+}
+
+// A guarantee that rounds down to 0 may still grow.
+fn Growth.weight_of(self, pair: Size) -> Size { max(@guarantees[pair], 1) }
+
 // Returns the segment with the least to spare for each unit of weight, of those with a growing
-// pair.
-fn next_to_fill(pools: [Pool]) -> Size? {
+// pair. `spare` is what's left of each segment, with the growing pairs at just their guarantees.
+pub fn Growth.next_to_fill(self, spare: [Size]) -> Size? {
   var tightest: Size? = none
-  for segment, pool in pools {
-    if pool.weight == 0 { continue }
-    if tightest is some(other) and not pool.is_tighter_than(pools[other]) { continue }
+  for segment, weight in @weights {
+    if weight == 0 { continue }
+    if tightest is some(other)
+        and i128(spare[segment]) * @weights[other] >= i128(spare[other]) * weight {
+      continue
+    }
+
     tightest = segment
   }
 
   tightest
 }
 
-fn Pool.is_tighter_than(self, other: Pool) -> Bool {
-  i128(@spare) * other.weight < i128(other.spare) * @weight
+// A growing pair's part of what a segment on its route has to spare, rounded down.
+pub fn Growth.part(self, pair: Size, segment: Size, spare: Size) -> Size {
+  spare.mul_div(@weight_of(pair), @weights[segment], :floor) else panic("a part exceeds the whole")
+}
+
+pub fn Growth.stop(edit self, pair: Size, route: Route) {
+  for segment in route { @weights[segment] -= @weight_of(pair) }
 }
 
 // A segment is split among the members who have pairs on it, by their shares, and each member's

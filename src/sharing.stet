@@ -1,7 +1,7 @@
 // Hands out the segments' capacity. The fairness module proposes the rates, but whatever it says,
 // this one never gives out more than a segment has, and leaves nothing that a pair could use.
 import ./cable_map { CableMap, Name }
-import ./fairness { Demand }
+import ./fairness { Demand, Growth }
 import ./routing { Route }
 
 // Two callers of one member, who dialed the same call at different stations.
@@ -14,7 +14,7 @@ pub data Pair {
   route: Frozen<Route> = Frozen.of(Set()),
   delay: Duration = 0s,
   rate: Size = 0,       // Bits a second, in each direction.
-  limit: Size? = none,  // The segment that keeps the rate from being higher.
+  limit: Size? = none,  // The segment that stopped the rate's growth.
 }
 
 pub spec fn load(pairs: [Pair], segment: Size) -> Int {
@@ -55,29 +55,81 @@ pub fn share(map: CableMap, edit pairs: List<Pair>) {
   claim wastes_nothing(map, pairs)
   claim has_same_routes(old pairs, pairs)
 
-  fair =
-    fairness.fair_rates(map, pairs.map(pair => Demand { member: pair.member, route: pair.route }))
-  for edit pair in pairs { pair.rate = 0 }
+  var growth = Growth(map, pairs.map(pair => Demand { member: pair.member, route: pair.route }))
+  for edit pair in pairs {
+    pair.rate = 0
+    pair.limit = none
+  }
+
   var spare = map.segments.map(segment => Size(segment.capacity))
   for i in 0..pairs.size {
     invariant is_balanced(map, pairs, spare), has_same_routes(old pairs, pairs)
+    invariant has_full_limits(pairs, spare)
 
-    raise(edit pairs[i], edit spare, fair[i].rate)
+    raise(edit pairs[i], edit spare, growth.guarantees[i])
   }
 
-  // The fair rates were rounded down. This spreads what that left over, a bit a second to each.
-  for i in 0..pairs.size {
+  while pairs.any(pair => pair.is_growing()) {
     invariant is_balanced(map, pairs, spare), has_same_routes(old pairs, pairs)
+    invariant has_full_limits(pairs, spare)
 
-    raise(edit pairs[i], edit spare, 1)
+    bottleneck = growth.next_to_fill(spare) else panic("a growing pair is on some segment")
+    stop_at(map, edit pairs, edit spare, edit growth, bottleneck)
+  }
+}
+
+fn Pair.is_growing(self) -> Bool { @limit is none and not @route.is_empty() }
+
+// Shares out what's left of the bottleneck, and stops the pairs that were growing on it. What
+// rounding leaves over has to be handed out here too, before any pair that stops later can take
+// the room that it needs on other segments. Otherwise the bottleneck might never be full.
+fn stop_at(
+  map: CableMap,
+  edit pairs: List<Pair>,
+  edit spare: List<Size>,
+  edit growth: Growth,
+  bottleneck: Size,
+) {
+  proved require is_balanced(map, pairs, spare), has_full_limits(pairs, spare)
+  claim is_balanced(map, pairs, spare), has_same_routes(old pairs, pairs)
+
+  // A limit is already full when it's named, so it's never a segment that fills afterwards.
+  claim has_full_limits(pairs, spare)
+  claim keeps_stopped_pairs(old pairs, pairs)
+
+  stopping = List
+    .filled_by(pairs.size, i => Size(i))
+    .filter(i => pairs[i].is_growing() and pairs[i].route.has(bottleneck))
+  room = spare[bottleneck]
+  for i in stopping {
+    raise(edit pairs[i], edit spare, growth.part(i, bottleneck, room))
   }
 
-  for i in 0..pairs.size {
-    invariant is_balanced(map, pairs, spare), has_same_routes(old pairs, pairs)
-    invariant every j in 0..i { is_held_back(pairs[j], spare) }
-
-    fill(edit pairs[i], edit spare, fair[i].bottleneck)
+  // The parts were rounded down. This spreads what that left over, a bit a second to each.
+  for i in stopping {
+    if spare[bottleneck] > 0 { raise(edit pairs[i], edit spare, 1) }
   }
+
+  // Another segment that fills at about the same moment may have left some pairs no room for that
+  // bit. If none of them can use what remains, each keeps the full segment that it met as its
+  // limit.
+  for i in stopping {
+    if spare[bottleneck] > 0 { fill(edit pairs[i], edit spare) }
+  }
+
+  for i in stopping {
+    if spare[bottleneck] == 0 { pairs[i].limit = bottleneck }
+    growth.stop(i, pairs[i].route)
+  }
+}
+
+spec fn has_full_limits(pairs: [Pair], spare: [Size]) -> Bool {
+  every pair in pairs { pair.limit is none or is_held_back(pair, spare) }
+}
+
+spec fn keeps_stopped_pairs(before: [Pair], after: [Pair]) -> Bool {
+  before.size == after.size
+    and every i in 0..before.size { before[i].limit is none or identical(after[i], before[i]) }
 }
 
 spec fn is_held_back(pair: Pair, spare: [Size]) -> Bool {
@@ -107,17 +159,13 @@ fn raise(edit pair: Pair, edit spare: List<Size>, wanted: Size) {
   }
 }
 
-// Gives the pair all the room on its route, and names its limit. Several segments may be full by
-// then, and the one that fairness held it back at is the one to name.
-fn fill(edit pair: Pair, edit spare: List<Size>, bottleneck: Size?) {
+// Gives the pair all the room on its route, and names a full segment as its limit.
+fn fill(edit pair: Pair, edit spare: List<Size>) {
   claim is_paid_for(old pair, pair, old spare, spare)
   claim is_held_back(pair, spare)
 
   pair.limit = tightest(pair.route, spare)
   if pair.limit is some(segment) { grant(edit pair, edit spare, spare[segment]) }
-  if bottleneck is some(segment) and pair.route.has(segment) and spare[segment] == 0 {
-    pair.limit = segment
-  }
 }
 
 fn tightest(route: Route, spare: [Size]) -> Size? {

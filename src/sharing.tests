@@ -19,6 +19,16 @@ test "the limit is where the pair was held back, and not a segment that others f
     == [(90_000, 0), (10_000, 1), (0, none)]
 }
 
+test "of segments that fill together, the one that's named is exactly full" {
+  map = sample_map([2002, 1001, 1001, 1001].map(capacity => {
+    SampleSegment { from: :a, to: :b, length: 1, capacity, shares: [(:red, 1)] }
+  }))
+
+  // Each exact rate is 500.5. Once the first is rounded up, nobody can use segment 0's last bit.
+  expect shared_out(map, [("red", [0, 1, 2, 3]), ("red", [0, 1]), ("red", [0, 2]), ("red", [0, 3])])
+    == [(501, 1), (500, 1), (500, 2), (500, 3)]
+}
+
 test "on any map, each pair's rate and limit are the rule's" (
   segments: [SampleSegment; 6],
   wishes: [Wish; 8],
