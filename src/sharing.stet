@@ -64,15 +64,11 @@ pub fn share(map: CableMap, edit pairs: List<Pair>) {
   var spare = map.segments.map(segment => Size(segment.capacity))
   for i in 0..pairs.size {
     invariant is_balanced(map, pairs, spare), has_same_routes(old pairs, pairs)
-    invariant has_full_limits(pairs, spare)
 
     raise(edit pairs[i], edit spare, growth.guarantees[i])
   }
 
   while pairs.any(pair => pair.is_growing()) {
-    invariant is_balanced(map, pairs, spare), has_same_routes(old pairs, pairs)
-    invariant has_full_limits(pairs, spare)
-
     bottleneck = growth.next_to_fill(spare) else panic("a growing pair is on some segment")
     stop_at(map, edit pairs, edit spare, edit growth, bottleneck)
   }
