@@ -1,18 +1,5 @@
 # Notes
 
-## Open questions
-- **What does a share buy?** The spec says that rates are fair, and that segments have ownership
-  shares, but not how the two meet. Here a share is both a right of way and a weight: members
-  who crowd a segment split it by their shares, however many pairs each opens. A pair has one
-  weight for its whole route, taken from the segment where its part is smallest. So a pair that is
-  a minor owner on one busy segment counts as a minor one on the others too.
-- **Can an idle pair "use" capacity?** Here it can. Rates depend on who is paired, and not on who
-  is sending, so a quiet pair keeps its rate.
-- **What becomes of bytes that are on a segment when it's cut?** Here they still arrive, on their
-  old schedule. A real network would lose them and send them again, which takes a little longer.
-- **May callers of two members be paired?** Here they may not, since it wouldn't be clear whose
-  shares the pair uses.
-
 ## Rules that must always hold
 1. The rates of the pairs on a segment never add up to more than its capacity.
 2. My traffic is routed only over segments where I hold a share, and never over one that's cut.
@@ -28,6 +15,11 @@
    afterwards.
 
 ## Other rules
+- A share is both a right of way and a weight. A pair has one weight for its whole route, taken from
+  the segment where its part is smallest. So a pair that is a minor owner on one busy segment counts
+  as a minor one on the others too.
+- An idle pair keeps its rate. Rates depend on who is paired, and not on who is sending.
+- Bytes that are already on a segment when it's cut still arrive, on their old schedule.
 - A caller who closes its sending side before it's paired has hung up. Bytes that it sends while it
   waits are kept for its partner.
 - Once a caller is paired, its close crosses the cable after its last byte, and the other direction
