@@ -1,5 +1,11 @@
 # Notes
 
+## Open questions
+- **Should a weight keep its fraction of a bit?** Here a pair's weight is its guarantee rounded down
+  to whole bits a second, and at least 1. So two pairs that are guaranteed 0.99 and 1.99 bps grow
+  alike, where exact weights would give one twice as much, and could stop it at another segment. It
+  matters only with very small guarantees. Exact weights would move those rates by more than rounding.
+
 ## Rules that must always hold
 1. The rates of the pairs on a segment never add up to more than its capacity.
 2. My traffic is routed only over segments where I hold a share, and never over one that's cut.

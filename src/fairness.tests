@@ -46,6 +46,12 @@ test "the largest and the smallest capacities and shares work" {
   expect rates_of(map, [pair_over("red", [1]), pair_over("blue", [1])]) == [1, 999]
 }
 
+test "a weight is the guarantee in whole bits a second, and at least 1" {
+  map = written_map(["ab a b 1km 1Mbps red=1 blue=2 green=1000000", "bc b c 1km 1kbps green=1"])
+  pairs = [pair_over("red", [0]), pair_over("blue", [0]), pair_over("green", [0, 1])]
+  expect rates_of(map, pairs) == [499_500, 499_500, 1000]
+}
+
 // This is the textbook test of max-min fairness: a pair could only gain at the cost of one that has
 // grown no more than it has. Rounding may move a rate by a bit a second for each pair on a segment.
 test "a pair gets its guarantee, and nobody at its limit has grown more" (
