@@ -316,6 +316,11 @@ test "bytes suffer the delay and the crowding of the current route" {
   })
 }
 
+// A simulation's runs share a budget of steps, and a scene spends many on bytes that aren't text.
+// These take 600 ms by way of Hawaii, so they still outlast the cuts and repairs below.
+const letter_streams: List<List<u8>> =
+  List.filled_by(3, seed => numbered_bytes(3000, seed).map(byte => 'a' + byte % 26))
+
 test "streams stay whole while an operator cuts and repairs under them" {
   with_relay(() => {
     calls = ["one", "two", "three"]
@@ -323,7 +328,7 @@ test "streams stay whole while an operator cuts and repairs under them" {
 
     simulate(only: [], () => tasks.each_index(4, i => {
       if i < calls.size {
-        bytes = numbered_bytes(8000, seed: i)
+        bytes = letter_streams[i]
         post("{calls[i]} tokyo", bytes)
         expect receive_bytes("{calls[i]} oregon", bytes.size) == bytes
         return
