@@ -25,7 +25,8 @@
   the segment where its part is smallest. So a pair that is a minor owner on one busy segment counts
   as a minor one on the others too.
 - An idle pair keeps its rate. Rates depend on who is paired, and not on who is sending.
-- Bytes that are already on a segment when it's cut still arrive, on their old schedule.
+- Bytes that are already on a segment when it's cut still arrive, on their old schedule. A byte
+  takes the delay of the route that the pair had when its last bit left.
 - A caller who closes its sending side before it's paired has hung up. Bytes that it sends while it
   waits are kept for its partner.
 - Once a caller is paired, its close crosses the cable after its last byte, and the other direction

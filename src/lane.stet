@@ -56,8 +56,17 @@ pub fn Lane.new(now: MonotonicTime) -> Lane {
 pub fn Lane.set_link(edit self, link: Link?, now: MonotonicTime) {
   claim @accepted == old @accepted and @delivered == old @delivered
 
-  if link == @link { return }
   @send_until(now)
+  if link == @link { return }
+
+  // The packet that's being sent ends here, since its bytes so far left on the old link.
+  size = @work_done / work_per_byte
+  if size > 0 and @link is some(old_link) {
+    @work_done -= size * work_per_byte
+    @queued -= size
+    @packets.push_back(Packet { size, arrival: now + old_link.delay })
+  }
+
   @link = link
   @clock = now
 }

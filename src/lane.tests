@@ -29,6 +29,26 @@ test "bytes and an end that took a shorter route wait for those that took the lo
   expect lane.take_arrived(at(105ms)) == "firstsecond" and lane.has_ended(at(105ms))
 }
 
+test "bytes that were sent at one route's rate don't cross with the next route's delay" {
+  var lane = lane_on(Link { rate: 8_000_000, delay: 100ms })
+  lane.accept(List.filled(9000, u8(0)), at(0s))
+  lane.set_link(slow_link(1ms), at(7ms))
+  expect lane.take_arrived(at(100ms)).is_empty()
+  expect lane.take_arrived(at(107ms)).size == 7000 + 90
+}
+
+test "the part of a packet that was sent before a cut still arrives" {
+  var lane = lane_on(slow_link(40ms))
+  lane.accept("hello", at(0s))
+  lane.set_link(none, at(3500us))
+  expect lane.take_arrived(at(43500us)) == "hel"
+
+  // Half of the next byte was sent too.
+  lane.set_link(slow_link(10ms), at(1s))
+  expect lane.take_arrived(at(1s + 11499us)) == ""
+  expect lane.take_arrived(at(1s + 11500us)) == "lo"
+}
+
 test "with no link, bytes wait, and then start from the repair" {
   var lane = lane_on(none)
   expect lane.stuck_since() is none
@@ -67,12 +87,13 @@ type Millis = Int where 0 <= it <= 60
 type BytesPerMilli = Int where 1 <= it <= 4
 type Step = write(u8) | wait(Millis) | reroute(BytesPerMilli, delay: Millis) | strand
 
-// The model sends a byte at a time, with no packets, and notes when each has left.
-test "a stream comes out whole, in order, and no sooner than its links could send it" (
+// The model sends a byte at a time, with no packets. Each takes the delay of the link that it left
+// on, and may then wait for the rest of its packet, and for the bytes before it.
+test "a stream comes out whole, in order, and at the times that its links allow" (
   steps: [Step; 24],
 ) {
-  var lane = lane_on(none), now = 0, speed = 0, written = List<u8>(), received = List<u8>()
-  var sent = 0, least_delay = 60, departures = List<Int>()
+  var lane = lane_on(none), now = 0, written = List<u8>(), received = List<u8>()
+  var speed = 0, delay = 0, arrivals = List<Int>()
   for step in steps[..] + [Step.reroute(4, 60), :wait(60)] {
     match step {
       :write(count) => {
@@ -80,9 +101,8 @@ test "a stream comes out whole, in order, and no sooner than its links could sen
         lane.accept(bytes, at(1ms * now))
         written.extend(bytes)
       }
-      :reroute(new_speed, delay) => {
-        speed = new_speed
-        least_delay = min(least_delay, delay)
+      :reroute(new_speed, new_delay) => {
+        (speed, delay) = (new_speed, new_delay)
         lane.set_link(Link { rate: 8000 * speed, delay: 1ms * delay }, at(1ms * now))
       }
       :strand => {
@@ -91,17 +111,18 @@ test "a stream comes out whole, in order, and no sooner than its links could sen
       }
       :wait(millis) => for _ in 0..millis {
         now += 1
-        sent = min(sent + speed, written.size)
-        departures.grow_to(sent, now)
+        arrival = max(now + delay, arrivals.last() else 0)
+        arrivals.grow_to(min(arrivals.size + speed, written.size), arrival)
         received.extend(lane.take_arrived(at(1ms * now)))
-        expect received.size <= departures.partition_point(time => time + least_delay <= now)
+        expect received.size <= arrivals.partition_point(time => time <= now)
+        expect received.size >= arrivals.partition_point(time => time + 10 <= now)
       }
     }
   }
 
   // The last link sends 4 bytes in a millisecond, and takes 60 ms to cross.
   lane.close(at(1ms * now))
-  done = at(1ms * (now + (written.size - sent).ceil_div(4) + 60))
+  done = at(1ms * (now + (written.size - arrivals.size).ceil_div(4) + 60))
   received.extend(lane.take_arrived(done))
   expect received == written and lane.has_ended(done)
 }
