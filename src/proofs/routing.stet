@@ -1,0 +1,205 @@
+// Why a route is the shortest. The search gives each station that it reaches a cost. No cable is a
+// shortcut between two of those costs, so no way is shorter than the cost of its end, and the
+// route's length is exactly that cost.
+part of routing
+
+// The cables are the segments that the member may use, of the map's first `count`, in order.
+spec fn are_usable_cables(map: CableMap, member: Str, cables: [Cable], count: Int) -> Bool {
+  (every cable in cables {
+    cable.segment < count and stands_for_segment(map, member, cable)
+  })
+    and (every j in 0..cables.size {
+      every i in 0..j { cables[i].segment < cables[j].segment }
+    })
+    and every segment in 0..count {
+      if may_use(map, member, segment) {
+        any cable in cables { cable.segment == segment }
+      }
+    }
+}
+
+spec fn stands_for_segment(map: CableMap, member: Str, cable: Cable) -> Bool {
+  may_use(map, member, cable.segment)
+    and cable.length == map.segments[cable.segment].length
+    and map.stations.position(map.segments[cable.segment].ends.0) == cable.ends.0
+    and map.stations.position(map.segments[cable.segment].ends.1) == cable.ends.1
+}
+
+// If the search reached `near`, it reached `far` too, for at most `length` more.
+spec fn is_within(paths: graph.ShortestPaths, near: Int, far: Int, length: Int) -> Bool {
+  not paths.has_path(near)
+    or (paths.has_path(far) and paths.cost_spec(far) <= paths.cost_spec(near) + length)
+}
+
+spec fn has_no_shortcut(cables: [Cable], paths: graph.ShortestPaths) -> Bool {
+  every cable in cables {
+    is_within(paths, cable.ends.0, cable.ends.1, cable.length)
+      and is_within(paths, cable.ends.1, cable.ends.0, cable.length)
+  }
+}
+
+spec fn joins(cable: Cable, one: Int, other: Int) -> Bool {
+  (cable.ends.0 == one and cable.ends.1 == other) or (cable.ends.0 == other and cable.ends.1 == one)
+}
+
+// Each station's cost is that of the one before it, and of the cable between them.
+spec fn leads_back(
+  node_count: Size,
+  cables: [Cable],
+  paths: graph.ShortestPaths,
+  start: Int,
+) -> Bool {
+  every at in 0..node_count {
+    if at != start and paths.has_path(at) {
+      paths.last_step(at) is some((previous, step))
+        and step < cables.size
+        and previous < node_count
+        and joins(cables[step], previous, at)
+        and paths.has_path(previous)
+        and paths.cost_spec(at) == paths.cost_spec(previous) + cables[step].length
+    }
+  }
+}
+
+spec fn is_beyond(paths: graph.ShortestPaths, cable: Cable, at: Int) -> Bool {
+  paths.cost_spec(cable.ends.0) >= paths.cost_spec(at)
+    and paths.cost_spec(cable.ends.1) >= paths.cost_spec(at)
+}
+
+spec fn is_walk(cables: [Cable], steps: [Size], from: Int, to: Int) -> Bool {
+  first = steps.first() else return from == to
+  if first >= cables.size { return false }
+  (one, other) = cables[first].ends
+  (from == one and is_walk(cables, steps[1..], other, to))
+    or (from == other and is_walk(cables, steps[1..], one, to))
+}
+
+spec fn walk_length(cables: [Cable], steps: [Size]) -> Int {
+  steps.sum(step => Int(cables.get(step)?.length else 0))
+}
+
+proof fn edge_is_no_shortcut(
+  network: graph.Network,
+  paths: graph.ShortestPaths,
+  lengths: [u32],
+  near: Int,
+  far: Int,
+  edge: Int,
+) {
+  require 0 <= edge < lengths.size, network.has_numbered_edge(near, far, edge)
+  require not paths.has_path(near) or network.out_edges_are_relaxed(paths, near, lengths)
+  require not paths.has_path(near) or paths.cost_spec(near) <= 1 << 62
+  claim is_within(paths, near, far, lengths[edge])
+}
+
+spec fn count_nearer(node_count: Size, paths: graph.ShortestPaths, at: Int) -> Int {
+  range_list(0, node_count).count(other => paths.cost_spec(other) < paths.cost_spec(at))
+}
+
+// A path meets each nearer station at most once, so its cost is far below the number that the
+// search uses for "not reached".
+proof fn cost_is_bounded(
+  node_count: Size,
+  cables: [Cable],
+  paths: graph.ShortestPaths,
+  start: Int,
+  at: Int,
+) {
+  require leads_back(node_count, cables, paths, start), paths.cost_spec(start) == 0
+  require 0 <= at < node_count, paths.has_path(at)
+  claim paths.cost_spec(at) <= count_nearer(node_count, paths, at) * (1 << 32)
+  decreases count_nearer(node_count, paths, at)
+
+  if at != start and paths.last_step(at) is some((previous, _)) {
+    has_fewer_nearer(node_count, paths, previous, at)
+    cost_is_bounded(node_count, cables, paths, start, previous)
+  }
+}
+
+proof fn has_fewer_nearer(node_count: Size, paths: graph.ShortestPaths, near: Int, far: Int) {
+  require paths.cost_spec(near) < paths.cost_spec(far)
+  claim count_nearer(node_count, paths, near) + Int(0 <= near < node_count)
+    <= count_nearer(node_count, paths, far)
+  decreases node_count
+
+  if node_count > 0 { has_fewer_nearer(node_count - 1, paths, near, far) }
+}
+
+proof fn no_way_is_shorter(
+  map: CableMap,
+  member: Str,
+  cables: [Cable],
+  paths: graph.ShortestPaths,
+  from: Str,
+  to: Str,
+) {
+  require are_usable_cables(map, member, cables, map.segments.size), has_no_shortcut(cables, paths)
+  claim every way: List<Size> {
+    if is_way(map, member, way, from, to) {
+      is_within(paths, number(map, from), number(map, to), kilometers(map, way))
+    }
+  } by {
+    way_is_no_shortcut(map, member, cables, paths, way, from, to)
+  }
+}
+
+spec fn number(map: CableMap, station: Str) -> Int { map.stations.position(station) else -1 }
+
+proof fn way_is_no_shortcut(
+  map: CableMap,
+  member: Str,
+  cables: [Cable],
+  paths: graph.ShortestPaths,
+  way: [Size],
+  from: Str,
+  to: Str,
+) {
+  require are_usable_cables(map, member, cables, map.segments.size), has_no_shortcut(cables, paths)
+  require is_way(map, member, way, from, to)
+  claim is_within(paths, number(map, from), number(map, to), kilometers(map, way))
+  decreases way.size
+
+  if way.first() is some(first) {
+    (one, other) = map.segments[first].ends
+    next = if from == one and is_way(map, member, way[1..], other, to) { other } else { one }
+    way_is_no_shortcut(map, member, cables, paths, way[1..], next, to)
+    prove is_within(paths, number(map, from), number(map, next), map.segments[first].length)
+    prove kilometers(map, way) == map.segments[first].length + kilometers(map, way[1..])
+  }
+}
+
+spec fn segments_of(cables: [Cable], steps: [Size]) -> [Size] {
+  steps.map(step => cables.get(step)?.segment else 0)
+}
+
+proof fn walk_is_way(
+  map: CableMap,
+  member: Str,
+  cables: [Cable],
+  steps: [Size],
+  from: Str,
+  to: Str,
+) {
+  require every cable in cables { stands_for_segment(map, member, cable) }
+  require map.stations.has(from), map.stations.has(to)
+  require is_walk(cables, steps, number(map, from), number(map, to))
+  claim every step in steps { step < cables.size }
+  claim is_way(map, member, segments_of(cables, steps), from, to)
+  claim kilometers(map, segments_of(cables, steps)) == walk_length(cables, steps)
+  decreases steps.size
+
+  if steps.first() is some(first) {
+    cable = cables[first]
+    (one, other) = map.segments[cable.segment].ends
+    is_forward = number(map, from) == cable.ends.0
+      and is_walk(cables, steps[1..], cable.ends.1, number(map, to))
+    walk_is_way(map, member, cables, steps[1..], if is_forward { other } else { one }, to)
+    prove segments_of(cables, steps)[1..] == segments_of(cables, steps[1..])
+    prove from == if is_forward { one } else { other }
+  }
+}
+
+proof fn set_keeps_order(segments: List<Size>) {
+  require segments.all_distinct(segment => segment)
+  claim if Set.of(segments) returns set { set.keys() == segments }
+}
