@@ -74,8 +74,22 @@ pub fn CableMap.add_segment(edit self, take segment: Segment) {
 }
 
 pub fn CableMap.set_cut(edit self, name: Name, is_cut: Bool) {
+  claim fails == not (old @segments).any(segment => segment.name == name)
+  claim if succeeds { differs_by_cut(old self, self, name, is_cut) }
+
   position = @find_segment(name) else fail MapError.unknown_segment(name)
   @segments[position].is_cut = is_cut
+}
+
+// A segment of this name is now cut, or repaired, and nothing else has changed.
+pub spec fn differs_by_cut(before: CableMap, after: CableMap, name: Str, is_cut: Bool) -> Bool {
+  identical(after.stations, before.stations) and any position, segment in before.segments {
+    segment.name == name
+      and identical(after.segments, before.segments.with_item_at(position, Segment {
+        ..segment,
+        is_cut,
+      }))
+  }
 }
 
 fn CableMap.find_segment(self, name: Str) -> Size? {

@@ -38,6 +38,11 @@ pub spec fn is_shortest(map: CableMap, member: Str, route: [Size], from: Str, to
   }
 }
 
+// Each kilometer adds 5 µs.
+pub spec fn is_delay_of(map: CableMap, route: Route, time: Duration) -> Bool {
+  time.micros() == 5 * kilometers(map, route.keys())
+}
+
 pub fn shortest_route(map: CableMap, member: Str, from: Str, to: Str) -> Route {
   require map.stations.has(from) and map.stations.has(to)
   claim every segment in result { may_use(map, member, segment) }
@@ -137,5 +142,7 @@ fn node(map: CableMap, station: Str) -> Size {
 
 // How long a byte takes to cross, one way.
 pub fn delay(map: CableMap, route: Route) -> Duration {
+  claim is_delay_of(map, route, result)
+
   delay_per_kilometer * route.keys().sum(segment => map.segments[segment].length)
 }

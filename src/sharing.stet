@@ -37,10 +37,13 @@ pub spec fn wastes_nothing(map: CableMap, pairs: [Pair]) -> Bool {
   }
 }
 
+// Nothing has changed but the rates and the limits.
 pub spec fn has_same_routes(before: [Pair], after: [Pair]) -> Bool {
-  before.size == after.size and every i in 0..before.size {
-    after[i].member == before[i].member and identical(after[i].route, before[i].route)
-  }
+  before.size == after.size and every i in 0..before.size { has_same_route(before[i], after[i]) }
+}
+
+spec fn has_same_route(before: Pair, after: Pair) -> Bool {
+  identical(after, Pair { ..before, rate: after.rate, limit: after.limit })
 }
 
 spec fn is_balanced(map: CableMap, pairs: [Pair], spare: [Size]) -> Bool {
@@ -136,8 +139,7 @@ spec fn is_held_back(pair: Pair, spare: [Size]) -> Bool {
 }
 
 spec fn is_paid_for(before: Pair, after: Pair, spare_before: [Size], spare_after: [Size]) -> Bool {
-  after.member == before.member
-    and identical(after.route, before.route)
+  has_same_route(before, after)
     and after.rate >= before.rate
     and spare_after.size == spare_before.size
     and every segment in 0..spare_before.size {

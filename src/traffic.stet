@@ -1,7 +1,7 @@
 // The map and the pairs that cross it. Every change leaves each pair routed and its rate set.
-import ./cable_map { CableMap, Name }
+import ./cable_map { CableMap, Name, differs_by_cut }
 import ./lane { Link }
-import ./routing { may_use }
+import ./routing { is_delay_of, is_shortest, may_use }
 import ./sharing { Pair, fits_capacity, wastes_nothing }
 
 pub type Traffic { pub readonly map: Frozen<CableMap>, pub readonly pairs: List<Pair> = [] }
@@ -11,6 +11,8 @@ pub type Traffic { pub readonly map: Frozen<CableMap>, pub readonly pairs: List<
   claim wastes_nothing(@map, @pairs)
   // A member uses only segments where it holds a share, and that aren't cut.
   claim has_lawful_routes(@map, @pairs)
+  // Each pair has the shortest route between its stations, if there's any, and that route's delay.
+  claim every pair in @pairs { is_routed(@map, pair) }
 
 spec fn has_lawful_routes(map: CableMap, pairs: [Pair]) -> Bool {
   every pair in pairs {
@@ -18,27 +20,67 @@ spec fn has_lawful_routes(map: CableMap, pairs: [Pair]) -> Bool {
   }
 }
 
+spec fn is_routed(map: CableMap, pair: Pair) -> Bool {
+  is_on_map(map, pair)
+    and is_shortest(map, pair.member, pair.route.keys(), pair.from, pair.to)
+    and is_delay_of(map, pair.route, pair.delay)
+}
+
+spec fn is_on_map(map: CableMap, pair: Pair) -> Bool {
+  map.stations.has(pair.from) and map.stations.has(pair.to)
+}
+
+// They're the same pairs in the same order, whatever their routes and rates.
+pub spec fn are_same_pairs(before: [Pair], after: [Pair]) -> Bool {
+  before.size == after.size and every i in 0..before.size { is_same_pair(before[i], after[i]) }
+}
+
+spec fn is_same_pair(one: Pair, other: Pair) -> Bool {
+  one.id == other.id
+    and one.member == other.member
+    and one.call == other.call
+    and one.from == other.from
+    and one.to == other.to
+}
+
 pub fn Traffic.new() -> Traffic { Traffic { map: Frozen.of(CableMap.new()) } }
 
 // A pair ends if the new map lacks one of its stations.
 pub fn Traffic.load(edit self, take map: CableMap) {
+  claim identical(@map, old map)
+  claim are_same_pairs((old @pairs).filter(pair => is_on_map(@map, pair)), @pairs)
+
   survivors = @pairs.filter(pair => map.stations.has(pair.from) and map.stations.has(pair.to))
   self = rerouted(Frozen.of(map), survivors)
 }
 
 pub fn Traffic.set_cut(edit self, segment: Name, is_cut: Bool) {
+  claim fails == not (old @map).segments.any(each => each.name == segment)
+  claim if succeeds { differs_by_cut(old @map, @map, segment, is_cut) }
+
+  // A cut may strand a pair, but never ends one.
+  claim are_same_pairs(old @pairs, @pairs)
+
   var map = @map.into_owned()
   map.set_cut(segment, is_cut)
   @load(map)
 }
 
 pub fn Traffic.add_pair(edit self, take pair: Pair) {
+  claim are_same_pairs(old @pairs + [old pair], @pairs), identical(@map, old @map)
+
   reroute(@map, edit pair)
   @pairs.push(pair)
   sharing.share(@map, edit @pairs)
 }
 
 pub fn Traffic.remove_pair(edit self, id: Int) {
+  claim identical(@map, old @map)
+  claim match (old @pairs).find_where(pair => pair.id == id) {
+    some(position) => are_same_pairs((old @pairs).without(position), @pairs)
+    none => identical(@pairs, old @pairs)
+  }
+
   _ = @pairs.remove(@pairs.find_where(pair => pair.id == id) else return)
   sharing.share(@map, edit @pairs)
 }
@@ -47,17 +89,32 @@ pub data PairEnded {}
 
 // Returns none while the pair can't send.
 pub fn Traffic.link(self, id: Int) -> Link? {
+  claim fails == not @pairs.any(pair => pair.id == id)
+  claim if succeeds {
+    any pair in @pairs {
+      pair.id == id and match result {
+        some(link) => link.rate == pair.rate and link.delay == pair.delay
+        none => pair.rate == 0
+      }
+    }
+  }
+
   pair = @pairs.first_where(each => each.id == id) else fail PairEnded {}
   if pair.rate == 0 { none } else { Link { rate: pair.rate, delay: pair.delay } }
 }
 
 fn rerouted(take map: Frozen<CableMap>, take pairs: List<Pair>) -> Traffic {
+  claim identical(result.map, old map), are_same_pairs(old pairs, result.pairs)
+
   for edit pair in pairs { reroute(map, edit pair) }
   sharing.share(map, edit pairs)
   Traffic { map, pairs }
 }
 
 fn reroute(map: CableMap, edit pair: Pair) {
+  claim is_routed(map, pair), is_same_pair(old pair, pair)
+  claim every segment in pair.route { may_use(map, pair.member, segment) }
+
   pair.route = Frozen.of(routing.shortest_route(map, pair.member, pair.from, pair.to))
   pair.delay = routing.delay(map, pair.route)
 }

@@ -25,6 +25,19 @@ test "a cut crowds the pairs that weren't on the segment, too" {
   expect summary(traffic) == [([], 0, none)]
 }
 
+test "a pair's link has its route's delay and its rate, and a stranded pair is kept without one" {
+  var traffic = Traffic.new()
+  traffic.load(written_map(["near a b 200km 8kbps red=1", "far a b 1000km 2kbps red=1"]))
+  traffic.add_pair(Pair { id: 7, member: "red", call: "x", from: "b", to: "a" })
+  expect traffic.link(7) == Link { rate: 8000, delay: 1ms }
+  traffic.set_cut("near", true)
+  expect traffic.link(7) == Link { rate: 2000, delay: 5ms }
+  traffic.set_cut("far", true)
+  expect traffic.link(7) is none
+  traffic.remove_pair(7)
+  expect traffic.link(7) fails PairEnded {}
+}
+
 type Position = Int where 0 <= it <= 7
 type Step = add(Member, Station, Station) | remove(Position) | cut(Position) | repair(Position)
 
