@@ -6,7 +6,48 @@
 import ./cable_map { CableMap, Name, Share }
 import ./routing { Route }
 
+part proofs/fairness
+
 pub data Demand { member: Name, route: Frozen<Route> }
+
+pub spec fn pair_count(demands: [Demand], member: Str, segment: Size) -> Int {
+  demands.count(demand => demand.member == member and demand.route.has(segment))
+}
+
+// The total of the shares whose owners have a pair on the segment.
+pub spec fn shares_in_use(map: CableMap, demands: [Demand], segment: Size) -> Int {
+  owners_of(map, segment).sum(owner => {
+    if pair_count(demands, owner.key, segment) > 0 { owner.value } else { 0 }
+  })
+}
+
+// What each of a member's pairs on a segment gets if the segment is split by those shares, and the
+// member's part is split evenly. It's rounded down.
+pub spec fn part_of(map: CableMap, demands: [Demand], member: Str, segment: Size) -> Int {
+  capacity = map.segments.get(segment)?.capacity else 0
+  divisor = shares_in_use(map, demands, segment) * pair_count(demands, member, segment)
+  if divisor > 0 { capacity * share_held(map, member, segment) / divisor } else { 0 }
+}
+
+pub spec fn share_held(map: CableMap, member: Str, segment: Size) -> Int {
+  map.segments.get(segment)?.shares.get(member) else 0
+}
+
+pub spec fn owners_of(map: CableMap, segment: Size) -> [MapEntry<Text, Share>] {
+  if segment < map.segments.size { map.segments[segment].shares.entry_list() } else { [] }
+}
+
+// Each pair's amount is the least of its parts along its route.
+pub spec fn are_guarantees(map: CableMap, demands: [Demand], amounts: [Size]) -> Bool {
+  amounts.size == demands.size
+    and every i, demand in demands { is_least_part(map, demands, demand, amounts[i]) }
+}
+
+pub spec fn is_least_part(map: CableMap, demands: [Demand], own: Demand, amount: Int) -> Bool {
+  if own.route.is_empty() { return amount == 0 }
+  (every segment in own.route { amount <= part_of(map, demands, own.member, segment) })
+    and any segment in own.route { amount == part_of(map, demands, own.member, segment) }
+}
 
 // The pairs that are still growing. A pair is known by its position among the demands.
 pub type Growth {
@@ -15,6 +56,8 @@ pub type Growth {
 }
 
 pub fn Growth.new(map: CableMap, demands: [Demand]) -> Growth {
+  claim are_guarantees(map, demands, result.guarantees)
+
   var growth = Growth {
     guarantees: guarantees(map, demands),
     weights: List.filled(map.segments.size, 0),
@@ -60,29 +103,73 @@ pub fn Growth.stop(edit self, pair: Size, route: Route) {
 // part is split evenly among those pairs. A pair is guaranteed the least of these amounts on its
 // route.
 fn guarantees(map: CableMap, demands: [Demand]) -> List<Size> {
-  var pair_counts = Map<Text, List<Size>>()  // By member, and then by segment.
-  var shares_in_use = List.filled(map.segments.size, 0)
-  for demand in demands {
-    edit counts =
-      pair_counts.get_or_insert_by(demand.member, () => List.filled(map.segments.size, 0))
-    for segment in demand.route {
-      if counts[segment] == 0 {
-        shares_in_use[segment] += share_of(map, demand.member, segment)
-      }
+  claim are_guarantees(map, demands, result)
 
-      counts[segment] += 1
-    }
+  var usage = Usage { pair_counts: Map(), shares: List.filled(map.segments.size, 0) }
+  for i, demand in demands {
+    invariant is_usage_of(map, usage), identical(usage.counted, demands[..i])
+
+    usage.add(map, demand)
+    prove demands[..i + 1] == demands[..i] + [demand]
   }
 
-  demands.map(demand => {
-    counts = pair_counts.get(demand.member) else panic("every member was counted")
-    amounts = demand.route.map(segment => {
-      owned = i128(map.segments[segment].capacity) * share_of(map, demand.member, segment)
-      Size(owned / (shares_in_use[segment] * counts[segment]))
-    })
+  demands.map(demand => usage.least_part(map, demand))
+}
 
-    amounts.min() else 0
+data Usage {
+  pair_counts: Map<Text, List<Size>>,  // By member, and then by segment.
+  shares: List<Size>,                  // The shares in use, by segment.
+  counted: ProofOnly<List<Demand>> = proof_only([]),
+}
+
+fn Usage.add(edit self, map: CableMap, demand: Demand) {
+  proved require is_usage_of(map, self)
+  claim is_usage_of(map, self), identical(@counted, old @counted + [demand])
+
+  edit counts =
+    @pair_counts.get_or_insert_by(demand.member, () => List.filled(map.segments.size, 0))
+  count_route(map, demand, edit counts, edit @shares)
+  proof shares_after_adding(map, @counted, demand)
+  @counted = proof_only(@counted + [demand])
+}
+
+fn count_route(map: CableMap, demand: Demand, edit counts: List<Size>, edit shares: List<Size>) {
+  proved require counts.size == map.segments.size, shares.size == map.segments.size
+  claim is_counted(map, demand, old counts, old shares, counts, shares)
+
+  for segment in demand.route {
+    invariant counts.size == map.segments.size, shares.size == map.segments.size
+    invariant every other in 0..counts.size {
+      if demand.route.has(other) and not _rest.has(other) {
+        counts[other] == (old counts)[other] + 1
+          and shares[other]
+            == (old shares)[other]
+              + if (old counts)[other] == 0 { share_held(map, demand.member, other) } else { 0 }
+      } else {
+        counts[other] == (old counts)[other] and shares[other] == (old shares)[other]
+      }
+    }
+
+    if counts[segment] == 0 { shares[segment] += share_of(map, demand.member, segment) }
+    counts[segment] += 1
+  }
+}
+
+fn Usage.least_part(self, map: CableMap, demand: Demand) -> Size {
+  proved require is_usage_of(map, self)
+  claim is_least_part(map, @counted, demand, result)
+
+  counts = @pair_counts.get(demand.member) else panic("every member was counted")
+  amounts = demand.route.keys().map(segment => {
+    owned = i128(map.segments[segment].capacity) * share_of(map, demand.member, segment)
+    Size(owned / (@shares[segment] * counts[segment]))
   })
+
+  prove every i, segment in demand.route.keys() {
+    amounts[i] == part_of(map, @counted, demand.member, segment)
+  }
+
+  amounts.min() else 0
 }
 
 fn share_of(map: CableMap, member: Str, segment: Size) -> Share {
