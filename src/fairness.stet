@@ -49,6 +49,42 @@ pub spec fn is_least_part(map: CableMap, demands: [Demand], own: Demand, amount:
     and any segment in own.route { amount == part_of(map, demands, own.member, segment) }
 }
 
+// All the parts of a segment fit in it, so every pair can be given its guarantee.
+pub proof fn parts_fit(map: CableMap, demands: [Demand], segment: Size) {
+  require segment < map.segments.size
+  claim demands.sum(demand => {
+    if demand.route.has(segment) { part_of(map, demands, demand.member, segment) } else { 0 }
+  }) <= map.segments[segment].capacity
+
+  parts_by_owner(map, demands, segment, demands)
+  owners_parts_fit(map, demands, segment, owners_of(map, segment))
+  if shares_in_use(map, demands, segment) <= 0 {
+    prove every demand in demands { part_of(map, demands, demand.member, segment) == 0 }
+  }
+}
+
+// A part is smallest when all the segment's owners are using it.
+pub proof fn part_is_at_least_what_is_owned(
+  map: CableMap,
+  demands: [Demand],
+  member: Str,
+  segment: Size,
+  rate: Int,
+) {
+  require routing.may_use(map, member, segment), pair_count(demands, member, segment) > 0
+  require rate >= part_of(map, demands, member, segment)
+  claim (rate + 1) * pair_count(demands, member, segment)
+      * map.segments[segment].shares.values().sum()
+    > map.segments[segment].capacity * share_held(map, member, segment)
+
+  in_use = shares_in_use(map, demands, segment)
+  count = pair_count(demands, member, segment)
+  prove 0 < in_use <= map.segments[segment].shares.values().sum()
+  prove rate >= 0
+    and (rate + 1) * count * in_use
+      > map.segments[segment].capacity * share_held(map, member, segment)
+}
+
 // The pairs that are still growing. A pair is known by its position among the demands.
 pub type Growth {
   pub readonly guarantees: List<Size>,

@@ -1,8 +1,11 @@
-// Hands out the segments' capacity. The fairness module proposes the rates, but whatever it says,
-// this one never gives out more than a segment has, and leaves nothing that a pair could use.
+// Hands out the segments' capacity. Each pair first gets its guarantee. The fairness module
+// proposes how the rates grow from there, but whatever it says, this one never gives out more than
+// a segment has, and leaves nothing that a pair could use.
 import ./cable_map { CableMap, Name }
-import ./fairness { Demand, Growth }
+import ./fairness { Demand, Growth, are_guarantees, part_of }
 import ./routing { Route }
+
+part proofs/sharing
 
 // Two callers of one member, who dialed the same call at different stations.
 pub data Pair {
@@ -37,6 +40,19 @@ pub spec fn wastes_nothing(map: CableMap, pairs: [Pair]) -> Bool {
   }
 }
 
+// Each pair with a route gets at least its part of the segment where that part is smallest.
+pub spec fn meets_guarantees(map: CableMap, pairs: [Pair]) -> Bool {
+  every pair in pairs {
+    pair.route.is_empty() or any segment in pair.route {
+      pair.rate >= part_of(map, demands_of(pairs), pair.member, segment)
+    }
+  }
+}
+
+pub spec fn demands_of(pairs: [Pair]) -> [Demand] {
+  pairs.map(pair => Demand { member: pair.member, route: pair.route })
+}
+
 // Nothing has changed but the rates and the limits.
 pub spec fn has_same_routes(before: [Pair], after: [Pair]) -> Bool {
   before.size == after.size and every i in 0..before.size { has_same_route(before[i], after[i]) }
@@ -56,9 +72,11 @@ spec fn is_balanced(map: CableMap, pairs: [Pair], spare: [Size]) -> Bool {
 pub fn share(map: CableMap, edit pairs: List<Pair>) {
   claim fits_capacity(map, pairs)
   claim wastes_nothing(map, pairs)
+  claim meets_guarantees(map, pairs)
   claim has_same_routes(old pairs, pairs)
 
   var growth = Growth(map, pairs.map(pair => Demand { member: pair.member, route: pair.route }))
+  spec guarantees = growth.guarantees
   for edit pair in pairs {
     pair.rate = 0
     pair.limit = none
@@ -67,14 +85,29 @@ pub fn share(map: CableMap, edit pairs: List<Pair>) {
   var spare = map.segments.map(segment => Size(segment.capacity))
   for i in 0..pairs.size {
     invariant is_balanced(map, pairs, spare), has_same_routes(old pairs, pairs)
+    invariant every j, pair in pairs {
+      pair.rate == if j < i { guarantees[j] } else { 0 }
+    }
+
+    proof keeps_demands(old pairs, pairs)
+    prove every segment in pairs[i].route {
+      segment >= spare.size or guarantees[i] <= spare[segment]
+    } by {
+      if segment < spare.size { has_room_for_guarantee(map, pairs, guarantees, i, segment) }
+    }
 
     raise(edit pairs[i], edit spare, growth.guarantees[i])
   }
 
   while pairs.any(pair => pair.is_growing()) {
+    invariant has_same_routes(old pairs, pairs)
+    invariant every j, pair in pairs { pair.rate >= guarantees[j] }
+
     bottleneck = growth.next_to_fill(spare) else panic("a growing pair is on some segment")
     stop_at(map, edit pairs, edit spare, edit growth, bottleneck)
   }
+
+  proof keeps_demands(old pairs, pairs)
 }
 
 fn Pair.is_growing(self) -> Bool { @limit is none and not @route.is_empty() }
@@ -91,6 +124,7 @@ fn stop_at(
 ) {
   proved require is_balanced(map, pairs, spare), has_full_limits(pairs, spare)
   claim is_balanced(map, pairs, spare), has_same_routes(old pairs, pairs)
+  claim every i, pair in pairs { pair.rate >= (old pairs)[i].rate }
 
   // A limit is already full when it's named, so it's never a segment that fills afterwards.
   claim has_full_limits(pairs, spare)
@@ -151,6 +185,10 @@ spec fn is_paid_for(before: Pair, after: Pair, spare_before: [Size], spare_after
 // Adds `wanted` to the pair's rate, or as much of it as the route has room for.
 fn raise(edit pair: Pair, edit spare: List<Size>, wanted: Size) {
   claim is_paid_for(old pair, pair, old spare, spare)
+  claim if not pair.route.is_empty()
+      and every segment in pair.route { segment >= spare.size or wanted <= (old spare)[segment] } {
+    pair.rate == old pair.rate + wanted
+  }
 
   if tightest(pair.route, spare) is some(segment) {
     grant(edit pair, edit spare, min(wanted, spare[segment]))

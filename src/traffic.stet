@@ -1,14 +1,17 @@
 // The map and the pairs that cross it. Every change leaves each pair routed and its rate set.
 import ./cable_map { CableMap, Name, differs_by_cut }
+import ./fairness
 import ./lane { Link }
 import ./routing { is_delay_of, is_shortest, may_use }
-import ./sharing { Pair, fits_capacity, wastes_nothing }
+import ./sharing { Pair, fits_capacity, meets_guarantees, wastes_nothing }
 
 pub type Traffic { pub readonly map: Frozen<CableMap>, pub readonly pairs: List<Pair> = [] }
   // The rates on a segment never add up to more than its capacity.
   claim fits_capacity(@map, @pairs)
   // Capacity is left spare only if nobody can use it.
   claim wastes_nothing(@map, @pairs)
+  // Each pair gets at least its part, by its member's shares, of the segment where that's smallest.
+  claim meets_guarantees(@map, @pairs)
   // A member uses only segments where it holds a share, and that aren't cut.
   claim has_lawful_routes(@map, @pairs)
   // Each pair has the shortest route between its stations, if there's any, and that route's delay.
@@ -41,6 +44,32 @@ spec fn is_same_pair(one: Pair, other: Pair) -> Bool {
     and one.call == other.call
     and one.from == other.from
     and one.to == other.to
+}
+
+// However many pairs other members open, a pair can't be crowded below what its member owns of some
+// segment on its route, split among that member's own pairs there and rounded down.
+pub proof fn nobody_is_crowded_out(traffic: Traffic, own: Pair) {
+  require any pair in traffic.pairs { identical(pair, own) }, not own.route.is_empty()
+  claim any position in own.route { has_what_it_owns(traffic, own, position) }
+
+  demands = sharing.demands_of(traffic.pairs)
+  prove every position in own.route {
+    if own.rate >= fairness.part_of(traffic.map, demands, own.member, position) {
+      has_what_it_owns(traffic, own, position)
+    }
+  } by {
+    prove fairness.pair_count(demands, own.member, position)
+      == traffic.pairs.count(pair => pair.member == own.member and pair.route.has(position))
+    prove fairness.pair_count(demands, own.member, position) > 0
+    fairness.part_is_at_least_what_is_owned(traffic.map, demands, own.member, position, own.rate)
+  }
+}
+
+pub spec fn has_what_it_owns(traffic: Traffic, own: Pair, position: Size) -> Bool {
+  segment = traffic.map.segments.get(position) else return false
+  share = segment.shares.get(own.member) else return false
+  own_pairs = traffic.pairs.count(pair => pair.member == own.member and pair.route.has(position))
+  (own.rate + 1) * own_pairs * segment.shares.values().sum() > segment.capacity * share
 }
 
 pub fn Traffic.new() -> Traffic { Traffic { map: Frozen.of(CableMap.new()) } }
