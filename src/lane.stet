@@ -4,6 +4,9 @@
 // Packets leave at the times that the rate gives, however late the lane is told the time. So a late
 // timer delays a delivery, but doesn't lower the rate.
 import ./cable_map { max_capacity }
+import ./ideal_line { IdealLine, byte_amount, micros }
+
+part proofs/lane
 
 // A packet holds what can be sent in this time, from one byte up to the largest size.
 const packet_time = 10ms
@@ -21,7 +24,7 @@ const packet_overhead = 32  // Counting this keeps a stream of tiny packets from
 // Work is a rate in bits a second, times a time in microseconds.
 const work_per_byte = 8 * 1_000_000
 
-pub data Link { rate: Int, delay: Duration } where 1 <= rate <= max_capacity
+pub data Link { rate: Int, delay: Duration } where 1 <= rate <= max_capacity, delay >= 0s
 
 // A packet only says how many of the lane's next bytes arrive when. So one that took a shorter
 // route can't pass those ahead of it.
@@ -42,19 +45,27 @@ pub type Lane {
   work_done: Size = 0,  // How much of the next packet has been sent.
   pub readonly accepted: ProofOnly<List<u8>> = proof_only([]),
   pub readonly delivered: ProofOnly<List<u8>> = proof_only([]),
+  pub readonly ideal: ProofOnly<IdealLine>,  // Has had the same bytes and links at the same times.
 }
   // No byte is lost, repeated or moved: what went in is what came out, and then what's still held.
   claim @start <= @buffer.size and @accepted == @delivered + @buffer[@start..]
+  // The lane has sent just what the ideal line has, and its packets keep to that line's times.
+  claim @ideal.link == @link and @ideal.given == @accepted.size * byte_amount
+  claim keeps_pace(@ideal, @accepted.size - @queued, @work_done, @clock)
+  claim @delivered.size <= @accepted.size - @queued <= @ideal.arrivals.size
+    and are_on_time(@packets.items(), @ideal.arrivals[@delivered.size..@accepted.size - @queued])
 
 pub fn Lane.new(now: MonotonicTime) -> Lane {
   claim result.accepted.is_empty() and result.delivered.is_empty()
+  claim result.ideal == ideal_line.unused(now)
 
-  Lane { clock: now }
+  Lane { clock: now, ideal: proof_only(ideal_line.unused(now)) }
 }
 
 // Changes the link for what hasn't been sent yet. With none, nothing more is sent.
 pub fn Lane.set_link(edit self, link: Link?, now: MonotonicTime) {
   claim @accepted == old @accepted and @delivered == old @delivered
+  claim @ideal == (old @ideal).at(now).with_link(link)
 
   @send_until(now)
   if link == @link { return }
@@ -62,13 +73,25 @@ pub fn Lane.set_link(edit self, link: Link?, now: MonotonicTime) {
   // The packet that's being sent ends here, since its bytes so far left on the old link.
   size = @work_done / work_per_byte
   if size > 0 and @link is some(old_link) {
+    packet = Packet { size, arrival: now + old_link.delay }
+    proof sends_on_time(
+      @ideal,
+      @ideal,
+      old_link,
+      @packets.items(),
+      @delivered.size,
+      @accepted.size - @queued,
+      packet,
+      now,
+    )
     @work_done -= size * work_per_byte
     @queued -= size
-    @packets.push_back(Packet { size, arrival: now + old_link.delay })
+    @packets.push_back(packet)
   }
 
   @link = link
   @clock = now
+  @ideal = proof_only(@ideal.with_link(link))
 }
 
 // How many more bytes the lane wants for now.
@@ -81,16 +104,19 @@ pub fn Lane.room(self) -> Size {
 pub fn Lane.accept(edit self, bytes: [u8], now: MonotonicTime) {
   require @end is :open
   claim @accepted == old @accepted + bytes and @delivered == old @delivered
+  claim @ideal == (old @ideal).at(now).with_bytes(bytes.size)
 
   @send_until(now)
   @buffer.extend(bytes)
   @queued += bytes.size
   @accepted = proof_only(@accepted + bytes)
+  @ideal = proof_only(@ideal.with_bytes(bytes.size))
 }
 
 pub fn Lane.close(edit self, now: MonotonicTime) {
   require @end is :open
   claim @accepted == old @accepted and @delivered == old @delivered
+  claim @ideal == (old @ideal).at(now)
 
   @send_until(now)
   @end = :queued
@@ -99,14 +125,33 @@ pub fn Lane.close(edit self, now: MonotonicTime) {
 pub fn Lane.take_arrived(edit self, now: MonotonicTime) -> List<u8> {
   claim @delivered == old @delivered + result and @accepted == old @accepted
   claim @delivered.is_prefix_of(@accepted)
+  claim @ideal == (old @ideal).at(now)
+
+  // No byte comes out sooner than its rate and its delay allow.
+  claim every byte in old @delivered.size..@delivered.size {
+    @ideal.arrivals.get(byte) is some(arrival) and arrival <= micros(now)
+  }
+
+  // The next byte is never kept back once it's 10 ms late.
+  claim if @ideal.arrivals.get(@delivered.size) is some(arrival) { micros(now) < arrival + 10_000 }
 
   @send_until(now)
+  spec sent = @accepted.size - @queued
   var size: Size = 0
   while @packets.first() is some(packet) and packet.arrival <= now {
+    invariant @delivered.size + size <= sent
+    invariant are_on_time(@packets.items(), @ideal.arrivals[@delivered.size + size..sent])
+    invariant every byte in @delivered.size..@delivered.size + size {
+      @ideal.arrivals[byte] <= micros(now)
+    }
+
+    proof first_is_on_time(@packets.items(), @ideal.arrivals, @delivered.size + size, sent)
     size += packet.size
     @packets.pop_front()
   }
 
+  proof first_is_on_time(@packets.items(), @ideal.arrivals, @delivered.size + size, sent)
+  proof unfinished_packet_is_recent(@ideal, sent, @work_done, @clock)
   arrived = copy @buffer[@start..@start + size]
   @start += size
   @delivered = proof_only(@delivered + arrived)
@@ -137,31 +182,64 @@ pub fn Lane.next_event(self) -> MonotonicTime {
     MonotonicTime.distant_future()
   }
 
-  if @link is some(link) and @has_unsent() { min(arrival, @next_packet(link).1) } else { arrival }
+  if @link is some(link) and has_unsent(@queued, @end) {
+    min(arrival, link.next_packet(@queued, @work_done, @clock).1)
+  } else {
+    arrival
+  }
 }
 
 // Since when the lane has had something to send, and no link to send it on.
 pub fn Lane.stuck_since(self) -> MonotonicTime? {
-  if @link is none and @has_unsent() { @clock } else { none }
+  if @link is none and has_unsent(@queued, @end) { @clock } else { none }
 }
 
-fn Lane.has_unsent(self) -> Bool { @queued > 0 or @end is :queued }
+fn has_unsent(queued: Size, end: End) -> Bool { queued > 0 or end is :queued }
 
 fn Lane.send_until(edit self, now: MonotonicTime) {
-  require @clock <= now
+  require @clock <= now < MonotonicTime.distant_future()
   claim @accepted == old @accepted and @delivered == old @delivered
+  claim @ideal == (old @ideal).at(now)
 
-  while @has_unsent() {
+  spec before = @ideal
+  proof passing_time(before, @accepted.size - @queued, @work_done, @clock, now)
+  @ideal = proof_only(before.at(now))
+  while has_unsent(@queued, @end) {
+    invariant @clock <= now, old @queued >= @queued
+    invariant match @link {
+      none => @queued == old @queued and @work_done == old @work_done
+      some(link) => (@accepted.size - @queued) * byte_amount + @work_done
+          == sent_by(before, link, micros(@clock))
+        and @work_done - link.rate < link.packet_size() * byte_amount
+    }
+
+    invariant @accepted.size - @queued <= @ideal.arrivals.size
+    invariant are_on_time(
+      @packets.items(),
+      @ideal.arrivals[@delivered.size..@accepted.size - @queued],
+    )
+
     link = @link else return
-    (size, departure) = @next_packet(link)
+    (size, departure) = link.next_packet(@queued, @work_done, @clock)
     @work_done += link.rate * (min(departure, now) - @clock).micros()
     @clock = min(departure, now)
     if departure > now { return }
 
+    packet = Packet { size, arrival: departure + link.delay }
+    prove sent_by(before, link, micros(departure)) <= sent_by(before, link, micros(now))
+    proof sends_on_time(
+      before,
+      @ideal,
+      link,
+      @packets.items(),
+      @delivered.size,
+      @accepted.size - @queued,
+      packet,
+      departure,
+    )
     @work_done -= size * work_per_byte
     @queued -= size
-    arrival = departure + link.delay
-    if size > 0 { @packets.push_back(Packet { size, arrival }) } else { @end = :sent(arrival) }
+    if size > 0 { @packets.push_back(packet) } else { @end = :sent(packet.arrival) }
   }
 
   // An idle lane saves nothing up for a burst.
@@ -170,10 +248,17 @@ fn Lane.send_until(edit self, now: MonotonicTime) {
 }
 
 // Returns the next packet's size, and when its last byte will have left.
-fn Lane.next_packet(self, link: Link) -> (Size, MonotonicTime) {
-  size = min(@queued, link.bytes_in(packet_time).clamp(1, max_packet_size))
-  work_left = max(size * work_per_byte - @work_done, 0)
-  (size, @clock + 1us * work_left.ceil_div(link.rate))
+fn Link.next_packet(
+  self,
+  queued: Size,
+  work_done: Size,
+  now: MonotonicTime,
+) -> (Size, MonotonicTime) {
+  size = min(queued, @packet_size())
+  work_left = max(size * work_per_byte - work_done, 0)
+  (size, now + 1us * work_left.ceil_div(@rate))
 }
+
+fn Link.packet_size(self) -> Size { @bytes_in(packet_time).clamp(1, max_packet_size) }
 
 fn Link.bytes_in(self, time: Duration) -> Size { @rate * time.ms() / 8000 }
