@@ -10,6 +10,7 @@ import server/listener
 import ./exchange { Partner, Shared, changed }
 import ./lane { Lane, Link }
 import ./session
+import ./traffic { Traffic }
 
 const write_timeout = 60s  // How long a caller may go without reading what has arrived for it.
 
@@ -25,6 +26,26 @@ pub type Outcome =
 type Input = open | closed | broken
 
 pub fn carry(edit connection: listener.Connection, station: Str, partner: Partner) -> Outcome {
+  // Each time that bytes are taken from the lane, it has just been given the pair's current link.
+  claim before Lane.set_link(_, link, _) {
+    last current_link(partner) returned found and found == link
+  }
+
+  claim before Lane.take_arrived(_, now) {
+    last Lane.set_link(_, _, time) returned _ and time == now
+  }
+
+  // The lane is only told the real time.
+  claim before Lane.set_link(_, _, now) { last Clock.monotonic returned time and time == now }
+  claim before Lane.accept(_, _, now) { last Clock.monotonic returned time and time == now }
+
+  // After the greeting, only bytes that have crossed are delivered, and only to the partner.
+  claim before deliver(to, bytes) {
+    to == partner
+      and (deliver.calls.size == 0
+        or (last Lane.take_arrived returned arrived and arrived == bytes))
+  }
+
   // A stream that's cut short mustn't look complete.
   Net.reset_on_close(partner.socket)
   if deliver(partner, "paired {station}\n") is some(failure) { return failure }
@@ -62,6 +83,10 @@ fn wait_and_read(
   timeout: Duration,
   should_wake: concurrent nonblocking fn() -> Bool,
 ) {
+  claim before Lane.accept(_, bytes, _) {
+    last listener.Connection.read_some returned input and input == bytes
+  }
+
   connection.mark_idle()  // A stream has no requests for the listener to time.
   room = lane.room()
   if room == 0 {
@@ -75,6 +100,8 @@ fn wait_and_read(
 
 // Returns none if the bytes were sent.
 fn deliver(partner: Partner, bytes: [u8]) -> Outcome? {
+  claim before Net.write(socket, written) { socket == partner.socket and written == bytes }
+
   if bytes.is_empty() { return none }
   match tasks.idle_write_timeout(write_timeout, () => Net.write(partner.socket, bytes)) {
     :sent => none
@@ -84,6 +111,10 @@ fn deliver(partner: Partner, bytes: [u8]) -> Outcome? {
 }
 
 fn current_link(partner: Partner) -> Link? {
+  claim if succeeds {
+    any Traffic.link(_, id) returned link { id == partner.pair_id and link == result }
+  }
+
   shared_state.read(Shared, state => state.traffic.link(partner.pair_id))
 }
 
