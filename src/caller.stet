@@ -4,7 +4,7 @@ import tasks
 import server/config
 import server/listener
 import ./carry
-import ./exchange { CallerId, Dial, Partner, Shared, Stream, changed }
+import ./exchange { CallerId, Dial, Exchange, Partner, Shared, Stream, changed }
 import ./lane
 import ./map_text { parse_name }
 import ./session
@@ -24,6 +24,20 @@ fn leave(id: CallerId) {
 }
 
 pub fn handle_connection(edit connection: listener.Connection, tokens: config.Tokens) {
+  // A caller joins with its own socket, as the member whose token it sent.
+  claim before Exchange.join(_, _, dial, socket) {
+    socket == (old connection).socket and any session.sign_in(_, _, list) returned some(member) {
+      identical(list, tokens) and dial.member == member
+    }
+  }
+
+  // Its bytes are carried only to the partner that the exchange gave it.
+  claim before carry.carry(_, _, partner) {
+    any Exchange.join returned id {
+      any Exchange.partner(_, asked) returned some(found) { asked == id and found == partner }
+    }
+  }
+
   connection.mark_idle()
   greeting = connection.read_line(session.max_greeting_size).utf8_lossy()
   ["dial", token, station, call] =

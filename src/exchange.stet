@@ -28,6 +28,51 @@ pub type Exchange {
   callers: Table<CallerId, Caller> = Table(),
   callers_so_far: Int = 0,
   pairs_so_far: Int = 0,
+  // Everyone who has ever joined, so that claims can speak of a partner who has left.
+  pub readonly history: ProofOnly<List<Arrival>> = proof_only([]),
+}
+  claim @history.size == @callers_so_far
+  claim every pair in @traffic.pairs { pair.id <= @pairs_so_far }
+  claim every id: CallerId {
+    if @callers.get(id) is some(caller) {
+      arrival_of(@history, id) == Arrival { dial: caller.dial, socket: caller.socket }
+        and if caller.partner is some(partner) {
+          // A caller's partner is of its own member, and has no other partner.
+          is_fit_partner(@history, @traffic.pairs, id, partner)
+            and partner.pair_id <= @pairs_so_far
+            and if @callers.get(partner.id) is some(other) { other.partner?.id == id }
+        }
+    }
+  }
+  claim every method { (old @history).is_prefix_of(@history) }
+  // Nothing that a caller does changes the map.
+  claim every method except [load, set_cut] { identical(@traffic.map, old @traffic.map) }
+
+pub data Arrival { dial: Dial, socket: net.ConnId }
+
+pub spec fn arrival_of(history: [Arrival], id: CallerId) -> Arrival? { history.get(Int(id) - 1) }
+
+// The partner's socket is that of a caller of the same member, who dialed the same call at another
+// station. Their pair is routed for that member, between those stations.
+pub spec fn is_fit_partner(
+  history: [Arrival],
+  pairs: [Pair],
+  id: CallerId,
+  partner: Partner,
+) -> Bool {
+  own = arrival_of(history, id) else return false
+  other = arrival_of(history, partner.id) else return false
+  partner.socket == other.socket
+    and other.dial.member == own.dial.member
+    and other.dial.call == own.dial.call
+    and other.dial.station != own.dial.station
+    and every pair in pairs {
+      if pair.id == partner.pair_id {
+        pair.member == own.dial.member
+          and ((pair.from == own.dial.station and pair.to == other.dial.station)
+            or (pair.from == other.dial.station and pair.to == own.dial.station))
+      }
+    }
 }
 
 pub data TooManyCallers {}
@@ -69,16 +114,18 @@ pub fn Exchange.waiters(self) -> List<Dial> {
 
 // Pairs the new caller with the one who has waited longest for it, if there is one.
 pub fn Exchange.join(edit self, edit tx: Tx, dial: Dial, socket: net.ConnId) -> CallerId {
+  claim if succeeds { arrival_of(@history, result) == Arrival { dial, socket } }
+
   if not @traffic.map.stations.has(dial.station) { fail MapError.unknown_station(dial.station) }
   if @callers.count((_, caller) => caller.dial.member == dial.member) >= max_callers_per_member {
     fail TooManyCallers {}
   }
 
-  waiters =
-    @callers.keys_where((_, caller) => caller.partner is none and answers(dial, caller.dial))
+  waiters = @callers.keys().filter(id => @is_waiting(id) and answers(dial, @callers.at(id).dial))
   @callers_so_far += 1
   id = CallerId(@callers_so_far)
   @callers.put(id, Caller { dial, socket })
+  @history = proof_only(@history + [Arrival { dial, socket }])
   if waiters.min() is some(waiter) { @pair_up(edit tx, waiter, id) }
   id
 }
@@ -88,6 +135,13 @@ fn answers(dial: Dial, other: Dial) -> Bool {
 }
 
 fn Exchange.pair_up(edit self, edit tx: Tx, first: CallerId, second: CallerId) {
+  proved require @callers.get(first) is some(one)
+    and @callers.get(second) is some(other)
+    and one.partner is none
+    and other.partner is none
+    and answers(other.dial, one.dial)
+  claim @history == old @history
+
   @pairs_so_far += 1
   for (id, other_id) in [(first, second), (second, first)] {
     partner = Partner { id: other_id, socket: @callers.at(other_id).socket, pair_id: @pairs_so_far }
@@ -125,7 +179,11 @@ pub fn Exchange.is_waiting(self, id: CallerId) -> Bool {
   @callers.get(id) is some(caller) and caller.partner is none
 }
 
-pub fn Exchange.partner(self, id: CallerId) -> Partner? { (try @callers.get(id)).partner }
+pub fn Exchange.partner(self, id: CallerId) -> Partner? {
+  claim if result is some(partner) { is_fit_partner(@history, @traffic.pairs, id, partner) }
+
+  (try @callers.get(id)).partner
+}
 
 // A caller who was dropped gets no more.
 pub fn Exchange.incoming(self, id: CallerId) -> Stream { @callers.get(id)?.incoming else :broken }

@@ -8,7 +8,7 @@ import server/config
 import server/listener
 import ./cable_map
 import ./caller
-import ./exchange { Shared }
+import ./exchange { Exchange, Shared }
 import ./operator
 import ./session
 
@@ -17,6 +17,17 @@ data Options is cli.Cli {
   listen: net.Address,   // where callers dial in, with a token from MEMBERS
   control: net.Address,  // where operators connect, with a token from OPERATORS
 }
+
+// Each port checks its own list of tokens.
+claim before caller.handle_connection(_, tokens) { are_from("MEMBERS", tokens) }
+claim before operator.handle_connection(_, tokens) { are_from("OPERATORS", tokens) }
+
+spec fn are_from(variable: Str, tokens: config.Tokens) -> Bool {
+  any config.tokens_from_env(name) returned list { name == variable and identical(list, tokens) }
+}
+
+// Callers have no other way in.
+claim never uses Exchange.join except [caller.handle_connection]
 
 // The exit code is 2 for a bad setting, and 1 for any other failure.
 fn main() {

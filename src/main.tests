@@ -199,6 +199,63 @@ test "of callers who dial at once, only one gets the waiting partner" {
   })
 }
 
+test "members who dial the same call at once each hear only their own caller" {
+  with_relay(() => {
+    members = ["kaiyo", "redwood", "moana"]
+    stations = ["tokyo", "oregon"]
+    simulate(only: [], () => tasks.each_index(6, i => {
+      (member, station, far_station) = (members[i / 2], stations[i % 2], stations[1 - i % 2])
+      post("{member} {station}", "dial {token(member)} {station} chat\n{member} in {station}")
+      expected = "paired {far_station}\n{member} in {far_station}"
+      expect receive_bytes("{member} {station}", expected.size) == expected.bytes
+    }))
+  })
+}
+
+type Member = kaiyo | redwood | moana
+type Station = tokyo | oregon
+type Call = chat | mail
+type Position = Int where 0 <= it <= 3
+type CallerStep = dial(Member, Station, Call) | give_up(Position)
+
+// Each caller says who it is as it dials, so a stream that went to the wrong caller would show.
+test "callers are paired as a plain list of those waiting says" (steps: [CallerStep; 12]) {
+  with_relay(() => {
+    var waiting = List<(Text, Member, Station, Call)>()
+    for number, step in steps {
+      match step {
+        :dial(member, station, call) => {
+          name = "caller {number}"
+          reply = send(name, "dial {token(member.name)} {station} {call}\n{name}")
+          position = waiting.find_where(((_, its_member, its_station, its_call)) => {
+            its_member == member and its_call == call and its_station != station
+          })
+
+          if position is some(found) {
+            (partner, _, far_station, _) = waiting.remove(found)
+            expect reply + receive(name) == "paired {far_station}\n{partner}"
+            expect receive(partner) == "paired {station}\n{name}"
+          } else {
+            expect reply == ""
+            waiting.push((name, member, station, call))
+          }
+        }
+        :give_up(position) => if position < waiting.size {
+          (name, _, _, _) = waiting.remove(position)
+          expect receive(name) == ""
+          close(name)
+          wait(1s)
+        }
+      }
+    }
+
+    for (name, _, _, _) in waiting { expect receive(name) == "" }
+    listed = command("status").lines().filter(line => line.starts_with("waiting"))
+    expect listed.map(line => Text(line))
+      == waiting.map(((_, member, at, call)) => "waiting member={member} call={call} at={at}")
+  })
+}
+
 test "a caller who hung up isn't paired" {
   with_relay(() => {
     _ = dial("gone", "kaiyo", "tokyo")

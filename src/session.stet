@@ -12,6 +12,12 @@ pub const longest_wait = 500ms
 
 // Returns the name of the token's owner. If there's none, it tells the client so.
 pub fn sign_in(edit connection: listener.Connection, token: Str, tokens: config.Tokens) -> Text? {
+  claim if succeeds and result is some(name) {
+    any auth_throttle.verify_token_text(_, checked, list) returned :valid(owner) {
+      checked == token and identical(list, tokens) and owner == name
+    }
+  }
+
   match auth_throttle.verify_token_text(connection.socket, token, tokens) {
     :valid(name) => return name
     :invalid => connection.send("error wrong token\n")
