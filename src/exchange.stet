@@ -2,9 +2,9 @@
 import net
 import shared_state { SharedState, Table, Tx, Visitor }
 import tasks
-import ./cable_map { CableMap, MapError, Name }
+import ./cable_map { CableMap, MapError, Name, differs_by_cut }
 import ./sharing { Pair }
-import ./traffic { Traffic }
+import ./traffic { Traffic, are_same_pairs }
 
 const max_callers_per_member = 500
 
@@ -91,6 +91,8 @@ fn Exchange.visit_tables(edit self, edit visitor: Visitor) { @callers.visit(edit
 
 // Callers at a station that the new map lacks are dropped, and so are their partners.
 pub fn Exchange.load(edit self, edit tx: Tx, map: CableMap) {
+  claim identical(@traffic.map, map)
+
   @traffic.edit_value(traffic => traffic.load(map))
   for id in @callers.keys_where((_, caller) => not map.stations.has(caller.dial.station)) {
     @leave(edit tx, id)
@@ -100,6 +102,12 @@ pub fn Exchange.load(edit self, edit tx: Tx, map: CableMap) {
 }
 
 pub fn Exchange.set_cut(edit self, edit tx: Tx, segment: Name, is_cut: Bool) {
+  claim if succeeds {
+    differs_by_cut(old @traffic.map, @traffic.map, segment, is_cut)
+  }
+
+  claim are_same_pairs(old @traffic.pairs, @traffic.pairs)
+
   @traffic.edit_value(traffic => traffic.set_cut(segment, is_cut))
   tx.wake_all(changed)
 }

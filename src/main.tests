@@ -81,6 +81,44 @@ test "only an operator's token opens the control port" {
   })
 }
 
+// What someone might send who has a member's token, and has guessed most of an operator's.
+table Attempt  | line: Text {
+  no_token     | "login"
+  member_login | "login {token("kaiyo")}"
+  short_token  | "login {token("operator").trim_suffix("9")}"
+  long_token   | "login {token("operator")}0"
+  blank        | ""
+  dial_tokyo   | "dial {token("kaiyo")} tokyo chat"
+  dial_oregon  | "dial {token("kaiyo")} oregon chat"
+  cut          | "cut direct"
+  repair       | "repair east"
+  load         | "load\nend"
+  status       | "status"
+}
+
+type Visit = (Bool, [Attempt; 3])
+
+test "nothing that's sent without an operator's token changes the map or shows it" (
+  visits: [Visit; 6],
+) {
+  with_relay(() => {
+    _ = command("cut east")
+    for number, (is_on_control_port, attempts) in visits {
+      name = "stranger {number}"
+      if is_on_control_port { connect_to(name, control_port) }
+      reply = send(name, attempts.map(attempt => "{attempt.line}\n").join(""))
+      if is_on_control_port {
+        expect reply.starts_with("error") and reply.lines().size == 1
+      }
+
+      expect not reply.contains("capacity=")
+    }
+
+    segments = command("status").lines().filter(line => line.starts_with("segment"))
+    expect segments.map(line => line.ends_with(" cut")) == [false, false, true]
+  })
+}
+
 test "a bad map gets one error, which names its first bad line" {
   with_relay(() => {
     expect command("load\nstation a\n\nstation a\nnonsense\nend")

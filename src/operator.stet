@@ -4,7 +4,7 @@ import tasks
 import server/config
 import server/listener
 import ./cable_map { CableMap }
-import ./exchange { Shared }
+import ./exchange { Exchange, Shared }
 import ./map_text { parse_name, words_of }
 import ./report
 import ./session
@@ -19,6 +19,11 @@ pub const options: listener.Options = listener.Options {
 }
 
 pub fn handle_connection(edit connection: listener.Connection, tokens: config.Tokens) {
+  // Until a connection has signed in, it can't change the map or see who is calling.
+  claim before Exchange.load(_, _, _) { has_signed_in(tokens) }
+  claim before Exchange.set_cut(_, _, _, _) { has_signed_in(tokens) }
+  claim before status() { has_signed_in(tokens) }
+
   connection.mark_idle()
   greeting = connection.read_line(session.max_greeting_size).utf8_lossy()
   ["login", token] =
@@ -42,6 +47,10 @@ pub fn handle_connection(edit connection: listener.Connection, tokens: config.To
 
     connection.send(reply)
   }
+}
+
+spec fn has_signed_in(tokens: config.Tokens) -> Bool {
+  any session.sign_in(_, _, list) returned some(_) { identical(list, tokens) }
 }
 
 // Reads up to `end` even after a mistake, so that the rest of the map isn't taken for commands.
