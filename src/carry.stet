@@ -26,7 +26,7 @@ pub type Outcome =
 type Input = open | closed | broken
 
 pub fn carry(edit connection: listener.Connection, station: Str, partner: Partner) -> Outcome {
-  // Each time that bytes are taken from the lane, it has just been given the pair's current link.
+  // Each time that bytes are taken from the lane, it has been given the link last looked up.
   claim before Lane.set_link(_, link, _) {
     last current_link(partner) returned found and found == link
   }
@@ -45,6 +45,10 @@ pub fn carry(edit connection: listener.Connection, station: Str, partner: Partne
       and (deliver.calls.size == 0
         or (last Lane.take_arrived returned arrived and arrived == bytes))
   }
+
+  // Each batch is delivered once, before the next is taken.
+  claim before deliver(_, _) { deliver.calls.size == Lane.take_arrived.calls.size }
+  claim before Lane.take_arrived(_, _) { deliver.calls.size == Lane.take_arrived.calls.size + 1 }
 
   // A stream that's cut short mustn't look complete.
   Net.reset_on_close(partner.socket)
