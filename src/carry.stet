@@ -38,6 +38,7 @@ pub fn carry(edit connection: listener.Connection, station: Str, partner: Partne
   // The lane is only told the real time.
   claim before Lane.set_link(_, _, now) { last Clock.monotonic returned time and time == now }
   claim before Lane.accept(_, _, now) { last Clock.monotonic returned time and time == now }
+  claim before Lane.close(_, now) { last Clock.monotonic returned time and time == now }
 
   // After the greeting, only bytes that have crossed are delivered, and only to the partner.
   claim before deliver(to, bytes) {
@@ -87,8 +88,13 @@ fn wait_and_read(
   timeout: Duration,
   should_wake: concurrent nonblocking fn() -> Bool,
 ) {
+  // What's read goes into the lane as it is, and once.
   claim before Lane.accept(_, bytes, _) {
     last listener.Connection.read_some returned input and input == bytes
+  }
+
+  claim if succeeds {
+    Lane.accept.calls.size == listener.Connection.read_some.calls.size <= 1
   }
 
   connection.mark_idle()  // A stream has no requests for the listener to time.
@@ -105,6 +111,8 @@ fn wait_and_read(
 // Returns none if the bytes were sent.
 fn deliver(partner: Partner, bytes: [u8]) -> Outcome? {
   claim before Net.write(socket, written) { socket == partner.socket and written == bytes }
+  claim Net.write.calls.size <= 1
+  claim if result is none { bytes.is_empty() or Net.write returned :sent }
 
   if bytes.is_empty() { return none }
   match tasks.idle_write_timeout(write_timeout, () => Net.write(partner.socket, bytes)) {
