@@ -47,6 +47,14 @@ pub type Exchange {
   claim every method { (old @history).is_prefix_of(@history) }
   // Nothing that a caller does changes the map.
   claim every method except [load, set_cut] { identical(@traffic.map, old @traffic.map) }
+  // Only a new map or a caller's leaving ends a pair.
+  claim every method except [load, leave] {
+    every pair in old @traffic.pairs { has_pair(@traffic.pairs, pair.id) }
+  }
+
+spec fn has_pair(pairs: [Pair], id: Int) -> Bool {
+  any pair in pairs { pair.id == id }
+}
 
 pub data Arrival { dial: Dial, socket: net.ConnId }
 
@@ -173,6 +181,11 @@ pub fn Exchange.end_stream(edit self, edit tx: Tx, receiver: CallerId, ending: S
 
 // Ends the caller's pair too. It's safe to repeat.
 pub fn Exchange.leave(edit self, edit tx: Tx, id: CallerId) {
+  // It ends nobody else's.
+  claim every pair in old @traffic.pairs {
+    pair.id == (old @callers).get(id)?.partner?.pair_id or has_pair(@traffic.pairs, pair.id)
+  }
+
   caller = @callers.get(id) else return
   if caller.partner is some(partner) {
     @end_stream(edit tx, partner.id, :broken)
