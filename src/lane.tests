@@ -29,6 +29,15 @@ test "bytes and an end that took a shorter route wait for those that took the lo
   expect lane.take_arrived(at(105ms)) == "firstsecond" and lane.has_ended(at(105ms))
 }
 
+test "an end with no bytes before it waits for a route, and then takes that route's delay" {
+  var lane = lane_on(none)
+  lane.close(at(1s))
+  lane.set_link(slow_link(40ms), at(2s))
+  expect lane.take_arrived(at(2s + 40ms - 1us)) == "" and not lane.has_ended(at(2s + 40ms - 1us))
+  expect lane.next_event() == at(2s + 40ms)
+  expect lane.has_ended(at(2s + 40ms))
+}
+
 test "bytes that were sent at one route's rate don't cross with the next route's delay" {
   var lane = lane_on(Link { rate: 8_000_000, delay: 100ms })
   lane.accept(List.filled(9000, u8(0)), at(0s))
