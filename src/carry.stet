@@ -51,6 +51,24 @@ pub fn carry(edit connection: listener.Connection, station: Str, partner: Partne
   claim before deliver(_, _) { deliver.calls.size == Lane.take_arrived.calls.size }
   claim before Lane.take_arrived(_, _) { deliver.calls.size == Lane.take_arrived.calls.size + 1 }
 
+  // A stream never goes on past a failed write, and is only whole once its last batch is written.
+  claim before Lane.take_arrived(_, _) { last deliver returned none }
+  claim if result is :delivered {
+    last Lane.has_ended returned true
+      and last deliver returned none
+      and deliver.calls.size == Lane.take_arrived.calls.size + 1
+  }
+
+  // There's no other way into the lane, or out to a socket. The listener's reads and waits only
+  // flush replies on the caller's own connection.
+  claim never uses Lane.accept except [wait_and_read]
+  claim never uses Net.write except [
+    deliver,
+    listener.Connection.read_some,
+    listener.Connection.wait_for,
+    listener.Connection.wait_for_input_or,
+  ]
+
   // A stream that's cut short mustn't look complete.
   Net.reset_on_close(partner.socket)
   if deliver(partner, "paired {station}\n") is some(failure) { return failure }
