@@ -58,9 +58,6 @@ pub proof fn parts_fit(map: CableMap, demands: [Demand], segment: Size) {
 
   parts_by_owner(map, demands, segment, demands)
   owners_parts_fit(map, demands, segment, owners_of(map, segment))
-  if shares_in_use(map, demands, segment) <= 0 {
-    prove every demand in demands { part_of(map, demands, demand.member, segment) == 0 }
-  }
 }
 
 // A part is smallest when all the segment's owners are using it.
@@ -76,13 +73,6 @@ pub proof fn part_is_at_least_what_is_owned(
   claim (rate + 1) * pair_count(demands, member, segment)
       * map.segments[segment].shares.values().sum()
     > map.segments[segment].capacity * share_held(map, member, segment)
-
-  in_use = shares_in_use(map, demands, segment)
-  count = pair_count(demands, member, segment)
-  prove 0 < in_use <= map.segments[segment].shares.values().sum()
-  prove rate >= 0
-    and (rate + 1) * count * in_use
-      > map.segments[segment].capacity * share_held(map, member, segment)
 }
 
 // The pairs that are still growing. A pair is known by its position among the demands.
@@ -174,7 +164,6 @@ fn count_route(map: CableMap, demand: Demand, edit counts: List<Size>, edit shar
   claim is_counted(map, demand, old counts, old shares, counts, shares)
 
   for segment in demand.route {
-    invariant counts.size == map.segments.size, shares.size == map.segments.size
     invariant every other in 0..counts.size {
       if demand.route.has(other) and not _rest.has(other) {
         counts[other] == (old counts)[other] + 1

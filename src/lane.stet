@@ -145,12 +145,10 @@ pub fn Lane.take_arrived(edit self, now: MonotonicTime) -> List<u8> {
       @ideal.arrivals[byte] <= micros(now)
     }
 
-    proof first_is_on_time(@packets.items(), @ideal.arrivals, @delivered.size + size, sent)
     size += packet.size
     @packets.pop_front()
   }
 
-  proof first_is_on_time(@packets.items(), @ideal.arrivals, @delivered.size + size, sent)
   proof unfinished_packet_is_recent(@ideal, sent, @work_done, @clock)
   arrived = copy @buffer[@start..@start + size]
   @start += size

@@ -96,14 +96,6 @@ fn search(node_count: Size, cables: [Cable], start: Size) -> graph.ShortestPaths
     if paths.has_path(at) { cost_is_bounded(node_count, cables, paths, start, at) }
   }
 
-  prove every i, cable in cables {
-    is_within(paths, cable.ends.0, cable.ends.1, cable.length)
-      and is_within(paths, cable.ends.1, cable.ends.0, cable.length)
-  } by {
-    edge_is_no_shortcut(network, paths, lengths, edges[i].0, edges[i].1, i)
-    edge_is_no_shortcut(network, paths, lengths, edges[i].1, edges[i].0, i)
-  }
-
   paths
 }
 
@@ -125,10 +117,8 @@ fn walk_back(
     invariant at < node_count and is_walk(cables, steps.reversed(), at, end)
     invariant paths.cost(at) is some(near) and paths.cost(end) == near + walk_length(cables, steps)
     invariant every step in steps { step < cables.size and is_beyond(paths, cables[step], at) }
-    invariant steps.all_distinct(step => step)
 
     (previous, step) = paths.last_step(at) else panic("the search reached this station")
-    prove (steps + [Size(step)]).reversed() == [Size(step)] + steps.reversed()
     steps.push(step)
     at = previous
   }

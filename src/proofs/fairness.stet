@@ -104,7 +104,6 @@ proof fn parts_by_owner(map: CableMap, demands: [Demand], segment: Size, some_de
   if some_demands.last() is some(last) {
     earlier = some_demands[..some_demands.size - 1]
     parts_by_owner(map, demands, segment, earlier)
-    prove some_demands == earlier + [last]
     owners_parts_after_adding(map, demands, segment, earlier, last, owners_of(map, segment))
     owner_is_listed_once(map.segments[segment].shares, last.member)
   }
@@ -169,6 +168,8 @@ proof fn owners_parts_fit(
   if owners.last() is some(last) {
     owners_parts_fit(map, demands, segment, owners[..owners.size - 1])
     count = pair_count(demands, last.key, segment)
+
+    // Parts are rounded down, so an owner's pairs together take no more than its share.
     prove count * part_of(map, demands, last.key, segment) * shares_in_use(map, demands, segment)
       <= map.segments[segment].capacity * if count > 0 { last.value } else { 0 }
   }

@@ -45,21 +45,6 @@ spec fn are_on_time(packets: [Packet], arrivals: [Int]) -> Bool {
     and are_on_time(packets[1..], arrivals[first.size..])
 }
 
-proof fn first_is_on_time(packets: [Packet], arrivals: [Int], from: Int, to: Int) {
-  require 0 <= from <= to <= arrivals.size, are_on_time(packets, arrivals[from..to])
-  claim match packets.first() {
-    none => from == to
-    some(first) => from + first.size <= to
-      and is_on_time(first, arrivals[from..from + first.size])
-      and are_on_time(packets[1..], arrivals[from + first.size..to])
-  }
-
-  if packets.first() is some(first) {
-    prove arrivals[from..to][..first.size] == arrivals[from..from + first.size]
-    prove arrivals[from..to][first.size..] == arrivals[from + first.size..to]
-  }
-}
-
 proof fn one_more_on_time(packets: [Packet], arrivals: [Int], packet: Packet, more: [Int]) {
   require are_on_time(packets, arrivals), is_on_time(packet, more)
   claim are_on_time(packets + [packet], arrivals + more)
@@ -67,9 +52,6 @@ proof fn one_more_on_time(packets: [Packet], arrivals: [Int], packet: Packet, mo
 
   if packets.first() is some(first) {
     one_more_on_time(packets[1..], arrivals[first.size..], packet, more)
-    prove (packets + [packet])[1..] == packets[1..] + [packet]
-    prove (arrivals + more)[..first.size] == arrivals[..first.size]
-    prove (arrivals + more)[first.size..] == arrivals[first.size..] + more
   }
 }
 
@@ -115,14 +97,8 @@ proof fn sends_on_time(
 
   if packet.size > 0 {
     more = line.arrivals[packed..packed + packet.size]
-    prove every byte in packed..packed + packet.size {
-      line.arrivals[byte] - link.delay.micros() <= micros(departure)
-    }
-
-    prove (link.packet_size() - 1) * byte_amount <= link.rate * 10_000
     prove micros(departure) <= line.arrivals[packed] - link.delay.micros() + 10_000
     one_more_on_time(packets, line.arrivals[delivered..packed], packet, more)
-    prove line.arrivals[delivered..packed] + more == line.arrivals[delivered..packed + packet.size]
   }
 }
 
@@ -136,6 +112,7 @@ proof fn unfinished_packet_is_recent(
   claim if line.arrivals.get(packed) is some(arrival) { line.now < arrival + 10_000 }
 
   if line.link is some(link) {
+    // After its first byte, the rest of a packet leaves within 10 ms.
     prove (link.packet_size() - 1) * byte_amount <= link.rate * 10_000
   }
 }

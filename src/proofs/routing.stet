@@ -78,20 +78,6 @@ spec fn walk_length(cables: [Cable], steps: [Size]) -> Int {
   steps.sum(step => Int(cables.get(step)?.length else 0))
 }
 
-proof fn edge_is_no_shortcut(
-  network: graph.Network,
-  paths: graph.ShortestPaths,
-  lengths: [u32],
-  near: Int,
-  far: Int,
-  edge: Int,
-) {
-  require 0 <= edge < lengths.size, network.has_numbered_edge(near, far, edge)
-  require not paths.has_path(near) or network.out_edges_are_relaxed(paths, near, lengths)
-  require not paths.has_path(near) or paths.cost_spec(near) <= 1 << 62
-  claim is_within(paths, near, far, lengths[edge])
-}
-
 spec fn count_nearer(node_count: Size, paths: graph.ShortestPaths, at: Int) -> Int {
   range_list(0, node_count).count(other => paths.cost_spec(other) < paths.cost_spec(at))
 }
@@ -163,8 +149,6 @@ proof fn way_is_no_shortcut(
     (one, other) = map.segments[first].ends
     next = if from == one and is_way(map, member, way[1..], other, to) { other } else { one }
     way_is_no_shortcut(map, member, cables, paths, way[1..], next, to)
-    prove is_within(paths, number(map, from), number(map, next), map.segments[first].length)
-    prove kilometers(map, way) == map.segments[first].length + kilometers(map, way[1..])
   }
 }
 
@@ -194,8 +178,6 @@ proof fn walk_is_way(
     is_forward = number(map, from) == cable.ends.0
       and is_walk(cables, steps[1..], cable.ends.1, number(map, to))
     walk_is_way(map, member, cables, steps[1..], if is_forward { other } else { one }, to)
-    prove segments_of(cables, steps)[1..] == segments_of(cables, steps[1..])
-    prove from == if is_forward { one } else { other }
   }
 }
 

@@ -26,16 +26,5 @@ proof fn has_room_for_guarantee(
     not pair.route.has(segment) or pair.rate <= part_of(map, demands, pair.member, segment)
   }
 
-  load_is_within_parts(map, demands, raised, segment)
   fairness.parts_fit(map, demands, segment)
-}
-
-proof fn load_is_within_parts(map: CableMap, demands: [Demand], pairs: [Pair], segment: Size) {
-  require every pair in pairs {
-    not pair.route.has(segment) or pair.rate <= part_of(map, demands, pair.member, segment)
-  }
-
-  claim load(pairs, segment) <= demands_of(pairs).sum(demand => {
-    if demand.route.has(segment) { part_of(map, demands, demand.member, segment) } else { 0 }
-  })
 }
