@@ -159,14 +159,14 @@ fn Exchange.pair_up(edit self, edit tx: Tx, first: CallerId, second: CallerId) {
   claim @history == old @history
 
   @pairs_so_far += 1
-  for (id, other_id) in [(first, second), (second, first)] {
-    partner = Partner { id: other_id, socket: @callers.at(other_id).socket, pair_id: @pairs_so_far }
-    @callers.at_to_edit(id).partner = partner
-  }
+  (first_socket, second_socket) = (@callers.at(first).socket, @callers.at(second).socket)
+  pair_id = @pairs_so_far
+  @callers.at_to_edit(first).partner = Partner { id: second, socket: second_socket, pair_id }
+  @callers.at_to_edit(second).partner = Partner { id: first, socket: first_socket, pair_id }
 
   Dial { member, call, station: from } = @callers.at(first).dial
   to = @callers.at(second).dial.station
-  pair = Pair { id: @pairs_so_far, member, call, from, to }
+  pair = Pair { id: pair_id, member, call, from, to }
   @traffic.edit_value(traffic => traffic.add_pair(pair))
   tx.wake_all(changed)
 }
