@@ -471,6 +471,26 @@ test "a caller who stops reading holds up nobody else, and is dropped after a mi
   })
 }
 
+test "nothing crosses a cut segment while the partner isn't reading" {
+  with_relay(() => {
+    pair_up("kaiyo", "chat")
+    post("chat tokyo", List.filled(64 << 10, u8('a')))  // This is all that Oregon's socket holds.
+    wait(1s)
+    _ = command(
+      "load\nstation tokyo\nstation oregon\nsegment slow tokyo oregon 1km 1kbps kaiyo=1\nend"
+    )
+
+    // These take 8 s to send, and the segment is cut after 2 s.
+    post("chat tokyo", "b".repeat(1000))
+    wait(2s)
+    _ = command("cut slow")
+    wait(20s)
+    crossed =
+      write_bytes_until("chat oregon", "", 2s, _ => false).bytes().count(byte => byte == 'b')
+    expect 250 <= crossed <= 300
+  })
+}
+
 test "a pair is dropped once its bytes have been stranded for 15 minutes, but not for being idle" {
   with_relay(() => {
     pair_up("redwood", "idle")
