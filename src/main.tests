@@ -471,23 +471,68 @@ test "a caller who stops reading holds up nobody else, and is dropped after a mi
   })
 }
 
+// At 2 kbps a byte takes 4 ms to send, and at 1 kbps 8 ms.
+const slow_cables = """
+  load
+  station tokyo
+  station oregon
+  segment near tokyo oregon 1km 2kbps kaiyo=1
+  segment far tokyo oregon 2km 1kbps kaiyo=1
+  end
+  """
+
+// Sends Oregon all that its socket holds, so that the next write to it has to wait.
+fn fill_socket(call: Str) {
+  post("{call} tokyo", List.filled(64 << 10, u8('.')))
+  wait(1s)
+}
+
+fn letters_received(connection: Str) -> Int {
+  write_bytes_until(connection, "", 2s, _ => false).bytes().count(byte => byte.is_letter())
+}
+
 test "nothing crosses a cut segment while the partner isn't reading" {
   with_relay(() => {
     pair_up("kaiyo", "chat")
-    post("chat tokyo", List.filled(64 << 10, u8('a')))  // This is all that Oregon's socket holds.
-    wait(1s)
-    _ = command(
-      "load\nstation tokyo\nstation oregon\nsegment slow tokyo oregon 1km 1kbps kaiyo=1\nend"
-    )
+    fill_socket("chat")
+    _ = command("{slow_cables}\ncut near")
 
     // These take 8 s to send, and the segment is cut after 2 s.
     post("chat tokyo", "b".repeat(1000))
     wait(2s)
-    _ = command("cut slow")
+    _ = command("cut far")
     wait(20s)
-    crossed =
-      write_bytes_until("chat oregon", "", 2s, _ => false).bytes().count(byte => byte == 'b')
-    expect 250 <= crossed <= 300
+    expect 250 <= letters_received("chat oregon") <= 300
+  })
+}
+
+type SlowCable = near | far
+
+// Each step cuts a cable if it's whole, and repairs it if it's cut.
+test "just as much crosses as each moment's rate allows, whether or not the partner keeps up" (
+  is_behind: Bool,
+  steps: [SlowCable; 4],
+) {
+  with_relay(() => {
+    pair_up("kaiyo", "chat")
+    if is_behind { fill_socket("chat") }
+    _ = command("{slow_cables}\ncut near\ncut far")
+    post("chat tokyo", "b".repeat(1400))
+
+    var whole = Set<SlowCable>(), bits = 0
+    for cable in steps {
+      start = checkpoint().at
+      is_repair = whole.add(cable)
+      if not is_repair { whole.swap_remove(cable) }
+      _ = command("{if is_repair { "repair" } else { "cut" }} {cable}")
+      wait(1s)
+      kbps = if whole.has(:near) { 2 } else if whole.has(:far) { 1 } else { 0 }
+      bits += kbps * (checkpoint().at - start)
+    }
+
+    _ = command("cut near\ncut far")
+    wait(20s)
+    expect letters_received("chat oregon") == bits / 8
   })
 }
 
