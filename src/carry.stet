@@ -41,14 +41,14 @@ pub fn carry(edit connection: listener.Connection, station: Str, partner: Partne
   claim before Lane.close(_, now) { last Clock.monotonic returned time and time == now }
 
   // After the greeting, only bytes that have crossed are delivered, and only to the partner.
-  claim before deliver(to, bytes) {
+  claim before deliver(to, bytes, _) {
     to == partner
       and (deliver.calls.size == 0
         or (last Lane.take_arrived returned arrived and arrived == bytes))
   }
 
   // Each batch is delivered once, before the next is taken.
-  claim before deliver(_, _) { deliver.calls.size == Lane.take_arrived.calls.size }
+  claim before deliver(_, _, _) { deliver.calls.size == Lane.take_arrived.calls.size }
   claim before Lane.take_arrived(_, _) { deliver.calls.size == Lane.take_arrived.calls.size + 1 }
 
   // A stream never goes on past a failed write, and is only whole once its last batch is written.
@@ -71,20 +71,20 @@ pub fn carry(edit connection: listener.Connection, station: Str, partner: Partne
 
   // A stream that's cut short mustn't look complete.
   Net.reset_on_close(partner.socket)
-  if deliver(partner, "paired {station}\n") is some(failure) { return failure }
-
   var lane = Lane.new(Clock.monotonic()), input = Input.open
+  if deliver(partner, "paired {station}\n", edit lane) is some(failure) { return failure }
+
   while not session.is_ending() {
-    now = Clock.monotonic()
-    link = current_link(partner) catch _ { return :abandoned }
-    lane.set_link(link, now)
-    if deliver(partner, lane.take_arrived(now)) is some(failure) { return failure }
+    now = update_link(edit lane, partner) catch _ { return :abandoned }
+    arrived = lane.take_arrived(now)
+    if deliver(partner, arrived, edit lane) is some(failure) { return failure }
     if lane.has_ended(now) {
       return if input is :closed { :delivered } else { :abandoned }
     }
 
     if lane.stuck_since() is some(since) and now - since >= max_time_stuck { return :abandoned }
 
+    link = lane.link
     timeout = (lane.next_event() - Clock.monotonic()).clamp(0s, session.longest_wait)
     if input is not :open {
       _ = changed.wait_until(timeout, () => has_changed(partner, link))
@@ -98,6 +98,21 @@ pub fn carry(edit connection: listener.Connection, station: Str, partner: Partne
   }
 
   :abandoned
+}
+
+// Returns the time of the update.
+fn update_link(edit lane: Lane, partner: Partner) -> MonotonicTime {
+  now = Clock.monotonic()
+  lane.set_link(current_link(partner), now)
+  now
+}
+
+// Keeps the lane's link up to date, until the task is canceled or the pair ends.
+fn follow_link(edit lane: Lane, partner: Partner) {
+  while not tasks.is_canceled()
+      and changed.wait_until(forever, () => has_changed(partner, lane.link)) {
+    _ = update_link(edit lane, partner) catch _ { return }
+  }
 }
 
 fn wait_and_read(
@@ -127,13 +142,38 @@ fn wait_and_read(
 }
 
 // Returns none if the bytes were sent.
-fn deliver(partner: Partner, bytes: [u8]) -> Outcome? {
-  claim before Net.write(socket, written) { socket == partner.socket and written == bytes }
-  claim Net.write.calls.size <= 1
-  claim if result is none { bytes.is_empty() or Net.write returned :sent }
+fn deliver(partner: Partner, bytes: [u8], edit lane: Lane) -> Outcome? {
+  claim before Net.write_some(socket, written) { socket == partner.socket and written == bytes }
+  claim before Net.write(socket, rest) {
+    socket == partner.socket
+      and last Net.write_some returned :sent(count)
+      and rest == bytes[count..]
+  }
+
+  claim Net.write_some.calls.size <= 1, Net.write.calls.size <= 1
+  claim if result is none {
+    bytes.is_empty()
+      or (any Net.write_some returned :sent(count) { count == bytes.size })
+      or Net.write returned :sent
+  }
 
   if bytes.is_empty() { return none }
-  match tasks.idle_write_timeout(write_timeout, () => Net.write(partner.socket, bytes)) {
+  count = match Net.write_some(partner.socket, bytes) {
+    :sent(count) => count
+    :closed => return :partner_gone
+    :secured => panic("callers don't use TLS")
+  }
+
+  if count == bytes.size { return none }
+
+  // The rest waits for the partner to read. The lane goes on sending meanwhile, so it still has to
+  // hear of each cut and each new rate.
+  (_, written) = tasks.race(
+    () => follow_link(edit lane, partner),
+    () => tasks.idle_write_timeout(write_timeout, () => Net.write(partner.socket, bytes[count..])),
+  )
+
+  match written {
     :sent => none
     :closed | :malformed => :partner_gone
     :timed_out | :canceled => :abandoned

@@ -39,7 +39,7 @@ pub type Lane {
   queued: Size = 0,  // This many bytes at the end of the buffer haven't been sent.
   packets: Deque<Packet> = Deque(),
   end: End = :open,
-  link: Link? = none,
+  pub readonly link: Link? = none,
   // Sending has been worked out up to here. It stops while the lane is stuck.
   clock: MonotonicTime,
   work_done: Size = 0,  // How much of the next packet has been sent.

@@ -532,7 +532,9 @@ test "just as much crosses as each moment's rate allows, whether or not the part
 
     _ = command("cut near\ncut far")
     wait(20s)
-    expect letters_received("chat oregon") == bits / 8
+
+    // In a scene, each of the five changes may reach the stream a millisecond off, which is 2 bits.
+    expect (bits - 10) / 8 <= letters_received("chat oregon") <= (bits + 10) / 8
   })
 }
 
