@@ -331,6 +331,20 @@ test "a new map drops only the callers whose stations it lacks, and their partne
   })
 }
 
+test "a caller who is paired just as its station is dropped gets no error in its stream" {
+  with_relay(() => {
+    _ = dial("waiter", "kaiyo", "tokyo")
+    _ = send("partner", "dial {token("kaiyo")} oregon chat")
+    simulate(only: [], () => {
+      _ = tasks.all(() => post("partner", "\n"), () => post("operator", "load\nend\n"))
+    })
+
+    // Which it is depends on whether the load or the dial came first.
+    heard = write_bytes_until("waiter", "", 2s, _ => false).bytes().utf8_lossy()
+    expect heard is "error the map no longer has tokyo\n" | "paired oregon\n" | ""
+  })
+}
+
 // ## Carrying bytes
 
 fn post(connection: Str, bytes: [u8]) { _ = write_bytes_until(connection, bytes, 0s, _ => true) }
