@@ -1,4 +1,5 @@
 // A caller's connection: it dials in, waits for a partner, and then carries a raw stream.
+import net
 import shared_state
 import tasks
 import server/config
@@ -19,6 +20,10 @@ pub const options: listener.Options = listener.Options {
 // However the connection ends, even in a panic, its place and its pair's rate are given up.
 unique type Place { id: CallerId } cleanup leave(id)
 
+fn join(dial: Dial, socket: net.ConnId) -> CallerId {
+  shared_state.change(Shared, (state, tx) => state.join(edit tx, dial, socket))
+}
+
 fn leave(id: CallerId) {
   shared_state.change(Shared, (state, tx) => state.leave(edit tx, id))
 }
@@ -38,16 +43,21 @@ pub fn handle_connection(edit connection: listener.Connection, tokens: config.To
     }
   }
 
+  // A caller who has joined is only sent an error if it was never paired. Otherwise the error would
+  // pass for its partner's bytes.
+  claim before listener.Connection.send(_, _) {
+    join never returned _ or (Exchange.leave never called and last Exchange.partner returned none)
+  }
+
   connection.mark_idle()
   greeting = connection.read_line(session.max_greeting_size).utf8_lossy()
   ["dial", token, station, call] =
     greeting.words().list() else return connection.send("error expected dial TOKEN STATION CALL\n")
 
   member = session.sign_in(edit connection, token, tokens) else return
-  socket = connection.socket
   id = {
     dial = Dial { member: parse_name(member), station: parse_name(station), call: parse_name(call) }
-    shared_state.change(Shared, (state, tx) => state.join(edit tx, dial, socket))
+    join(dial, connection.socket)
   } catch e {
     return connection.send("error {e}\n")
   }

@@ -45,12 +45,24 @@ pub type Exchange {
     }
   }
   claim every method { (old @history).is_prefix_of(@history) }
+  // Once a caller is paired, it can find that out for as long as it stays.
+  claim every method except [leave] {
+    every id: CallerId { keeps_partner(old @callers, @callers, id) }
+  }
   // Nothing that a caller does changes the map.
   claim every method except [load, set_cut] { identical(@traffic.map, old @traffic.map) }
   // Only a new map or a caller's leaving ends a pair.
   claim every method except [load, leave] {
     every pair in old @traffic.pairs { has_pair(@traffic.pairs, pair.id) }
   }
+
+spec fn keeps_partner(
+  before: Table<CallerId, Caller>,
+  after: Table<CallerId, Caller>,
+  id: CallerId,
+) -> Bool {
+  before.get(id)?.partner is none or after.get(id)?.partner == before.get(id)?.partner
+}
 
 spec fn has_pair(pairs: [Pair], id: Int) -> Bool {
   any pair in pairs { pair.id == id }
@@ -186,6 +198,8 @@ pub fn Exchange.leave(edit self, edit tx: Tx, id: CallerId) {
     pair.id == (old @callers).get(id)?.partner?.pair_id or has_pair(@traffic.pairs, pair.id)
   }
 
+  claim every other: CallerId { other == id or keeps_partner(old @callers, @callers, other) }
+
   caller = @callers.get(id) else return
   if caller.partner is some(partner) {
     @end_stream(edit tx, partner.id, :broken)
@@ -202,6 +216,7 @@ pub fn Exchange.is_waiting(self, id: CallerId) -> Bool {
 
 pub fn Exchange.partner(self, id: CallerId) -> Partner? {
   claim if result is some(partner) { is_fit_partner(@history, @traffic.pairs, id, partner) }
+  claim result == @callers.get(id)?.partner
 
   (try @callers.get(id)).partner
 }
