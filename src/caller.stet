@@ -93,7 +93,7 @@ fn converse(
   outgoing is :whole and incoming(id) is :whole
 }
 
-// Returns none if the caller was dropped.
+// Returns none if a new map dropped the caller before it was paired.
 fn wait_for_partner(edit connection: listener.Connection, id: CallerId) -> Partner? {
   while is_waiting(id) {
     if session.is_ending() { fail listener.EndReason.draining }

@@ -109,13 +109,14 @@ fn Exchange.visit_tables(edit self, edit visitor: Visitor) { @callers.visit(edit
 
 // ## For operators
 
-// Callers at a station that the new map lacks are dropped, and so are their partners.
+// Drops the waiting callers at a station that the new map lacks. A pair there ends, and its callers
+// leave when they find that out.
 pub fn Exchange.load(edit self, edit tx: Tx, map: CableMap) {
   claim identical(@traffic.map, map)
 
   @traffic.edit_value(traffic => traffic.load(map))
   for id in @callers.keys_where((_, caller) => not map.stations.has(caller.dial.station)) {
-    @leave(edit tx, id)
+    if @is_waiting(id) { @callers.remove(id) }
   }
 
   tx.wake_all(changed)
@@ -221,5 +222,4 @@ pub fn Exchange.partner(self, id: CallerId) -> Partner? {
   (try @callers.get(id)).partner
 }
 
-// A caller who was dropped gets no more.
-pub fn Exchange.incoming(self, id: CallerId) -> Stream { @callers.get(id)?.incoming else :broken }
+pub fn Exchange.incoming(self, id: CallerId) -> Stream { @callers.at(id).incoming }
