@@ -83,12 +83,19 @@ def reset(caller):
     caller.close()
 
 
-def expect_reset(caller):
+def read_to_ending(caller):
+    """Returns all that arrives, and whether a close or a reset ended it."""
+    received = bytearray()
     try:
-        read_to_end(caller)
+        while chunk := caller.recv(1 << 20):
+            received += chunk
     except ConnectionResetError:
-        return
-    raise AssertionError("a broken stream looked complete")
+        return received, "reset"
+    return received, "close"
+
+
+def expect_reset(caller):
+    assert read_to_ending(caller)[1] == "reset", "a broken stream looked complete"
 
 
 def a_reply_follows_a_half_close(operator):
@@ -134,6 +141,19 @@ def a_late_reader_gets_everything(operator):
     send_and_close(west, data)
     time.sleep(5)
     assert read_to_end(east) == data
+
+
+def a_reset_waits_for_a_late_reader(operator):
+    """About half of these bytes fit in the reader's buffer, and the rest wait in the relay's."""
+    operator.load(TWO_ROUTES)
+    west, east = pair("member0")
+    data = random.randbytes(250_000)
+    west.sendall(data)
+    time.sleep(1)
+    reset(west)
+    time.sleep(0.5)
+    received, ending = read_to_ending(east)
+    assert (received, ending) == (data, "reset"), (len(received), ending)
 
 
 def rates_hold_in_real_time(operator):
@@ -227,6 +247,7 @@ def main():
             a_reset_is_passed_on,
             a_late_reader_gets_everything,
             a_reset_behind_a_backlog_is_passed_on,
+            a_reset_waits_for_a_late_reader,
             rates_hold_in_real_time,
             a_stream_survives_a_flapping_segment,
         ]:
