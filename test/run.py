@@ -1,6 +1,7 @@
 #!/usr/bin/env python3
 """Checks the built relay over real sockets: half-closes, resets, real time and the largest sizes."""
 import contextlib
+import itertools
 import os
 import random
 import resource
@@ -156,6 +157,45 @@ def a_reset_waits_for_a_late_reader(operator):
     assert (received, ending) == (data, "reset"), (len(received), ending)
 
 
+def every_ending_comes_after_all_the_bytes(operator):
+    """Tries each way to end a stream against each kind of partner, on a route that takes 0.6 s."""
+    operator.load(
+        [f"station {name}" for name in "axyb"]
+        + [f"segment {ends} {ends[0]} {ends[1]} 40000km 10Gbps member0=1" for ends in ["ax", "xy", "yb"]]
+    )
+    endings = {
+        "half-close": lambda caller: caller.shutdown(socket.SHUT_WR),
+        "close": socket.socket.close,
+        "reset": reset,
+    }
+
+    # In seconds, with the ending at 0.5. The partner's writes reach the sender after that, either
+    # while the ending is crossing or once it has arrived.
+    write_times = [(), (0.2, 0.3), (0.6, 0.7)]
+    read_times = [0.8, 2.5]
+    cases = list(itertools.product([10, 250_000], endings, write_times, read_times))
+
+    def problem(case, callers):
+        (size, ending, writes, read_time), (west, east) = case, callers
+        data = random.randbytes(size)
+        west.sendall(data)
+        start = time.monotonic()
+        for when in sorted([0.5, *writes, read_time]):
+            time.sleep(max(start + when - time.monotonic(), 0))
+            if when == 0.5:
+                endings[ending](west)
+            elif when in writes:
+                east.sendall(b"more")
+        received, seen = read_to_ending(east)
+        if received != data or (ending == "reset" and seen != "reset"):
+            return f"{case}: {len(received)} bytes, then a {seen}"
+
+    pairs = [pair("member0") for _ in cases]
+    with ThreadPoolExecutor(len(cases)) as pool:
+        problems = list(filter(None, pool.map(problem, cases, pairs)))
+    assert not problems, "\n".join(problems)
+
+
 def rates_hold_in_real_time(operator):
     """Each pair sends two seconds' worth, both ways. The upper bound allows for a busy machine."""
     operator.load(TWO_ROUTES)
@@ -247,6 +287,7 @@ def main():
             a_reset_is_passed_on,
             a_late_reader_gets_everything,
             a_reset_behind_a_backlog_is_passed_on,
+            every_ending_comes_after_all_the_bytes,
             a_reset_waits_for_a_late_reader,
             rates_hold_in_real_time,
             a_stream_survives_a_flapping_segment,
