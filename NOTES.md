@@ -35,6 +35,8 @@
   shutdown of the relay.
 - If a caller's connection breaks, the bytes that the relay was already carrying for it go on to the
   partner before the reset.
+- A reset waits until the caller has taken the bytes that were written to it, unless it takes none
+  for 60 s or the relay shuts down. Meanwhile the caller keeps its place, but its pair has no rate.
 - A pair is reset if a caller reads nothing for 60 s while bytes wait for it, or if the pair has had
   something to send and no route for 15 minutes. A pair that's only idle is never dropped.
 - Rates are whole bits a second. On an absurdly crowded segment one may be 0, and that pair waits as

@@ -17,6 +17,8 @@ pub const options: listener.Options = listener.Options {
   shutdown_timeout: 4s,
 }
 
+const backlog_poll_time = 50ms
+
 // However the connection ends, even in a panic, its place and its pair's rate are given up.
 unique type Place { id: CallerId } cleanup leave(id)
 
@@ -67,7 +69,22 @@ pub fn handle_connection(edit connection: listener.Connection, tokens: config.To
     else return connection.send("error the map no longer has {station}\n")
 
   // The connection is now a raw stream. A reset is the only error that can't pass for its bytes.
-  if not converse(edit connection, place.id, station, partner) { fail listener.EndReason.aborted }
+  if converse(edit connection, place.id, station, partner) { return }
+  shared_state.change(Shared, (state, tx) => state.end_pair(edit tx, place.id))
+  wait_until_received(connection.socket)
+  fail listener.EndReason.aborted
+}
+
+// A reset discards what the caller's system hasn't taken yet, though those bytes have crossed.
+fn wait_until_received(socket: net.ConnId) {
+  var backlog = Net.unacked_bytes(socket), last_progress = Clock.monotonic()
+  while backlog > 0 and Net.peek(socket) is not :broken and not session.is_ending() {
+    if Clock.monotonic() - last_progress >= carry.write_timeout { return }
+    _ = tasks.sleep(backlog_poll_time)
+    left = Net.unacked_bytes(socket)
+    if left < backlog { last_progress = Clock.monotonic() }
+    backlog = left
+  }
 }
 
 // Returns whether the streams in both directions were delivered in full. The connection has to stay

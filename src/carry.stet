@@ -12,7 +12,8 @@ import ./lane { Lane, Link }
 import ./session
 import ./traffic { Traffic }
 
-const write_timeout = 60s  // How long a caller may go without reading what has arrived for it.
+// How long a caller may go without reading what has arrived for it.
+pub const write_timeout = 60s
 
 // TCP on Linux gives up after about this long too. Without it, callers who hung up while they had
 // no route would keep their places for ever.
@@ -176,7 +177,11 @@ fn deliver(partner: Partner, bytes: [u8], edit lane: Lane) -> Outcome? {
   match written {
     :sent => none
     :closed | :malformed => :partner_gone
-    :timed_out | :canceled => :abandoned
+    :canceled => :abandoned
+    :timed_out => {
+      net.reset(partner.socket)  // It has had its time to read what's left.
+      :abandoned
+    }
   }
 }
 

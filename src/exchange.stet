@@ -51,8 +51,8 @@ pub type Exchange {
   }
   // Nothing that a caller does changes the map.
   claim every method except [load, set_cut] { identical(@traffic.map, old @traffic.map) }
-  // Only a new map or a caller's leaving ends a pair.
-  claim every method except [load, leave] {
+  // Only a new map or one of its own callers ends a pair.
+  claim every method except [load, end_pair, leave] {
     every pair in old @traffic.pairs { has_pair(@traffic.pairs, pair.id) }
   }
 
@@ -192,23 +192,27 @@ pub fn Exchange.end_stream(edit self, edit tx: Tx, receiver: CallerId, ending: S
   }
 }
 
+// Gives up the rate of the caller's pair, but not the caller's place. It's safe to repeat.
+pub fn Exchange.end_pair(edit self, edit tx: Tx, id: CallerId) {
+  claim keeps_other_pairs(old @traffic.pairs, @traffic.pairs, old @partner(id))
+
+  partner = @partner(id) else return
+  @end_stream(edit tx, partner.id, :broken)
+  @traffic.edit_value(traffic => traffic.remove_pair(partner.pair_id))
+  tx.wake_all(changed)
+}
+
 // Ends the caller's pair too. It's safe to repeat.
 pub fn Exchange.leave(edit self, edit tx: Tx, id: CallerId) {
-  // It ends nobody else's.
-  claim every pair in old @traffic.pairs {
-    pair.id == (old @callers).get(id)?.partner?.pair_id or has_pair(@traffic.pairs, pair.id)
-  }
-
+  claim keeps_other_pairs(old @traffic.pairs, @traffic.pairs, old @partner(id))
   claim every other: CallerId { other == id or keeps_partner(old @callers, @callers, other) }
 
-  caller = @callers.get(id) else return
-  if caller.partner is some(partner) {
-    @end_stream(edit tx, partner.id, :broken)
-    @traffic.edit_value(traffic => traffic.remove_pair(partner.pair_id))
-  }
-
+  @end_pair(edit tx, id)
   @callers.remove(id)
-  tx.wake_all(changed)
+}
+
+spec fn keeps_other_pairs(before: [Pair], after: [Pair], own: Partner?) -> Bool {
+  every pair in before { pair.id == own?.pair_id or has_pair(after, pair.id) }
 }
 
 pub fn Exchange.is_waiting(self, id: CallerId) -> Bool {

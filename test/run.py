@@ -266,7 +266,7 @@ def a_member_has_at_most_500_callers(operator):
     pair("member0")
 
 
-def main():
+def main(checks):
     _, most_files = resource.getrlimit(resource.RLIMIT_NOFILE)
     resource.setrlimit(resource.RLIMIT_NOFILE, (most_files, most_files))
     addresses = [f"--listen=127.0.0.1:{CALLER_PORT}", f"--control=127.0.0.1:{CONTROL_PORT}"]
@@ -280,18 +280,7 @@ def main():
         for _ in addresses:
             assert relay.stdout.readline().startswith(b"listening")
         operator = Operator()
-        for check in [
-            the_largest_map_carries_the_most_callers,
-            a_member_has_at_most_500_callers,
-            a_reply_follows_a_half_close,
-            a_reset_is_passed_on,
-            a_late_reader_gets_everything,
-            a_reset_behind_a_backlog_is_passed_on,
-            every_ending_comes_after_all_the_bytes,
-            a_reset_waits_for_a_late_reader,
-            rates_hold_in_real_time,
-            a_stream_survives_a_flapping_segment,
-        ]:
+        for check in checks:
             start = time.monotonic()
             check(operator)
             print(f"{check.__name__}: {time.monotonic() - start:.1f} s")
@@ -305,4 +294,16 @@ def main():
         relay.kill()
 
 
-main()
+if __name__ == "__main__":
+    main([
+        the_largest_map_carries_the_most_callers,
+        a_member_has_at_most_500_callers,
+        a_reply_follows_a_half_close,
+        a_reset_is_passed_on,
+        a_late_reader_gets_everything,
+        a_reset_behind_a_backlog_is_passed_on,
+        every_ending_comes_after_all_the_bytes,
+        a_reset_waits_for_a_late_reader,
+        rates_hold_in_real_time,
+        a_stream_survives_a_flapping_segment,
+    ])
