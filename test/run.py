@@ -22,6 +22,11 @@ TWO_ROUTES = [
     "segment long a b 30000km 40Mbps member0=1",
 ]
 
+LONG_ROUTE = [  # It takes 0.6 s from a to b.
+    *(f"station {name}" for name in "axyb"),
+    *(f"segment {one}{other} {one} {other} 40000km 10Gbps member0=1" for one, other in ["ax", "xy", "yb"]),
+]
+
 
 def token(owner):
     return f"{owner}-token-0123456789"
@@ -157,12 +162,22 @@ def a_reset_waits_for_a_late_reader(operator):
     assert (received, ending) == (data, "reset"), (len(received), ending)
 
 
+def a_close_stays_clean_though_the_partner_was_writing(operator):
+    """The partner's bytes find the caller gone while its close is still crossing."""
+    operator.load(LONG_ROUTE)
+    west, east = pair("member0")
+    for _ in range(2):
+        east.sendall(b"more")
+        time.sleep(0.1)
+    time.sleep(0.1)
+    west.sendall(b"goodbye")
+    west.close()
+    assert read_to_ending(east) == (b"goodbye", "close")
+
+
 def every_ending_comes_after_all_the_bytes(operator):
-    """Tries each way to end a stream against each kind of partner, on a route that takes 0.6 s."""
-    operator.load(
-        [f"station {name}" for name in "axyb"]
-        + [f"segment {ends} {ends[0]} {ends[1]} 40000km 10Gbps member0=1" for ends in ["ax", "xy", "yb"]]
-    )
+    """Tries each way to end a stream against each kind of partner."""
+    operator.load(LONG_ROUTE)
     endings = {
         "half-close": lambda caller: caller.shutdown(socket.SHUT_WR),
         "close": socket.socket.close,
@@ -302,8 +317,9 @@ if __name__ == "__main__":
         a_reset_is_passed_on,
         a_late_reader_gets_everything,
         a_reset_behind_a_backlog_is_passed_on,
-        every_ending_comes_after_all_the_bytes,
         a_reset_waits_for_a_late_reader,
+        a_close_stays_clean_though_the_partner_was_writing,
+        every_ending_comes_after_all_the_bytes,
         rates_hold_in_real_time,
         a_stream_survives_a_flapping_segment,
     ])
