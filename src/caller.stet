@@ -95,6 +95,11 @@ fn converse(
   station: Str,
   partner: Partner,
 ) -> Bool {
+  // The partner is sent a close if the stream was delivered, and never otherwise.
+  claim before Net.shutdown(socket) { socket == partner.socket and carry.carry returned :delivered }
+
+  claim after carry.carry returned :delivered { Net.shutdown called }
+
   outcome = carry.carry(edit connection, station, partner)
 
   // A read can't tell a reset from a close if the partner's write saw the reset first.

@@ -60,6 +60,9 @@ pub fn carry(edit connection: listener.Connection, station: Str, partner: Partne
       and deliver.calls.size == Lane.take_arrived.calls.size + 1
   }
 
+  // A broken connection is never taken for a close.
+  claim if result is :delivered { wait_and_read failed :closed }
+
   // There's no other way into the lane, or out to a socket. The listener's reads and waits only
   // flush replies on the caller's own connection.
   claim never uses Lane.accept except [wait_and_read]

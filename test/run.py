@@ -175,8 +175,8 @@ def a_close_stays_clean_though_the_partner_was_writing(operator):
     assert read_to_ending(east) == (b"goodbye", "close")
 
 
-def every_ending_comes_after_all_the_bytes(operator):
-    """Tries each way to end a stream against each kind of partner."""
+def every_ending_arrives_as_it_was_sent(operator):
+    """Tries each way to end a stream against each kind of partner. All its bytes come first."""
     operator.load(LONG_ROUTE)
     endings = {
         "half-close": lambda caller: caller.shutdown(socket.SHUT_WR),
@@ -202,7 +202,7 @@ def every_ending_comes_after_all_the_bytes(operator):
             elif when in writes:
                 east.sendall(b"more")
         received, seen = read_to_ending(east)
-        if received != data or (ending == "reset" and seen != "reset"):
+        if received != data or (seen == "reset") != (ending == "reset"):
             return f"{case}: {len(received)} bytes, then a {seen}"
 
     pairs = [pair("member0") for _ in cases]
@@ -319,7 +319,7 @@ if __name__ == "__main__":
         a_reset_behind_a_backlog_is_passed_on,
         a_reset_waits_for_a_late_reader,
         a_close_stays_clean_though_the_partner_was_writing,
-        every_ending_comes_after_all_the_bytes,
+        every_ending_arrives_as_it_was_sent,
         rates_hold_in_real_time,
         a_stream_survives_a_flapping_segment,
     ])
