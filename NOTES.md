@@ -30,7 +30,8 @@
 - A caller who closes its sending side before it's paired has hung up. Bytes that it sends while it
   waits are kept for its partner.
 - Once a caller is paired, its close crosses the cable after its last byte, and the other direction
-  stays open. The pair keeps its rate until both directions have ended.
+  stays open. The pair keeps its rate until both directions have ended. A close that the relay has
+  read arrives as a close, even if the partner's bytes then find the caller gone.
 - A stream that ends any other way ends in a reset, so that it can't look complete. That includes a
   shutdown of the relay.
 - If a caller's connection breaks, the bytes that the relay was already carrying for it go on to the

@@ -101,9 +101,7 @@ fn converse(
   claim after carry.carry returned :delivered { Net.shutdown called }
 
   outcome = carry.carry(edit connection, station, partner)
-
-  // A read can't tell a reset from a close if the partner's write saw the reset first.
-  if outcome is :abandoned or incoming(id) is :broken { return false }
+  if outcome is :abandoned { return false }
 
   outgoing: Stream = if outcome is :delivered { :whole } else { :broken }
   if outgoing is :whole { Net.shutdown(partner.socket) }

@@ -79,6 +79,8 @@ pub fn carry(edit connection: listener.Connection, station: Str, partner: Partne
   if deliver(partner, "paired {station}\n", edit lane) is some(failure) { return failure }
 
   while not session.is_ending() {
+    invariant input is not :closed or wait_and_read failed :closed
+
     now = update_link(edit lane, partner) catch _ { return :abandoned }
     arrived = lane.take_arrived(now)
     if deliver(partner, arrived, edit lane) is some(failure) { return failure }

@@ -149,6 +149,22 @@ def a_late_reader_gets_everything(operator):
     assert read_to_end(east) == data
 
 
+def a_reset_that_a_write_sees_first_is_passed_on(operator):
+    """The system reports a reset only once, and the relay's next read mustn't take it for a close."""
+    operator.load(TWO_ROUTES)
+    sizes = list(itertools.product([0, 30_000, 150_000], [10, 600_000]))
+    for pause in [0, 0.02, 0.5]:
+        pairs = [pair("member0") for _ in sizes]
+        for (west, east), (west_size, east_size) in zip(pairs, sizes):
+            west.sendall(bytes(west_size))
+            east.sendall(bytes(east_size))
+        time.sleep(pause)
+        for west, _ in pairs:
+            reset(west)
+        for _, east in pairs:
+            expect_reset(east)
+
+
 def a_reset_waits_for_a_late_reader(operator):
     """About half of these bytes fit in the reader's buffer, and the rest wait in the relay's."""
     operator.load(TWO_ROUTES)
@@ -317,6 +333,7 @@ if __name__ == "__main__":
         a_reset_is_passed_on,
         a_late_reader_gets_everything,
         a_reset_behind_a_backlog_is_passed_on,
+        a_reset_that_a_write_sees_first_is_passed_on,
         a_reset_waits_for_a_late_reader,
         a_close_stays_clean_though_the_partner_was_writing,
         every_ending_arrives_as_it_was_sent,
