@@ -49,6 +49,10 @@ pub spec fn meets_guarantees(map: CableMap, pairs: [Pair]) -> Bool {
   }
 }
 
+pub spec fn idles_stranded_pairs(pairs: [Pair]) -> Bool {
+  every pair in pairs { not pair.route.is_empty() or pair.rate == 0 }
+}
+
 pub spec fn demands_of(pairs: [Pair]) -> [Demand] {
   pairs.map(pair => Demand { member: pair.member, route: pair.route })
 }
@@ -73,6 +77,7 @@ pub fn share(map: CableMap, edit pairs: List<Pair>) {
   claim fits_capacity(map, pairs)
   claim wastes_nothing(map, pairs)
   claim meets_guarantees(map, pairs)
+  claim idles_stranded_pairs(pairs)
   claim has_same_routes(old pairs, pairs)
 
   var growth = Growth(map, pairs.map(pair => Demand { member: pair.member, route: pair.route }))
@@ -100,7 +105,7 @@ pub fn share(map: CableMap, edit pairs: List<Pair>) {
   }
 
   while pairs.any(pair => pair.is_growing()) {
-    invariant has_same_routes(old pairs, pairs)
+    invariant has_same_routes(old pairs, pairs), idles_stranded_pairs(pairs)
     invariant every j, pair in pairs { pair.rate >= guarantees[j] }
 
     bottleneck = growth.next_to_fill(spare) else panic("a growing pair is on some segment")
@@ -125,6 +130,9 @@ fn stop_at(
   proved require is_balanced(map, pairs, spare), has_full_limits(pairs, spare)
   claim is_balanced(map, pairs, spare), has_same_routes(old pairs, pairs)
   claim every i, pair in pairs { pair.rate >= (old pairs)[i].rate }
+  claim every i, pair in pairs {
+    not pair.route.is_empty() or pair.rate == (old pairs)[i].rate
+  }
 
   // A limit is already full when it's named, so it's never a segment that fills afterwards.
   claim has_full_limits(pairs, spare)

@@ -3,7 +3,7 @@ import ./cable_map { CableMap, Name, differs_by_cut }
 import ./fairness
 import ./lane { Link }
 import ./routing { is_delay_of, is_shortest, may_use }
-import ./sharing { Pair, fits_capacity, meets_guarantees, wastes_nothing }
+import ./sharing { Pair, fits_capacity, idles_stranded_pairs, meets_guarantees, wastes_nothing }
 
 pub type Traffic { pub readonly map: Frozen<CableMap>, pub readonly pairs: List<Pair> = [] }
   // The rates on a segment never add up to more than its capacity.
@@ -12,6 +12,8 @@ pub type Traffic { pub readonly map: Frozen<CableMap>, pub readonly pairs: List<
   claim wastes_nothing(@map, @pairs)
   // Each pair gets at least its part, by its member's shares, of the segment where that's smallest.
   claim meets_guarantees(@map, @pairs)
+  // Nothing crosses for a pair that has no route.
+  claim idles_stranded_pairs(@pairs)
   // A member uses only segments where it holds a share, and that aren't cut.
   claim has_lawful_routes(@map, @pairs)
   // Each pair has the shortest route between its stations, if there's any, and that route's delay.
@@ -122,7 +124,8 @@ pub fn Traffic.link(self, id: Int) -> Link? {
   claim if succeeds {
     any pair in @pairs {
       pair.id == id and match result {
-        some(link) => link.rate == pair.rate and link.delay == pair.delay
+        some(link) =>
+          link.rate == pair.rate and link.delay == pair.delay and not pair.route.is_empty()
         none => pair.rate == 0
       }
     }
