@@ -33,6 +33,7 @@ pub type Exchange {
 }
   claim @history.size == @callers_so_far
   claim every pair in @traffic.pairs { pair.id <= @pairs_so_far }
+  claim @traffic.pairs.all_distinct(pair => pair.id)
   claim every id: CallerId {
     if @callers.get(id) is some(caller) {
       arrival_of(@history, id) == Arrival { dial: caller.dial, socket: caller.socket }
@@ -40,7 +41,9 @@ pub type Exchange {
           // A caller's partner is of its own member, and has no other partner.
           is_fit_partner(@history, @traffic.pairs, id, partner)
             and partner.pair_id <= @pairs_so_far
-            and if @callers.get(partner.id) is some(other) { other.partner?.id == id }
+            and if @callers.get(partner.id) is some(other) {
+              other.partner?.id == id and other.partner?.pair_id == partner.pair_id
+            }
         }
     }
   }
@@ -145,6 +148,11 @@ pub fn Exchange.waiters(self) -> List<Dial> {
 pub fn Exchange.join(edit self, edit tx: Tx, dial: Dial, socket: net.ConnId) -> CallerId {
   claim if succeeds { arrival_of(@history, result) == Arrival { dial, socket } }
 
+  // Two callers get a pair of their own, so no two streams are paced by one rate.
+  claim if succeeds and @callers.get(result)?.partner is some(partner) {
+    partner.pair_id > old @pairs_so_far and has_pair(@traffic.pairs, partner.pair_id)
+  }
+
   if not @traffic.map.stations.has(dial.station) { fail MapError.unknown_station(dial.station) }
   if @callers.count((_, caller) => caller.dial.member == dial.member) >= max_callers_per_member {
     fail TooManyCallers {}
@@ -170,6 +178,8 @@ fn Exchange.pair_up(edit self, edit tx: Tx, first: CallerId, second: CallerId) {
     and other.partner is none
     and answers(other.dial, one.dial)
   claim @history == old @history
+  claim @callers.get(second)?.partner?.pair_id == @pairs_so_far
+  claim @pairs_so_far > old @pairs_so_far, has_pair(@traffic.pairs, @pairs_so_far)
 
   @pairs_so_far += 1
   (first_socket, second_socket) = (@callers.at(first).socket, @callers.at(second).socket)
@@ -194,7 +204,7 @@ pub fn Exchange.end_stream(edit self, edit tx: Tx, receiver: CallerId, ending: S
 
 // Gives up the rate of the caller's pair, but not the caller's place. It's safe to repeat.
 pub fn Exchange.end_pair(edit self, edit tx: Tx, id: CallerId) {
-  claim keeps_other_pairs(old @traffic.pairs, @traffic.pairs, old @partner(id))
+  claim ends_just_own_pair(old @traffic.pairs, @traffic.pairs, old @partner(id))
 
   partner = @partner(id) else return
   @end_stream(edit tx, partner.id, :broken)
@@ -204,15 +214,15 @@ pub fn Exchange.end_pair(edit self, edit tx: Tx, id: CallerId) {
 
 // Ends the caller's pair too. It's safe to repeat.
 pub fn Exchange.leave(edit self, edit tx: Tx, id: CallerId) {
-  claim keeps_other_pairs(old @traffic.pairs, @traffic.pairs, old @partner(id))
+  claim ends_just_own_pair(old @traffic.pairs, @traffic.pairs, old @partner(id))
   claim every other: CallerId { other == id or keeps_partner(old @callers, @callers, other) }
 
   @end_pair(edit tx, id)
   @callers.remove(id)
 }
 
-spec fn keeps_other_pairs(before: [Pair], after: [Pair], own: Partner?) -> Bool {
-  every pair in before { pair.id == own?.pair_id or has_pair(after, pair.id) }
+spec fn ends_just_own_pair(before: [Pair], after: [Pair], own: Partner?) -> Bool {
+  every pair in before { has_pair(after, pair.id) == (pair.id != own?.pair_id) }
 }
 
 pub fn Exchange.is_waiting(self, id: CallerId) -> Bool {
