@@ -73,6 +73,15 @@ pub fn carry(edit connection: listener.Connection, station: Str, partner: Partne
     listener.Connection.wait_for_input_or,
   ]
 
+  // Nor is there another way to take bytes from the caller's stream, and so lose them.
+  claim never uses listener.Connection.read_some except [wait_and_read]
+  claim never uses listener.Connection.skip except [listener.Connection.read_some]
+  claim never uses Net.read except [
+    listener.Connection.read_some,
+    listener.Connection.wait_for,
+    listener.Connection.wait_for_input_or,
+  ]
+
   // A stream that's cut short mustn't look complete.
   Net.reset_on_close(partner.socket)
   var lane = Lane.new(Clock.monotonic()), input = Input.open
