@@ -5,6 +5,20 @@
   to whole bits a second, and at least 1. So two pairs that are guaranteed 0.99 and 1.99 bps grow
   alike, where exact weights would give one twice as much, and could stop it at another segment. It
   matters only with very small guarantees. Exact weights would move those rates by more than rounding.
+- **Should every member be sure of some places?** Here a member may have 500 callers, out of 1,000.
+  So two members can fill the relay, and a third is told that it's full. On a machine with room for
+  500 or fewer, one member can. Dividing the places among MEMBERS would prevent that, but would
+  refuse a busy member while the others' places stood empty.
+- **Should a pair be given more than it can carry?** Here it is, when the 4 MiB limit below holds it
+  back. On a route of 40,000 km, a pair that's assigned 1 Gbps carries about 160 Mbps, and others on
+  its segments don't get the rest. Capping its rate would free that, but no segment would be its limit.
+- **How large a map has to keep good time?** Here every pairing and hang-up shares out all the rates
+  again, and no stream moves meanwhile. With 500 pairs on routes of 1,000 segments, their hanging up
+  together holds other streams for 4 s, and a shutdown takes 5 s. On the Pacific map the hold-up is
+  under 0.1 s. Sharing out once for many hang-ups would shorten it, but leave capacity spare until then.
+- **Has a waiting caller who closes its sending side hung up?** Here it has, so one that dials, sends
+  a request and half-closes before its partner comes is dropped with no reply. Keeping it would also
+  keep callers who have gone, since TCP shows the two alike.
 
 ## Rules that must always hold
 1. The rates of the pairs on a segment never add up to more than its capacity.
@@ -28,18 +42,21 @@
 - Bytes that are already on a segment when it's cut still arrive, on their old schedule. A byte
   takes the delay of the route that the pair had when its last bit left.
 - A caller who closes its sending side before it's paired has hung up. Bytes that it sends while it
-  waits are kept for its partner.
+  waits are kept for its partner. If they fill the system's buffer, TCP hides its hang-up, and the
+  next caller who is paired with it is reset.
 - Once a caller is paired, its close crosses the cable after its last byte, and the other direction
   stays open. The pair keeps its rate until both directions have ended. A close that the relay has
   read arrives as a close, even if the partner's bytes then find the caller gone.
 - A stream that ends any other way ends in a reset, so that it can't look complete. That includes a
   shutdown of the relay.
 - If a caller's connection breaks, the bytes that the relay was already carrying for it go on to the
-  partner before the reset.
+  partner before the reset. Those that it hadn't yet queued for the cable may be lost.
 - A reset waits until the caller has taken the bytes that were written to it, unless it takes none
   for 60 s or the relay shuts down. Meanwhile the caller keeps its place, but its pair has no rate.
-- A pair is reset if a caller reads nothing for 60 s while bytes wait for it, or if the pair has had
-  something to send and no route for 15 minutes. A pair that's only idle is never dropped.
+- A pair is reset if a caller's socket is full and takes nothing for 60 s while bytes wait for it.
+  TCP shows reading in large steps, so that includes a caller who reads under about 2 KB a second.
+- A pair is reset if it has had something to send and no route for 15 minutes. A pair that's only
+  idle is never dropped.
 - Rates are whole bits a second. On an absurdly crowded segment one may be 0, and that pair waits as
   a stranded one does.
 - Bytes cross in packets of up to 10 ms at the pair's rate. At most 4 MiB is on its way in each
