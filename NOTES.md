@@ -54,7 +54,7 @@
 - A reset waits until the caller has taken the bytes that were written to it, unless it takes none
   for 60 s or the relay shuts down. Meanwhile the caller keeps its place, but its pair has no rate.
 - A pair is reset if a caller's socket is full and takes nothing for 60 s while bytes wait for it.
-  TCP shows reading in large steps, so that includes a caller who reads under about 2 KB a second.
+  TCP shows reading in large steps, so that includes a caller who reads only 200 bytes a second.
 - A pair is reset if it has had something to send and no route for 15 minutes. A pair that's only
   idle is never dropped.
 - Rates are whole bits a second. On an absurdly crowded segment one may be 0, and that pair waits as
