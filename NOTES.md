@@ -1,24 +1,7 @@
 # Notes
 
 ## Open questions
-- **Should a weight keep its fraction of a bit?** Here a pair's weight is its guarantee rounded down
-  to whole bits a second, and at least 1. So two pairs that are guaranteed 0.99 and 1.99 bps grow
-  alike, where exact weights would give one twice as much, and could stop it at another segment. It
-  matters only with very small guarantees. Exact weights would move those rates by more than rounding.
-- **Should every member be sure of some places?** Here a member may have 500 callers, out of 1,000.
-  So two members can fill the relay, and a third is told that it's full. On a machine with room for
-  500 or fewer, one member can. Dividing the places among MEMBERS would prevent that, but would
-  refuse a busy member while the others' places stood empty.
-- **Should a pair be given more than it can carry?** Here it is, when the 4 MiB limit below holds it
-  back. On a route of 40,000 km, a pair that's assigned 1 Gbps carries about 160 Mbps, and others on
-  its segments don't get the rest. Capping its rate would free that, but no segment would be its limit.
-- **How large a map has to keep good time?** Here every pairing and hang-up shares out all the rates
-  again, and no stream moves meanwhile. With 500 pairs on routes of 1,000 segments, their hanging up
-  together holds other streams for 4 s, and a shutdown takes 5 s. On the Pacific map the hold-up is
-  under 0.1 s. Sharing out once for many hang-ups would shorten it, but leave capacity spare until then.
-- **Has a waiting caller who closes its sending side hung up?** Here it has, so one that dials, sends
-  a request and half-closes before its partner comes is dropped with no reply. Keeping it would also
-  keep callers who have gone, since TCP shows the two alike.
+None.
 
 ## Rules that must always hold
 1. The rates of the pairs on a segment never add up to more than its capacity.
@@ -33,17 +16,28 @@
 7. Only an operator changes the map, and only a caller of my own member is paired with me.
 8. My pair's limit is the segment that held it back, and never one that other pairs filled
    afterwards.
+9. If my pair's rate is above its ceiling, every report says so.
+10. However many callers other members have, my member's kept places are there for me.
+11. The relay's own words never appear in my stream after `paired`.
 
 ## Other rules
 - A share is both a right of way and a weight. A pair has one weight for its whole route, taken from
   the segment where its part is smallest. So a pair that is a minor owner on one busy segment counts
   as a minor one on the others too.
+- A weight is the pair's guarantee in whole bits a second, rounded down, and at least 1. So two pairs
+  that are guaranteed 0.99 and 1.99 bps grow alike.
+- Every pairing and hang-up shares out all the rates at once, and no stream moves meanwhile. As
+  measured on the largest map, 500 pairs on routes of 1,000 segments hold other streams for 4 s when
+  they hang up together, and a shutdown takes 5 s. On the Pacific map the hold-up is under 0.1 s.
 - An idle pair keeps its rate. Rates depend on who is paired, and not on who is sending.
 - Bytes that are already on a segment when it's cut still arrive, on their old schedule. A byte
   takes the delay of the route that the pair had when its last bit left.
-- A caller who closes its sending side before it's paired has hung up. Bytes that it sends while it
-  waits are kept for its partner. If they fill the system's buffer, TCP hides its hang-up, and the
-  next caller who is paired with it is reset.
+- Bytes that a caller sends while it waits are kept for its partner. If it closes its sending side
+  before it's paired, it has hung up: its bytes go to nobody, and it's sent `error you closed before
+  a partner came` and a close. If those bytes fill the system's buffer, TCP hides its hang-up, and
+  it's still paired with the next caller, who is reset if it has gone.
+- A caller who is waiting when the relay shuts down is sent `error the relay is shutting down` and a
+  close.
 - Once a caller is paired, its close crosses the cable after its last byte, and the other direction
   stays open. The pair keeps its rate until both directions have ended. A close that the relay has
   read arrives as a close, even if the partner's bytes then find the caller gone.
@@ -60,7 +54,9 @@
 - Rates are whole bits a second. On an absurdly crowded segment one may be 0, and that pair waits as
   a stranded one does.
 - Bytes cross in packets of up to 10 ms at the pair's rate. At most 4 MiB is on its way in each
-  direction, so a route of 9,000 km carries about 700 Mbps for one pair, whatever its rate.
+  direction. A pair's ceiling is those 4 MiB, in bits, divided by its route's one-way delay, and
+  rounded down to whole bits a second. It changes no rate or limit, and no other pair gets the
+  difference.
 - `from` in a report is the station of the caller who dialed first.
 - A new map starts with nothing cut. Callers at a station that it lacks are dropped with their
   partners, and all other pairs are rerouted.
@@ -69,7 +65,10 @@
 - A name is 1 to 64 letters, digits, hyphens, underscores or dots, and its case matters.
 - A map has at most 1,000 stations and 2,000 segments. A segment has 1 to 40,000 km, 1 kbps to
   1,000 Tbps, and 1 to 64 owners with shares of 1 to 1,000,000.
-- There are at most 32 operators and 1,000 callers, and 500 callers for one member. With under 10 GiB
-  of memory, fewer callers are let in.
+- There are at most 32 operators, and 500 callers for one member. The relay has 1,000 places for
+  callers, or fewer with under 10 GiB of memory or about 1,400 file descriptors.
+- 20 places are kept for each member in MEMBERS, however many tokens it has. If that's more than half
+  of the places, half are divided evenly instead, rounding down. A member's callers fill its kept
+  places first, and the rest go to whoever dials first. Nobody is dropped to make room.
 - A first line has at most 512 bytes, and an operator's later lines 8,192.
 - The relay doesn't start if a member and an operator have the same token.
