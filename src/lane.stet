@@ -55,6 +55,14 @@ pub type Lane {
   claim @delivered.size <= @accepted.size - @queued <= @ideal.arrivals.size
     and are_on_time(@packets.items(), @ideal.arrivals[@delivered.size..@accepted.size - @queued])
 
+// The rate, in bits a second, at which the bytes in flight would fill the whole window.
+pub fn ceiling(delay: Duration) -> Size {
+  require delay > 0s
+  claim result * delay.micros() <= (4 << 20) * 8 * 1_000_000 < (result + 1) * delay.micros()
+
+  window * work_per_byte / delay.micros()
+}
+
 pub fn Lane.new(now: MonotonicTime) -> Lane {
   claim result.accepted.is_empty() and result.delivered.is_empty()
   claim result.ideal == ideal_line.unused(now)

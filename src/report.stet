@@ -1,6 +1,7 @@
 // The lines that tell an operator how things stand.
 import ./cable_map { CableMap }
 import ./exchange { Dial }
+import ./lane
 import ./map_text { capacity_units }
 import ./sharing { Pair }
 import ./traffic { Traffic }
@@ -13,7 +14,9 @@ fn pair_line(map: CableMap, pair: Pair) -> Text {
   who = "pair {pair.id} member={pair.member} call={pair.call} from={pair.from} to={pair.to}"
   limit = map.segments[pair.limit else return "{who} stranded\n"].name
   route = pair.route.map(segment => map.segments[segment].name).join(",")
-  "{who} route={route} delay={pair.delay} rate={rate_text(pair.rate)} limit={limit}\n"
+  line = "{who} route={route} delay={pair.delay} rate={rate_text(pair.rate)} limit={limit}"
+  ceiling = lane.ceiling(pair.delay)
+  if pair.rate > ceiling { "{line} ceiling={rate_text(ceiling)}\n" } else { "{line}\n" }
 }
 
 pub fn segment_lines(traffic: Traffic) -> Text {
