@@ -8,13 +8,23 @@ import ./carry
 import ./exchange { CallerId, Dial, Exchange, Partner, Shared, Stream, changed }
 import ./lane
 import ./map_text { parse_name }
+import ./operator
 import ./session
 
+const max_places = 1000
+
 pub const options: listener.Options = listener.Options {
-  max_connections: 1000,
+  max_connections: max_places,
   files_per_connection: 0,
   memory_per_connection: lane.max_memory,
   shutdown_timeout: 4s,
+}
+
+// How many callers this machine has room for. If it were too many, the listener would turn a member
+// away from its kept places. The operators' port takes up to half of the connections that fit.
+pub fn place_count() -> Size {
+  connections = listener.Options { ..options, max_connections: none }.effective_max_connections()
+  min(max_places, max(connections - operator.max_operators, connections / 2))
 }
 
 const backlog_poll_time = 50ms

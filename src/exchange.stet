@@ -3,10 +3,9 @@ import net
 import shared_state { SharedState, Table, Tx, Visitor }
 import tasks
 import ./cable_map { CableMap, MapError, Name, differs_by_cut }
+import ./places { Places }
 import ./sharing { Pair }
 import ./traffic { Traffic, are_same_pairs }
-
-const max_callers_per_member = 500
 
 // Any change may move any pair's rate, so each change wakes every caller.
 pub const changed = tasks.Notify.new()
@@ -25,6 +24,7 @@ data Caller { dial: Dial, socket: net.ConnId, partner: Partner? = none, incoming
 
 pub type Exchange {
   pub readonly traffic: Frozen<Traffic>,  // Frozen, so that only a change to it copies the pairs.
+  pub readonly places: Frozen<Places>,
   callers: Table<CallerId, Caller> = Table(),
   callers_so_far: Int = 0,
   pairs_so_far: Int = 0,
@@ -98,14 +98,9 @@ pub spec fn is_fit_partner(
     }
 }
 
-pub data TooManyCallers {}
-
-pub TooManyCallers is Shown {
-  fn text(self) -> Text { "a member has at most {max_callers_per_member} callers" }
-}
-
-pub fn new() -> SharedState<Exchange> {
-  shared_state.new(Exchange { traffic: Frozen.of(Traffic.new()) }, Exchange.visit_tables)
+pub fn new(take places: Places) -> SharedState<Exchange> {
+  exchange = Exchange { traffic: Frozen.of(Traffic.new()), places: Frozen.of(places) }
+  shared_state.new(exchange, Exchange.visit_tables)
 }
 
 fn Exchange.visit_tables(edit self, edit visitor: Visitor) { @callers.visit(edit visitor) }
@@ -119,7 +114,7 @@ pub fn Exchange.load(edit self, edit tx: Tx, map: CableMap) {
 
   @traffic.edit_value(traffic => traffic.load(map))
   for id in @callers.keys_where((_, caller) => not map.stations.has(caller.dial.station)) {
-    if @is_waiting(id) { @callers.remove(id) }
+    if @is_waiting(id) { @remove(id) }
   }
 
   tx.wake_all(changed)
@@ -154,13 +149,12 @@ pub fn Exchange.join(edit self, edit tx: Tx, dial: Dial, socket: net.ConnId) -> 
   }
 
   if not @traffic.map.stations.has(dial.station) { fail MapError.unknown_station(dial.station) }
-  if @callers.count((_, caller) => caller.dial.member == dial.member) >= max_callers_per_member {
-    fail TooManyCallers {}
-  }
+  id = CallerId(@callers_so_far + 1)
+  @places.edit_value(places => places.admit(dial.member, Int(id)))
 
-  waiters = @callers.keys().filter(id => @is_waiting(id) and answers(dial, @callers.at(id).dial))
+  waiters =
+    @callers.keys().filter(other => @is_waiting(other) and answers(dial, @callers.at(other).dial))
   @callers_so_far += 1
-  id = CallerId(@callers_so_far)
   @callers.put(id, Caller { dial, socket })
   @history = proof_only(@history + [Arrival { dial, socket }])
   if waiters.min() is some(waiter) { @pair_up(edit tx, waiter, id) }
@@ -218,6 +212,12 @@ pub fn Exchange.leave(edit self, edit tx: Tx, id: CallerId) {
   claim every other: CallerId { other == id or keeps_partner(old @callers, @callers, other) }
 
   @end_pair(edit tx, id)
+  @remove(id)
+}
+
+fn Exchange.remove(edit self, id: CallerId) {
+  caller = @callers.get(id) else return
+  @places.edit_value(places => places.release(caller.dial.member, Int(id)))
   @callers.remove(id)
 }
 

@@ -10,6 +10,7 @@ import ./cable_map
 import ./caller
 import ./exchange { Exchange, Shared }
 import ./operator
+import ./places { Places }
 import ./session
 
 // Operators have a port of their own, so that callers can't take all the connections from them.
@@ -44,7 +45,8 @@ fn main() {
     fail config.exit_error(2, "MEMBERS has a name that a map couldn't give a share to")
   }
 
-  with Shared = exchange.new() {
+  places = Places.new(caller.place_count(), members.names())
+  with Shared = exchange.new(places) {
     _ = tasks.all(() => serve_callers(listen, members), () => serve_operators(control, operators))
   }
 }

@@ -9,10 +9,11 @@ import ./map_text { parse_name, words_of }
 import ./report
 import ./session
 
+pub const max_operators = 32
 const max_line_size = 8192
 
 pub const options: listener.Options = listener.Options {
-  max_connections: 32,
+  max_connections: max_operators,
   files_per_connection: 0,
   shutdown_timeout: 4s,
   limits: tasks.Limits { cpu: :per_slice(10s), memory: 256 << 20 },

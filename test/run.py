@@ -272,7 +272,7 @@ def the_largest_map_carries_the_most_callers(operator):
     ]
     assert operator.load(stations + segments) == ["ok stations=1000 segments=2000"]
 
-    pairs = [pair(MEMBERS[n % 2], f"s{n}", f"s{999 - n}", f"call{n}") for n in range(PAIRS)]
+    pairs = [pair(MEMBERS[n % 3], f"s{n}", f"s{999 - n}", f"call{n}") for n in range(PAIRS)]
     start = time.monotonic()
     operator.command(f"cut {1998:064}")
     report = operator.command(f"cut {1999:064}")
@@ -286,26 +286,96 @@ def the_largest_map_carries_the_most_callers(operator):
         assert (read_to_end(west), read_to_end(east)) == (b"west %d" % n, b"east %d" % n)
 
 
+def expect_waiting(operator, count):
+    deadline = time.monotonic() + 30
+    while (found := sum(line.startswith("waiting") for line in operator.command("status"))) != count:
+        assert time.monotonic() < deadline, f"{found} callers are waiting, and not {count}"
+        time.sleep(0.05)
+
+
+def add_waiters(operator, waiters, member, count):
+    waiters += [dial(member, "a", "wait") for _ in range(count)]
+    expect_waiting(operator, len(waiters))
+
+
+def expect_error(caller, reason):
+    answer = read_to_ending(caller)
+    assert answer == (f"error {reason}\n".encode(), "close"), answer
+
+
+def expect_full(member):
+    expect_error(dial(member, "a", "wait"), "the relay is full")
+
+
 def a_member_has_at_most_500_callers(operator):
     operator.load(TWO_ROUTES)
-    waiters = [dial("member2", "a", "call") for _ in range(500)]
-    deadline = time.monotonic() + 60
-    while sum(line.startswith("waiting") for line in operator.command("status")) < len(waiters):
-        assert time.monotonic() < deadline, "some callers weren't let in"
-        time.sleep(0.05)
-    assert read_line(dial("member2", "a", "call")) == "error a member has at most 500 callers\n"
+    waiters = []
+    add_waiters(operator, waiters, "member2", 500)
+    expect_error(dial("member2", "a", "call"), "a member has at most 500 callers")
     pair("member0")
 
 
-def main(checks):
+def two_busy_members_leave_the_third_its_places(operator):
+    operator.load(TWO_ROUTES)
+    waiters = []
+    add_waiters(operator, waiters, "member2", 500)
+    expect_error(dial("member2", "a", "call"), "a member has at most 500 callers")
+    add_waiters(operator, waiters, "member1", 480)
+    expect_full("member1")
+
+    pairs = [pair("member0") for _ in range(10)]
+    for west, east in pairs:
+        west.sendall(b"hello\n")
+        assert read_line(east) == "hello\n"
+    expect_full("member0")
+
+
+def a_freed_place_stays_kept_or_open(operator):
+    operator.load(TWO_ROUTES)
+    waiters = []
+    for member, count in [("member2", 500), ("member1", 480), ("member0", 20)]:
+        add_waiters(operator, waiters, member, count)
+
+    waiters.pop().close()
+    expect_waiting(operator, 999)
+    expect_full("member1")
+    add_waiters(operator, waiters, "member0", 1)
+
+    waiters.pop(0).close()
+    expect_waiting(operator, 999)
+    add_waiters(operator, waiters, "member1", 1)
+
+
+def expect_places(operator, counts):
+    """Has each member in turn take all the places that it can."""
+    operator.load(TWO_ROUTES)
+    waiters = []
+    for member, count in zip(MEMBERS, counts):
+        add_waiters(operator, waiters, member, count)
+        expect_full(member)
+
+
+def of_100_places_16_are_kept_for_each_member(operator):
+    expect_places(operator, [68, 16, 16])
+
+
+def kept_places_are_there_when_files_are_short(operator):
+    """160 files are enough for 100 connections, of which the operators' port takes 32."""
+    expect_places(operator, [46, 11, 11])
+
+
+def main(checks, settings=None, files=None):
+    """Runs the checks on one relay, which may be given more settings or a limit on its files."""
     _, most_files = resource.getrlimit(resource.RLIMIT_NOFILE)
     resource.setrlimit(resource.RLIMIT_NOFILE, (most_files, most_files))
     addresses = [f"--listen=127.0.0.1:{CALLER_PORT}", f"--control=127.0.0.1:{CONTROL_PORT}"]
     members = ",".join(f"{member}:{token(member)}" for member in MEMBERS)
+    tokens = {"MEMBERS": members, "OPERATORS": f"olga:{token('operator')}"}
     relay = subprocess.Popen(
         [os.environ["PROGRAM"], *addresses],
-        env={**os.environ, "MEMBERS": members, "OPERATORS": f"olga:{token('operator')}"},
+        env={**os.environ, **tokens, **(settings or {})},
         stdout=subprocess.PIPE,
+        preexec_fn=lambda: files and resource.setrlimit(resource.RLIMIT_NOFILE, (files, files)),
     )
     try:
         for _ in addresses:
@@ -316,6 +386,7 @@ def main(checks):
             check(operator)
             print(f"{check.__name__}: {time.monotonic() - start:.1f} s")
 
+        operator.load(TWO_ROUTES)
         callers = pair("member0")
         relay.terminate()
         assert relay.wait(10) == 0
@@ -329,6 +400,8 @@ if __name__ == "__main__":
     main([
         the_largest_map_carries_the_most_callers,
         a_member_has_at_most_500_callers,
+        two_busy_members_leave_the_third_its_places,
+        a_freed_place_stays_kept_or_open,
         a_reply_follows_a_half_close,
         a_reset_is_passed_on,
         a_late_reader_gets_everything,
@@ -340,3 +413,5 @@ if __name__ == "__main__":
         rates_hold_in_real_time,
         a_stream_survives_a_flapping_segment,
     ])
+    main([of_100_places_16_are_kept_for_each_member], settings={"STET_MEMORY": "1320M"})
+    main([kept_places_are_there_when_files_are_short], files=160)
