@@ -1,7 +1,11 @@
 # Notes
 
 ## Open questions
-None.
+- **Should a relay that's short of file descriptors give up places to protect the kept ones?** Here it
+  doesn't. With a hard limit under about 1,460 it has just one connection for each place, so
+  connections that haven't been let in can crowd a member out for a few seconds at a time. And under
+  about 1,900, the listener's own limit on one Internet address can refuse a dial that has a place,
+  once three quarters of the connections are open. Raising `ulimit -Hn` ends both.
 
 ## Rules that must always hold
 1. The rates of the pairs on a segment never add up to more than its capacity.
@@ -66,7 +70,7 @@ None.
 - A map has at most 1,000 stations and 2,000 segments. A segment has 1 to 40,000 km, 1 kbps to
   1,000 Tbps, and 1 to 64 owners with shares of 1 to 1,000,000.
 - There are at most 32 operators, and 500 callers for one member. The relay has 1,000 places for
-  callers, or fewer with under 10 GiB of memory or about 1,400 file descriptors.
+  callers, or fewer with under 10 GiB of memory or about 1,460 file descriptors.
 - 20 places are kept for each member in MEMBERS, however many tokens it has. If that's more than half
   of the places, half are divided evenly instead, rounding down. A member's callers fill its kept
   places first, and the rest go to whoever dials first. Nobody is dropped to make room.

@@ -13,18 +13,24 @@ import ./session
 
 const max_places = 1000
 
+// There are more connections than places, so that those who haven't dialed yet, or were refused,
+// don't keep a member from its own. `place_count` allows for the memory of the lanes.
 pub const options: listener.Options = listener.Options {
-  max_connections: max_places,
+  max_connections: 2 * max_places,
   files_per_connection: 0,
-  memory_per_connection: lane.max_memory,
+  memory_per_connection: 256 << 10,
   shutdown_timeout: 4s,
 }
 
-// How many callers this machine has room for. If it were too many, the listener would turn a member
-// away from its kept places. The operators' port takes up to half of the connections that fit.
+// How many callers this machine has room for. Each needs a lane and a connection, or the listener
+// would turn a member away from its kept places.
 pub fn place_count() -> Size {
-  connections = listener.Options { ..options, max_connections: none }.effective_max_connections()
-  min(max_places, max(connections - operator.max_operators, connections / 2))
+  with_lanes = listener.Options { ..options, memory_per_connection: lane.max_memory }
+  connections = options.effective_max_connections()
+
+  // The operators' port gets its connections first, up to half of those that fit.
+  for_callers = max(connections - operator.max_operators, connections / 2)
+  min(max_places, min(with_lanes.effective_max_connections(), for_callers))
 }
 
 const backlog_poll_time = 50ms

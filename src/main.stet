@@ -46,6 +46,7 @@ fn main() {
   }
 
   places = Places.new(caller.place_count(), members.names())
+  Log.line("{places.total} places for callers, with {places.kept} kept for each member")
   with Shared = exchange.new(places) {
     _ = tasks.all(() => serve_callers(listen, members), () => serve_operators(control, operators))
   }

@@ -5,6 +5,7 @@ import itertools
 import os
 import random
 import resource
+import selectors
 import socket
 import struct
 import subprocess
@@ -303,6 +304,14 @@ def expect_error(caller, reason):
     assert answer == (f"error {reason}\n".encode(), "close"), answer
 
 
+def has_heard(callers):
+    """Returns those who have something to read."""
+    with selectors.DefaultSelector() as selector:
+        for caller in callers:
+            selector.register(caller, selectors.EVENT_READ)
+        return [key.fileobj for key, _ in selector.select(0)]
+
+
 def expect_full(member):
     expect_error(dial(member, "a", "wait"), "the relay is full")
 
@@ -344,6 +353,38 @@ def a_freed_place_stays_kept_or_open(operator):
     waiters.pop(0).close()
     expect_waiting(operator, 999)
     add_waiters(operator, waiters, "member1", 1)
+
+
+def connections_without_a_place_take_none(operator):
+    """The load tests go on dialing, and send without waiting for an answer."""
+    operator.load(TWO_ROUTES)
+    waiters = []
+    add_waiters(operator, waiters, "member2", 500)
+    add_waiters(operator, waiters, "member1", 480)
+    silent = [socket.create_connection(("127.0.0.1", CALLER_PORT)) for _ in range(100)]
+    refused = [dial("member1", "a", "wait") for _ in range(100)]
+    for _ in range(20):
+        for caller in refused:
+            caller.sendall(bytes(1000))
+        add_waiters(operator, waiters, "member0", 1)
+
+    assert all(read_line(caller) == "error the relay is full\n" for caller in refused)
+    assert not has_heard(silent + waiters)
+    expect_error(dial("member2", "a", "wait"), "a member has at most 500 callers")
+
+
+def members_who_dial_at_once_each_get_their_kept_places(operator):
+    operator.load(TWO_ROUTES)
+    dials = ["member0", "member1"] * 60 + ["member2"] * 16
+    with ThreadPoolExecutor(16) as pool:
+        callers = list(pool.map(lambda member: dial(member, "a", "wait"), dials))
+
+    expect_waiting(operator, 100)
+    assert sum("member=member2" in line for line in operator.command("status")) == 16
+    deadline = time.monotonic() + 30
+    while len(refused := has_heard(callers)) < 36 and time.monotonic() < deadline:
+        time.sleep(0.05)
+    assert [read_line(caller) for caller in refused] == ["error the relay is full\n"] * 36
 
 
 def expect_places(operator, counts):
@@ -402,6 +443,7 @@ if __name__ == "__main__":
         a_member_has_at_most_500_callers,
         two_busy_members_leave_the_third_its_places,
         a_freed_place_stays_kept_or_open,
+        connections_without_a_place_take_none,
         a_reply_follows_a_half_close,
         a_reset_is_passed_on,
         a_late_reader_gets_everything,
@@ -413,5 +455,8 @@ if __name__ == "__main__":
         rates_hold_in_real_time,
         a_stream_survives_a_flapping_segment,
     ])
-    main([of_100_places_16_are_kept_for_each_member], settings={"STET_MEMORY": "1320M"})
+    main(
+        [of_100_places_16_are_kept_for_each_member, members_who_dial_at_once_each_get_their_kept_places],
+        settings={"STET_MEMORY": "1000M"},
+    )
     main([kept_places_are_there_when_files_are_short], files=160)
