@@ -42,6 +42,10 @@ fn join(dial: Dial, socket: net.ConnId) -> CallerId {
   shared_state.change(Shared, (state, tx) => state.join(edit tx, dial, socket))
 }
 
+fn stop_waiting(id: CallerId) -> Partner? {
+  shared_state.change(Shared, (state, _) => state.stop_waiting(id))
+}
+
 fn leave(id: CallerId) {
   shared_state.change(Shared, (state, tx) => state.leave(edit tx, id))
 }
@@ -57,14 +61,15 @@ pub fn handle_connection(edit connection: listener.Connection, tokens: config.To
   // Its bytes are carried only to the partner that the exchange gave it.
   claim before carry.carry(_, _, partner) {
     any Exchange.join returned id {
-      any Exchange.partner(_, asked) returned some(found) { asked == id and found == partner }
+      any Exchange.stop_waiting(_, asked) returned some(found) { asked == id and found == partner }
     }
   }
 
-  // A caller who has joined is only sent an error if it was never paired. Otherwise the error would
-  // pass for its partner's bytes.
+  // A caller who has joined is only sent an error if it was never paired, and no longer can be.
+  // Otherwise the error would pass for its partner's bytes.
   claim before listener.Connection.send(_, _) {
-    join never returned _ or (Exchange.leave never called and last Exchange.partner returned none)
+    join never returned _
+      or (Exchange.leave never called and last Exchange.stop_waiting returned none)
   }
 
   connection.mark_idle()
@@ -81,8 +86,11 @@ pub fn handle_connection(edit connection: listener.Connection, tokens: config.To
   }
 
   place = Place { id }
-  partner = wait_for_partner(edit connection, place.id)
-    else return connection.send("error the map no longer has {station}\n")
+  ending = wait_for_partner(edit connection, place.id)
+  partner = stop_waiting(place.id) else return connection.send(match ending {
+    :settled => "error the map no longer has {station}\n"
+    :closed => "error you closed before a partner came\n"
+  })
 
   // The connection is now a raw stream. A reset is the only error that can't pass for its bytes.
   if converse(edit connection, place.id, station, partner) { return }
@@ -129,18 +137,21 @@ fn converse(
   outgoing is :whole and incoming(id) is :whole
 }
 
-// Returns none if a new map dropped the caller before it was paired.
-fn wait_for_partner(edit connection: listener.Connection, id: CallerId) -> Partner? {
+type WaitEnding =
+  | settled  // The caller was paired, or a new map dropped it.
+  | closed
+
+fn wait_for_partner(edit connection: listener.Connection, id: CallerId) -> WaitEnding {
   while is_waiting(id) {
     if session.is_ending() { fail listener.EndReason.draining }
     event = connection.wait_for(changed, session.longest_wait, () => not is_waiting(id))
 
     // There's no telling whether it would still listen, and nobody wants a dead caller as a
     // partner.
-    if event is :peer_closed and is_waiting(id) { fail listener.EndReason.closed }
+    if event is :peer_closed { return :closed }
   }
 
-  shared_state.read(Shared, state => state.partner(id))
+  :settled
 }
 
 fn is_waiting(id: CallerId) -> Bool { shared_state.read(Shared, state => state.is_waiting(id)) }

@@ -188,6 +188,15 @@ fn Exchange.pair_up(edit self, edit tx: Tx, first: CallerId, second: CallerId) {
   tx.wake_all(changed)
 }
 
+// Returns the caller's partner. If it has none, it gives up its place, and so never gets one.
+pub fn Exchange.stop_waiting(edit self, id: CallerId) -> Partner? {
+  claim result == (old @callers).get(id)?.partner
+  claim result is not none or @callers.get(id) is none
+
+  if @is_waiting(id) { @remove(id) }
+  @partner(id)
+}
+
 // Notes how the stream to `receiver` ended, unless it already has.
 pub fn Exchange.end_stream(edit self, edit tx: Tx, receiver: CallerId, ending: Stream) {
   if edit @callers.get_to_edit(receiver) is some(caller) and caller.incoming is :open {

@@ -117,6 +117,39 @@ def a_reply_follows_a_half_close(operator):
     assert time.monotonic() - start >= 0.3
 
 
+def a_caller_who_closes_while_it_waits_is_told_why(operator):
+    operator.load(TWO_ROUTES)
+    for request in [b"request", b"", bytes(100_000)]:
+        first = dial("member0", "a", "q")
+        send_and_close(first, request)
+        expect_error(first, "you closed before a partner came")
+        assert not any("call=q" in line for line in operator.command("status"))
+
+    second = dial("member0", "b", "q")
+    expect_waiting(operator, 1)
+    third = dial("member0", "a", "q")
+    send_and_close(third, b"request")
+    assert read_to_ending(second) == (b"paired a\nrequest", "close")
+    send_and_close(second, b"reply")
+    assert read_to_ending(third) == (b"paired b\nreply", "close")
+
+
+def a_caller_who_closes_as_its_partner_dials_gets_one_answer(operator):
+    operator.load(TWO_ROUTES)
+    for n in range(100):
+        west = dial("member0", "a", f"call{n}")
+        expect_waiting(operator, 1)
+        east = socket.create_connection(("127.0.0.1", CALLER_PORT), timeout=60)
+        steps = [(west, b"request"), (east, f"dial {token('member0')} b call{n}\nreply".encode())]
+        for caller, data in steps if n % 2 else reversed(steps):
+            send_and_close(caller, data)
+
+        too_soon = (b"error you closed before a partner came\n", "close")
+        paired = [(b"paired b\nreply", "close"), (b"paired a\nrequest", "close")]
+        answers = [read_to_ending(west), read_to_ending(east)]
+        assert answers in (paired, [too_soon, too_soon]), answers
+
+
 def a_reset_is_passed_on(operator):
     operator.load(TWO_ROUTES)
     west, east = pair("member0")
@@ -445,6 +478,8 @@ if __name__ == "__main__":
         a_freed_place_stays_kept_or_open,
         connections_without_a_place_take_none,
         a_reply_follows_a_half_close,
+        a_caller_who_closes_while_it_waits_is_told_why,
+        a_caller_who_closes_as_its_partner_dials_gets_one_answer,
         a_reset_is_passed_on,
         a_late_reader_gets_everything,
         a_reset_behind_a_backlog_is_passed_on,
