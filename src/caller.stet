@@ -34,6 +34,7 @@ pub fn place_count() -> Size {
 }
 
 const backlog_poll_time = 50ms
+const shutdown_line = "error the relay is shutting down\n"
 
 // However the connection ends, even in a panic, its place and its pair's rate are given up.
 unique type Place { id: CallerId } cleanup leave(id)
@@ -78,6 +79,9 @@ pub fn handle_connection(edit connection: listener.Connection, tokens: config.To
     greeting.words().list() else return connection.send("error expected dial TOKEN STATION CALL\n")
 
   member = session.sign_in(edit connection, token, tokens) else return
+
+  // Those who are waiting may not have noticed yet, and a pairing now would cost them their line.
+  if session.is_ending() { return connection.send(shutdown_line) }
   id = {
     dial = Dial { member: parse_name(member), station: parse_name(station), call: parse_name(call) }
     join(dial, connection.socket)
@@ -90,6 +94,7 @@ pub fn handle_connection(edit connection: listener.Connection, tokens: config.To
   partner = stop_waiting(place.id) else return connection.send(match ending {
     :settled => "error the map no longer has {station}\n"
     :closed => "error you closed before a partner came\n"
+    :shutdown => shutdown_line
   })
 
   // The connection is now a raw stream. A reset is the only error that can't pass for its bytes.
@@ -140,10 +145,11 @@ fn converse(
 type WaitEnding =
   | settled  // The caller was paired, or a new map dropped it.
   | closed
+  | shutdown
 
 fn wait_for_partner(edit connection: listener.Connection, id: CallerId) -> WaitEnding {
   while is_waiting(id) {
-    if session.is_ending() { fail listener.EndReason.draining }
+    if session.is_ending() { return :shutdown }
     event = connection.wait_for(changed, session.longest_wait, () => not is_waiting(id))
 
     // There's no telling whether it would still listen, and nobody wants a dead caller as a

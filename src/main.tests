@@ -654,3 +654,37 @@ test "a shutdown doesn't wait for operators or callers" {
     expect checkpoint().at - since.at < 1000
   })
 }
+
+fn last_words(connection: Str) -> Text {
+  reply = write_bytes_until(connection, "", 2s, _ => false)
+  expect reply.is_closed()
+  reply.bytes().utf8_lossy()
+}
+
+test "a shutdown is explained to a waiting caller, and to nobody else" {
+  with_relay(() => {
+    pair_up("kaiyo", "chat")
+    _ = dial("waiter", "kaiyo", "hawaii")
+    post("waiter", each("", "request"))
+    send_sigterm()
+    expect last_words("waiter") == "error the relay is shutting down\n"
+    for connection in ["chat tokyo", "chat oregon", "operator"] {
+      expect last_words(connection) == ""
+    }
+  })
+}
+
+test "a caller whose partner dials just as the relay shuts down gets one line" {
+  with_relay(() => {
+    _ = dial("waiter", "kaiyo", "tokyo")
+    _ = send("partner", "dial {token("kaiyo")} oregon chat")
+
+    // The waiter reads meanwhile, since a reset discards what it hasn't taken.
+    (heard, _, _) = simulate(only: [], () => {
+      tasks.all(() => last_words("waiter"), () => post("partner", "\n"), send_sigterm)
+    })
+
+    // Which it is depends on whether the signal or the dial came first.
+    expect heard is "error the relay is shutting down\n" | "paired oregon\n"
+  })
+}

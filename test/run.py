@@ -462,10 +462,16 @@ def main(checks, settings=None, files=None):
 
         operator.load(TWO_ROUTES)
         callers = pair("member0")
+        waiters = []
+        add_waiters(operator, waiters, "member0", 3)
+        waiters[1].sendall(b"request")
+        waiters[2].sendall(bytes(100_000))
         relay.terminate()
         assert relay.wait(10) == 0
+        for waiter in waiters:
+            expect_error(waiter, "the relay is shutting down")
         for caller in callers:
-            expect_reset(caller)
+            assert read_to_ending(caller) == (b"", "reset")
     finally:
         relay.kill()
 
