@@ -34,6 +34,7 @@ pub fn place_count() -> Size {
 }
 
 const backlog_poll_time = 50ms
+const waiters_head_start = 50ms
 const shutdown_line = "error the relay is shutting down\n"
 
 // However the connection ends, even in a panic, its place and its pair's rate are given up.
@@ -99,9 +100,16 @@ pub fn handle_connection(edit connection: listener.Connection, tokens: config.To
 
   // The connection is now a raw stream. A reset is the only error that can't pass for its bytes.
   if converse(edit connection, place.id, station, partner) { return }
+  if session.is_ending() { let_waiters_go_first() }
   shared_state.change(Shared, (state, tx) => state.end_pair(edit tx, place.id))
   wait_until_received(connection.socket)
   fail listener.EndReason.aborted
+}
+
+// On a large map, ending the pairs can use up all of a shutdown's time.
+fn let_waiters_go_first() {
+  changed.wake_all()
+  _ = tasks.sleep(waiters_head_start)
 }
 
 // A reset discards what the caller's system hasn't taken yet, though those bytes have crossed.
@@ -150,7 +158,9 @@ type WaitEnding =
 fn wait_for_partner(edit connection: listener.Connection, id: CallerId) -> WaitEnding {
   while is_waiting(id) {
     if session.is_ending() { return :shutdown }
-    event = connection.wait_for(changed, session.longest_wait, () => not is_waiting(id))
+    event = connection.wait_for(changed, session.longest_wait, () => {
+      not is_waiting(id) or session.is_ending()
+    })
 
     // There's no telling whether it would still listen, and nobody wants a dead caller as a
     // partner.

@@ -688,3 +688,20 @@ test "a caller whose partner dials just as the relay shuts down gets one line" {
     expect heard is "error the relay is shutting down\n" | "paired oregon\n"
   })
 }
+
+// Work takes no time in a scene, so this looks at the order.
+test "a shutdown tells the waiting callers before it spends its time on ending pairs" {
+  with_relay(() => {
+    pair_up("kaiyo", "chat")
+    _ = dial("waiter", "kaiyo", "hawaii")
+    wait(each(0ms, 150ms, 300ms))
+    (told_at, reset_at, _) =
+      tasks.all(() => time_of_end("waiter"), () => time_of_end("chat tokyo"), send_sigterm)
+    expect told_at < reset_at
+  })
+}
+
+fn time_of_end(connection: Str) -> Int {
+  _ = last_words(connection)
+  checkpoint().at
+}
