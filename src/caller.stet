@@ -74,6 +74,14 @@ pub fn handle_connection(edit connection: listener.Connection, tokens: config.To
       or (Exchange.leave never called and last Exchange.stop_waiting returned none)
   }
 
+  // Nor does a caller who has been paired fail with a reason that `send_goodbye` would put in
+  // words.
+  claim succeeds
+    or fails :aborted
+    or join never returned _
+    or last is_waiting returned true
+    or last Exchange.stop_waiting returned none
+
   connection.mark_idle()
   greeting = connection.read_line(session.max_greeting_size).utf8_lossy()
   ["dial", token, station, call] =
@@ -156,11 +164,15 @@ type WaitEnding =
   | shutdown
 
 fn wait_for_partner(edit connection: listener.Connection, id: CallerId) -> WaitEnding {
+  claim if fails { fails :aborted or last is_waiting returned true }
+
   while is_waiting(id) {
     if session.is_ending() { return :shutdown }
     event = connection.wait_for(changed, session.longest_wait, () => {
       not is_waiting(id) or session.is_ending()
-    })
+    }) catch why {
+      fail if is_waiting(id) { why } else { listener.EndReason.aborted }
+    }
 
     // There's no telling whether it would still listen, and nobody wants a dead caller as a
     // partner.

@@ -47,6 +47,10 @@ pub type Exchange {
         }
     }
   }
+  // Each caller, waiting or paired, holds one of its member's places, and nobody else holds any.
+  claim every member: Text, id: Int {
+    @places.holds(member, id) == (@callers.get(CallerId(id))?.dial.member == member)
+  }
   claim every method { (old @history).is_prefix_of(@history) }
   // Once a caller is paired, it can find that out for as long as it stays.
   claim every method except [leave] {
@@ -99,6 +103,8 @@ pub spec fn is_fit_partner(
 }
 
 pub fn new(take places: Places) -> SharedState<Exchange> {
+  proved require every _, ids in places.callers { ids.is_empty() }
+
   exchange = Exchange { traffic: Frozen.of(Traffic.new()), places: Frozen.of(places) }
   shared_state.new(exchange, Exchange.visit_tables)
 }
@@ -114,7 +120,7 @@ pub fn Exchange.load(edit self, edit tx: Tx, map: CableMap) {
 
   @traffic.edit_value(traffic => traffic.load(map))
   for id in @callers.keys_where((_, caller) => not map.stations.has(caller.dial.station)) {
-    if @is_waiting(id) { @remove(id) }
+    if @is_waiting(id) { remove(edit @callers, edit @places, id) }
   }
 
   tx.wake_all(changed)
@@ -143,17 +149,21 @@ pub fn Exchange.waiters(self) -> List<Dial> {
 pub fn Exchange.join(edit self, edit tx: Tx, dial: Dial, socket: net.ConnId) -> CallerId {
   claim if succeeds { arrival_of(@history, result) == Arrival { dial, socket } }
 
+  // However many callers other members have, a member's kept places are there for it.
+  claim if (old @places).callers.get(dial.member) is some(ids) and ids.size < (old @places).kept {
+    fails == not @traffic.map.stations.has(dial.station)
+  }
+
   // Two callers get a pair of their own, so no two streams are paced by one rate.
   claim if succeeds and @callers.get(result)?.partner is some(partner) {
     partner.pair_id > old @pairs_so_far and has_pair(@traffic.pairs, partner.pair_id)
   }
 
   if not @traffic.map.stations.has(dial.station) { fail MapError.unknown_station(dial.station) }
+
+  waiters = @callers.keys().filter(id => @is_waiting(id) and answers(dial, @callers.at(id).dial))
   id = CallerId(@callers_so_far + 1)
   @places.edit_value(places => places.admit(dial.member, Int(id)))
-
-  waiters =
-    @callers.keys().filter(other => @is_waiting(other) and answers(dial, @callers.at(other).dial))
   @callers_so_far += 1
   @callers.put(id, Caller { dial, socket })
   @history = proof_only(@history + [Arrival { dial, socket }])
@@ -193,7 +203,7 @@ pub fn Exchange.stop_waiting(edit self, id: CallerId) -> Partner? {
   claim result == (old @callers).get(id)?.partner
   claim result is not none or @callers.get(id) is none
 
-  if @is_waiting(id) { @remove(id) }
+  if @is_waiting(id) { remove(edit @callers, edit @places, id) }
   @partner(id)
 }
 
@@ -221,13 +231,13 @@ pub fn Exchange.leave(edit self, edit tx: Tx, id: CallerId) {
   claim every other: CallerId { other == id or keeps_partner(old @callers, @callers, other) }
 
   @end_pair(edit tx, id)
-  @remove(id)
+  remove(edit @callers, edit @places, id)
 }
 
-fn Exchange.remove(edit self, id: CallerId) {
-  caller = @callers.get(id) else return
-  @places.edit_value(places => places.release(caller.dial.member, Int(id)))
-  @callers.remove(id)
+fn remove(edit callers: Table<CallerId, Caller>, edit places: Frozen<Places>, id: CallerId) {
+  caller = callers.get(id) else return
+  places.edit_value(value => value.release(caller.dial.member, Int(id)))
+  callers.remove(id)
 }
 
 spec fn ends_just_own_pair(before: [Pair], after: [Pair], own: Partner?) -> Bool {

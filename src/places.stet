@@ -13,6 +13,16 @@ pub type Places {
   claim spoken_for(@callers, @kept) <= @total
   claim @kept == kept_of(@total, @callers.size)
   claim every _, ids in @callers { ids.size <= 500 }
+  claim every method { @total == old @total and @kept == old @kept }
+
+pub spec fn Places.holds(self, member: Str, id: Int) -> Bool {
+  @callers.get(member) is some(ids) and ids.has(id)
+}
+
+// So the listener, which has a connection for each place, has room for all of them.
+pub proof fn never_too_many(places: Places) {
+  claim places.callers.values().sum(ids => ids.size) <= places.total
+}
 
 spec fn spoken_for(callers: Map<Text, Set<Int>>, kept: Int) -> Int {
   callers.values().sum(ids => max(ids.size, kept))
@@ -40,11 +50,28 @@ pub fn Places.new(total: Size, members: [Text]) -> Places {
   callers = Map.of(members, member => (member, Set<Int>()))
   half = total / 2
   kept = if max_kept * callers.size > half { half / callers.size } else { max_kept }
+  prove every ids in callers.values() { ids.size == 0 }
+  proof sum_bounds(callers.values(), ids => max(ids.size, kept), kept, kept)
+  prove kept * callers.size <= half
   Places { total, kept, callers }
 }
 
 pub fn Places.admit(edit self, member: Str, id: Int) {
   require @callers.has(member)
+  spec held = (old @callers)[member].size
+
+  // A member's kept places are there for it, whatever the others hold.
+  claim if held < @kept { succeeds }
+
+  // Any other place goes to whoever asks first.
+  claim (fails :member_full) == (held >= 500)
+  claim (fails :relay_full) == (@kept <= held < 500 and spoken_for(old @callers, @kept) == @total)
+
+  // Nobody is dropped to make room.
+  claim every other: Text, caller: Int {
+    @holds(other, caller)
+      == ((old self).holds(other, caller) or (succeeds and other == member and caller == id))
+  }
 
   count = @callers[member].size
   if count >= max_callers_per_member { fail Refusal.member_full }
@@ -57,6 +84,10 @@ pub fn Places.admit(edit self, member: Str, id: Int) {
 
 pub fn Places.release(edit self, member: Str, id: Int) {
   require @callers.has(member)
+  claim every other: Text, caller: Int {
+    @holds(other, caller)
+      == ((old self).holds(other, caller) and not (other == member and caller == id))
+  }
 
   @callers[member].swap_remove(id)
 }

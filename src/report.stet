@@ -11,6 +11,15 @@ pub fn pair_lines(traffic: Traffic) -> Text {
 }
 
 fn pair_line(map: CableMap, pair: Pair) -> Text {
+  // If more than 4 MiB would have to be on its way, the line says so, and otherwise it doesn't.
+  claim if pair.limit is some(segment) {
+    if pair.rate * pair.delay.micros() > (4 << 20) * 8 * 1_000_000 {
+      result.ends_with(" ceiling={rate_text(lane.ceiling(pair.delay))}\n")
+    } else {
+      result.ends_with(" limit={map.segments[segment].name}\n")
+    }
+  }
+
   who = "pair {pair.id} member={pair.member} call={pair.call} from={pair.from} to={pair.to}"
   limit = map.segments[pair.limit else return "{who} stranded\n"].name
   route = pair.route.map(segment => map.segments[segment].name).join(",")
