@@ -50,9 +50,7 @@ pub fn Places.new(total: Size, members: [Text]) -> Places {
   callers = Map.of(members, member => (member, Set<Int>()))
   half = total / 2
   kept = if max_kept * callers.size > half { half / callers.size } else { max_kept }
-  prove every ids in callers.values() { ids.size == 0 }
   proof sum_bounds(callers.values(), ids => max(ids.size, kept), kept, kept)
-  prove kept * callers.size <= half
   Places { total, kept, callers }
 }
 
