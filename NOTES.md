@@ -41,7 +41,7 @@
   a partner came` and a close. If those bytes fill the system's buffer, TCP hides its hang-up, and
   it's still paired with the next caller, who is reset if it has gone.
 - A caller who is waiting when the relay shuts down is sent `error the relay is shutting down` and a
-  close.
+  close. So is one whose dial is read during the shutdown.
 - Once a caller is paired, its close crosses the cable after its last byte, and the other direction
   stays open. The pair keeps its rate until both directions have ended. A close that the relay has
   read arrives as a close, even if the partner's bytes then find the caller gone.
