@@ -154,6 +154,15 @@ pub fn Exchange.join(edit self, edit tx: Tx, dial: Dial, socket: net.ConnId) -> 
     fails == not @traffic.map.stations.has(dial.station)
   }
 
+  // A dial at a station on the map is refused just when there's no place for it, and drops nobody.
+  claim if @traffic.map.stations.has(dial.station) {
+    succeeds == (old @places).has_room_for(dial.member)
+  }
+
+  claim every id: CallerId {
+    (old @callers).get(id) is none or @callers.get(id) is not none
+  }
+
   // Two callers get a pair of their own, so no two streams are paced by one rate.
   claim if succeeds and @callers.get(result)?.partner is some(partner) {
     partner.pair_id > old @pairs_so_far and has_pair(@traffic.pairs, partner.pair_id)

@@ -19,6 +19,11 @@ pub spec fn Places.holds(self, member: Str, id: Int) -> Bool {
   @callers.get(member) is some(ids) and ids.has(id)
 }
 
+pub spec fn Places.has_room_for(self, member: Str) -> Bool {
+  ids = @callers.get(member) else return false
+  ids.size < @kept or (ids.size < 500 and spoken_for(@callers, @kept) < @total)
+}
+
 // So the listener, which has a connection for each place, has room for all of them.
 pub proof fn never_too_many(places: Places) {
   claim places.callers.values().sum(ids => ids.size) <= places.total
