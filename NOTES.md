@@ -1,28 +1,29 @@
 # Notes
 
 ## Open questions
-- **Should a relay that's short of file descriptors give up places to protect the kept ones?** Here it
-  doesn't. With a hard limit under about 1,460 it has just one connection for each place, so
-  connections that haven't been let in can crowd a member out for a few seconds at a time. And under
-  about 1,900, the listener's own limit on one Internet address can refuse a dial that has a place,
-  once three quarters of the connections are open. Raising `ulimit -Hn` ends both.
+None.
 
 ## Rules that must always hold
+In rules 1 to 8 and 12, "pair" includes flows.
+
 1. The rates of the pairs on a segment never add up to more than its capacity.
 2. My traffic is routed only over segments where I hold a share, and never over one that's cut.
-3. Capacity is left spare only if nobody can use it: each pair with a route has as its limit a
-   segment on that route whose rates add up to exactly its capacity.
+3. Capacity is left spare only if nobody can use it: each pair with a route has all that it wants,
+   or has as its limit a segment on that route whose rates add up to exactly its capacity.
 4. My bytes arrive once each and in the order that I sent them, even when my route gets shorter.
 5. My pair takes the shortest surviving route that I may use, and its bytes travel no faster than
    that route's delay and the pair's rate allow.
-6. My pair always gets at least its part, by my shares, of the segment where that part is smallest,
-   however many pairs other members open.
-7. Only an operator changes the map, and only a caller of my own member is paired with me.
+6. My pair always gets at least its guarantee, however many pairs other members have. That's its
+   part, by my shares and my pairs' wants, of the segment where that part is smallest.
+7. Only an operator changes the map, or adds or stops a flow. Only a caller of my own member is
+   paired with me.
 8. My pair's limit is the segment that held it back, and never one that other pairs filled
    afterwards.
 9. If my pair's rate is above its ceiling, every report says so.
 10. However many callers other members have, my member's kept places are there for me.
 11. The relay's own words never appear in my stream after `paired`.
+12. No pair gets more than it wants, and one that gets just that has no limit.
+13. No flow ends my pair, or costs me my place.
 
 ## Other rules
 - A share is both a right of way and a weight. A pair has one weight for its whole route, taken from
@@ -30,6 +31,16 @@
   as a minor one on the others too.
 - A weight is the pair's guarantee in whole bits a second, rounded down, and at least 1. So two pairs
   that are guaranteed 0.99 and 1.99 bps grow alike.
+- What a member's pairs don't want of its part of a segment stays with that member when guarantees
+  are worked out, and its whole share counts there however little they want. Other members only
+  get the unused amount as they grow.
+- A pair's want is the lesser of those that its callers gave, and plays no part in who is paired.
+- A flow has no callers, bytes, place or timeout, and doesn't use up a pair's number. Replacing one
+  may change its member and stations too, and it keeps its position. One that's stopped and added
+  again comes last. A new map drops the flows whose stations it lacks.
+- A flow whose member has no share on any way between its stations is stranded, and not refused.
+- Of several mistakes in a dial or a flow, a wrong token is reported first, then a bad name, a bad
+  want, an unknown station, the same station twice, and last a lack of room.
 - Every pairing and hang-up shares out all the rates at once, and no stream moves meanwhile. As
   measured on the largest map, 500 pairs on routes of 1,000 segments hold other streams for 4 s when
   they hang up together, and a shutdown takes 5 s. On the Pacific map the hold-up is under 0.1 s.
@@ -56,7 +67,8 @@
 - A pair is reset if it has had something to send and no route for 15 minutes. A pair that's only
   idle is never dropped.
 - Rates are whole bits a second. On an absurdly crowded segment one may be 0, and that pair waits as
-  a stranded one does.
+  a stranded one does. But while the relay has any flow, that wait doesn't count toward the 15
+  minutes, since a flow may be its cause.
 - Bytes cross in packets of up to 10 ms at the pair's rate. At most 4 MiB is on its way in each
   direction. A pair's ceiling is those 4 MiB, in bits, divided by its route's one-way delay, and
   rounded down to whole bits a second. It changes no rate or limit, and no other pair gets the
@@ -69,8 +81,13 @@
 - A name is 1 to 64 letters, digits, hyphens, underscores or dots, and its case matters.
 - A map has at most 1,000 stations and 2,000 segments. A segment has 1 to 40,000 km, 1 kbps to
   1,000 Tbps, and 1 to 64 owners with shares of 1 to 1,000,000.
-- There are at most 32 operators, and 500 callers for one member. The relay has 1,000 places for
-  callers, or fewer with under 10 GiB of memory or about 1,460 file descriptors.
+- There are at most 32 operators, 500 flows, and 500 callers for one member. The relay has 1,000
+  places for callers, or fewer with under 10 GiB of memory or about 1,460 file descriptors.
+- A relay that's short of file descriptors doesn't give up places to protect the kept ones. With a
+  hard limit under about 1,460 it has just one connection for each place, so connections that haven't
+  been let in can crowd a member out for a few seconds at a time. And under about 1,900, the
+  listener's own limit on one Internet address can refuse a dial that has a place, once three
+  quarters of the connections are open. Raising `ulimit -Hn` ends both.
 - 20 places are kept for each member in MEMBERS, however many tokens it has. If that's more than half
   of the places, half are divided evenly instead, rounding down. A member's callers fill its kept
   places first, and the rest go to whoever dials first. Nobody is dropped to make room.
