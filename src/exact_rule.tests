@@ -12,12 +12,25 @@ pub fn promised(map: CableMap, pairs: [Pair], own: Pair) -> Int {
       pairs.any(other => other.member == member and other.route.has(position))
     })
 
-    owned =
-      capacity * (shares.get(own.member) else panic("no share")) / shares_in_use.values().sum()
-    owned / pairs.count(other => other.member == own.member and other.route.has(position))
+    share = shares.get(own.member) else panic("no share")
+    sharers = pairs.filter(other => other.member == own.member and other.route.has(position))
+    own_split(own, sharers, i128(capacity) * share, shares_in_use.values().sum())
   })
 
   amounts.min() else 0
+}
+
+// Splits amount / scale evenly among the pairs. If one wants less, it takes only its want, and what
+// that leaves is split among the others in the same way.
+fn own_split(own: Pair, pairs: [Pair], amount: i128, scale: Int) -> Int {
+  for i, pair in pairs {
+    if pair.want is some(want) and i128(want) * scale * pairs.size < amount {
+      if want == own.want { return want }
+      return own_split(own, pairs[..i] + pairs[i + 1..], amount - i128(want) * scale, scale)
+    }
+  }
+
+  Int(amount / (scale * pairs.size))
 }
 
 // How things stand as a segment fills. Each amount is in units of 1/scale bits a second.
@@ -41,7 +54,8 @@ fn spare_beside(map: CableMap, pairs: [Pair], rates: [Integer], scale: Integer) 
   spare
 }
 
-// Grows all the pairs together, from one segment's filling to the next, until none can grow.
+// Grows all the pairs together, until a segment fills or a pair reaches its want, and then again
+// until none can grow.
 fn fillings(map: CableMap, pairs: [Pair]) -> List<Filling> {
   weights = pairs.map(own => max(promised(map, pairs, own), 1))
   var scale = Integer.from_int(1)
@@ -53,11 +67,21 @@ fn fillings(map: CableMap, pairs: [Pair]) -> List<Filling> {
     growing = List
       .filled_by(pairs.size, i => i)
       .filter(i => { not pairs[i].route.any(segment => spare[segment].is_zero()) })
+      .filter(i => not pairs[i].route.is_empty())
+      .filter(i => pairs[i].want is not some(want) or rates[i].compare(scale.mul_int(want)) < 0)
 
-    // Each unit of weight can gain room / weight before another segment is full.
-    var step: (Integer, Int)? = none
+    // Each unit of weight can gain room / weight before it meets a full segment or a want.
+    var obstacles = growing.filter_map(i => {
+      (scale.mul_int(try pairs[i].want).sub(rates[i]), Int(weights[i]))
+    })
+
     for segment, room in spare {
       weight = growing.sum(i => if pairs[i].route.has(segment) { weights[i] } else { 0 })
+      obstacles.push((room, weight))
+    }
+
+    var step: (Integer, Int)? = none
+    for (room, weight) in obstacles {
       if weight == 0 { continue }
       if step is some((least, per)) and least.mul_int(weight).compare(room.mul_int(per)) <= 0 {
         continue
@@ -68,11 +92,11 @@ fn fillings(map: CableMap, pairs: [Pair]) -> List<Filling> {
 
     (room, weight) = step else return history
     scale = scale.mul_int(weight)
-    for i, pair in pairs {
+    for i in 0..pairs.size {
       gain = room.mul_int(weights[i])
       unchecked[i] = unchecked[i].mul_int(weight).add(gain)
       rates[i] = rates[i].mul_int(weight)
-      if growing.has(i) and not pair.route.is_empty() { rates[i] = rates[i].add(gain) }
+      if growing.has(i) { rates[i] = rates[i].add(gain) }
     }
   }
 }
@@ -86,7 +110,8 @@ pub fn expect_rule_followed(map: CableMap, pairs: [Pair]) {
   for i, pair in pairs {
     exact_rate = end.whole_bits(end.rates[i])
     expect exact_rate.sub_int(pair.rate).abs().compare(rounding) <= 0
-    expect (pair.limit is none) == pair.route.is_empty()
+    expect pair.want is not some(want) or pair.rate <= want
+    expect (pair.limit is none) == (pair.route.is_empty() or pair.want == pair.rate)
     limit = pair.limit else continue
     expect pair.route.has(limit)
     expect pairs.sum(other => if other.route.has(limit) { other.rate } else { 0 })

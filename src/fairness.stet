@@ -1,14 +1,14 @@
 // Works out what rate is fair for each pair.
 //
 // A pair starts with its guarantee, which is what its member's shares entitle it to. Then all the
-// pairs grow in proportion to their guarantees, and each stops when a segment on its route is full.
-// That's weighted max-min fairness, with the guarantees as weights.
-import ./cable_map { CableMap, Name, Share }
+// pairs grow in proportion to their guarantees, and each stops when it has all that it wants or a
+// segment on its route is full. That's weighted max-min fairness, with the guarantees as weights.
+import ./cable_map { CableMap, Capacity, Name, Share }
 import ./routing { Route }
 
 part proofs/fairness
 
-pub data Demand { member: Name, route: Frozen<Route> }
+pub data Demand { member: Name, route: Frozen<Route>, want: Capacity }
 
 pub spec fn pair_count(demands: [Demand], member: Str, segment: Size) -> Int {
   demands.count(demand => demand.member == member and demand.route.has(segment))
@@ -21,13 +21,37 @@ pub spec fn shares_in_use(map: CableMap, demands: [Demand], segment: Size) -> In
   })
 }
 
-// What each of a member's pairs on a segment gets if the segment is split by those shares, and the
-// member's part is split evenly. It's rounded down.
-pub spec fn part_of(map: CableMap, demands: [Demand], member: Str, segment: Size) -> Int {
+// What a member gets of a segment that's split by those shares. It's rounded down.
+pub spec fn member_part(map: CableMap, demands: [Demand], member: Str, segment: Size) -> Int {
   capacity = map.segments.get(segment)?.capacity else 0
-  divisor = shares_in_use(map, demands, segment) * pair_count(demands, member, segment)
+  divisor = shares_in_use(map, demands, segment)
   if divisor > 0 { capacity * share_held(map, member, segment) / divisor } else { 0 }
 }
+
+// What a pair gets of its member's part. All that member's pairs there get the same level, except
+// that one which wants less takes only its want.
+pub spec fn part_of(map: CableMap, demands: [Demand], own: Demand, segment: Size) -> Int {
+  min(own.want, level_of(map, demands, own.member, segment))
+}
+
+pub spec fn level_of(map: CableMap, demands: [Demand], member: Str, segment: Size) -> Int {
+  amount = member_part(map, demands, member, segment)
+  highest_level(wants_on(demands, member, segment), amount, amount)
+}
+
+pub spec fn wants_on(demands: [Demand], member: Str, segment: Size) -> [Capacity] {
+  demands
+    .filter(demand => demand.member == member and demand.route.has(segment))
+    .map(demand => demand.want)
+}
+
+// The highest level, up to `most`, at which these pairs together take no more than `amount`.
+pub spec fn highest_level(wants: [Capacity], amount: Int, most: Int) -> Int {
+  if most <= 0 { return 0 }
+  if taken(wants, most) <= amount { most } else { highest_level(wants, amount, most - 1) }
+}
+
+pub spec fn taken(wants: [Capacity], level: Int) -> Int { wants.sum(want => min(want, level)) }
 
 pub spec fn share_held(map: CableMap, member: Str, segment: Size) -> Int {
   map.segments.get(segment)?.shares.get(member) else 0
@@ -45,15 +69,15 @@ pub spec fn are_guarantees(map: CableMap, demands: [Demand], amounts: [Size]) ->
 
 pub spec fn is_least_part(map: CableMap, demands: [Demand], own: Demand, amount: Int) -> Bool {
   if own.route.is_empty() { return amount == 0 }
-  (every segment in own.route { amount <= part_of(map, demands, own.member, segment) })
-    and any segment in own.route { amount == part_of(map, demands, own.member, segment) }
+  (every segment in own.route { amount <= part_of(map, demands, own, segment) })
+    and any segment in own.route { amount == part_of(map, demands, own, segment) }
 }
 
 // All the parts of a segment fit in it, so every pair can be given its guarantee.
 pub proof fn parts_fit(map: CableMap, demands: [Demand], segment: Size) {
   require segment < map.segments.size
   claim demands.sum(demand => {
-    if demand.route.has(segment) { part_of(map, demands, demand.member, segment) } else { 0 }
+    if demand.route.has(segment) { part_of(map, demands, demand, segment) } else { 0 }
   }) <= map.segments[segment].capacity
 
   parts_by_owner(map, demands, segment, demands)
@@ -69,7 +93,7 @@ pub proof fn part_is_at_least_what_is_owned(
   rate: Int,
 ) {
   require routing.may_use(map, member, segment), pair_count(demands, member, segment) > 0
-  require rate >= part_of(map, demands, member, segment)
+  require rate >= level_of(map, demands, member, segment)
   claim (rate + 1) * pair_count(demands, member, segment)
       * map.segments[segment].shares.values().sum()
     > map.segments[segment].capacity * share_held(map, member, segment)
@@ -121,13 +145,18 @@ pub fn Growth.part(self, pair: Size, segment: Size, spare: Size) -> Size {
   spare.mul_div(@weight_of(pair), @weights[segment], :floor) else panic("a part exceeds the whole")
 }
 
+// Whether a growing pair would gain `amount` by the time that a segment has used up `spare`.
+pub fn Growth.gains_in_time(self, pair: Size, amount: Size, segment: Size, spare: Size) -> Bool {
+  i128(amount) * @weights[segment] <= i128(spare) * @weight_of(pair)
+}
+
 pub fn Growth.stop(edit self, pair: Size, route: Route) {
   for segment in route { @weights[segment] -= @weight_of(pair) }
 }
 
 // A segment is split among the members who have pairs on it, by their shares, and each member's
-// part is split evenly among those pairs. A pair is guaranteed the least of these amounts on its
-// route.
+// part is split evenly among those pairs, as far as they want it. A pair is guaranteed the least of
+// these amounts on its route.
 fn guarantees(map: CableMap, demands: [Demand]) -> List<Size> {
   claim are_guarantees(map, demands, result)
 
@@ -139,7 +168,10 @@ fn guarantees(map: CableMap, demands: [Demand]) -> List<Size> {
     prove demands[..i + 1] == demands[..i] + [demand]
   }
 
-  demands.map(demand => usage.least_part(map, demand))
+  levels = Map.of(usage.pair_counts.keys(), member => (member, usage.levels(map, demands, member)))
+  demands.map(demand => {
+    least_part(demand, levels.get(demand.member) else panic("every member was counted"))
+  })
 }
 
 data Usage {
@@ -180,21 +212,50 @@ fn count_route(map: CableMap, demand: Demand, edit counts: List<Size>, edit shar
   }
 }
 
-fn Usage.least_part(self, map: CableMap, demand: Demand) -> Size {
-  proved require is_usage_of(map, self)
-  claim is_least_part(map, @counted, demand, result)
+// Returns the member's level on each segment where it has a pair.
+fn Usage.levels(self, map: CableMap, demands: [Demand], member: Str) -> List<Size> {
+  proved require is_usage_of(map, self), identical(@counted, demands)
+  claim are_levels(map, demands, member, result)
 
-  counts = @pair_counts.get(demand.member) else panic("every member was counted")
-  amounts = demand.route.keys().map(segment => {
-    owned = i128(map.segments[segment].capacity) * share_of(map, demand.member, segment)
-    Size(owned / (@shares[segment] * counts[segment]))
+  wants = wants_by_segment(map.segments.size, demands, member)
+  List.filled_by(wants.size, segment => {
+    if wants[segment].is_empty() { return 0 }
+    owned = i128(map.segments[segment].capacity) * share_of(map, member, segment)
+    even_level(wants[segment], Size(owned / @shares[segment]))
   })
+}
 
-  prove every i, segment in demand.route.keys() {
-    amounts[i] == part_of(map, @counted, demand.member, segment)
+fn wants_by_segment(segment_count: Size, demands: [Demand], member: Str) -> List<List<Capacity>> {
+  claim result.size == segment_count
+  claim every segment in 0..result.size { result[segment] == wants_on(demands, member, segment) }
+
+  var wants = List.filled(segment_count, List<Capacity>())
+  for demand in demands {
+    if demand.member != member { continue }
+    for segment in demand.route { wants[segment].push(demand.want) }
   }
 
-  amounts.min() else 0
+  wants
+}
+
+// Splits what's left evenly among the pairs that want more, until there's too little to go round.
+// Each round at least halves what's left or the number of those pairs, so there are few.
+fn even_level(wants: [Capacity], amount: Size) -> Size {
+  claim result == highest_level(wants, amount, amount)
+
+  var level: Size = 0
+  loop {
+    wanting_more = wants.count(want => want > level)
+    if wanting_more == 0 { return amount }
+    left = amount - wants.sum(want => min(want, level))
+    if left < wanting_more { return level }
+    level += left / wanting_more
+  }
+}
+
+fn least_part(demand: Demand, levels: [Size]) -> Size {
+  least_level = demand.route.keys().map(segment => levels[segment]).min() else 0
+  min(least_level, demand.want)
 }
 
 fn share_of(map: CableMap, member: Str, segment: Size) -> Share {

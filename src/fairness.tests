@@ -52,6 +52,36 @@ test "a weight is the guarantee in whole bits a second, and at least 1" {
   expect rates_of(map, pairs) == [499_500, 499_500, 1000]
 }
 
+test "what a pair doesn't want of its member's part goes to that member's other pairs" {
+  map = written_map(["ab a b 1km 40Mbps red=25 blue=75"])
+  blues = [100_000_000, 1_000_000, 12_000_000].map(want => pair_over("blue", [0], want))
+  expect rates_of(map, blues + [pair_over("red", [0])])
+    == [17_000_000, 1_000_000, 12_000_000, 10_000_000]
+}
+
+test "the others go on growing after a pair reaches its want" {
+  map = written_map(["ab a b 1km 100kbps red=1 blue=1 green=2"])
+  (want, red, blue): (Capacity, (Size, Size?), Size) = each(
+    (30_000, (30_000, none), 60_000),
+    (45_000, (45_000, none), 45_000),
+    (46_000, (45_000, 0), 45_000),
+  )
+  pairs = [pair_over("green", [0], 10_000), pair_over("red", [0], want), pair_over("blue", [0])]
+  expect shared_out(map, pairs).map(pair => (pair.rate, pair.limit))
+    == [(10_000, none), red, (blue, 0)]
+}
+
+test "a pair that reaches its want can change which segment fills first" {
+  map = written_map(["ab a b 1km 100kbps red=1 blue=1 green=2", "bc b c 1km 55kbps red=1"])
+  pairs = [
+    pair_over("green", [0], 10_000),
+    pair_over("red", [0, 1]),
+    pair_over("blue", [0], 30_000),
+  ]
+  expect shared_out(map, pairs).map(pair => (pair.rate, pair.limit))
+    == [(10_000, none), (55_000, 1), (30_000, none)]
+}
+
 // This is the textbook test of max-min fairness: a pair could only gain at the cost of one that has
 // grown no more than it has. Rounding may move a rate by a bit a second for each pair on a segment.
 test "a pair gets its guarantee, and nobody at its limit has grown more" (

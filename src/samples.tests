@@ -33,8 +33,8 @@ pub fn sample_map(segments: [SampleSegment]) -> CableMap {
   map
 }
 
-pub fn pair_over(member: Name, route: [Size]) -> Pair {
-  Pair { id: 1, member, call: "call", from: "a", to: "b", route: Frozen.of(Set.of(route)) }
+pub fn pair_over(member: Name, route: [Size], want: Capacity? = none) -> Pair {
+  Pair { id: 1, member, call: "call", from: "a", to: "b", want, route: Frozen.of(Set.of(route)) }
 }
 
 // A pair's member, and the segments that it would cross. They needn't join up.

@@ -1,7 +1,7 @@
 // Hands out the segments' capacity. Each pair first gets its guarantee. The fairness module
 // proposes how the rates grow from there, but whatever it says, this one never gives out more than
-// a segment has, and leaves nothing that a pair could use.
-import ./cable_map { CableMap, Name }
+// a segment has or a pair wants, and leaves nothing that a pair could use.
+import ./cable_map { CableMap, Capacity, Name, max_capacity }
 import ./fairness { Demand, Growth, are_guarantees, part_of }
 import ./routing { Route }
 
@@ -14,10 +14,11 @@ pub data Pair {
   call: Name,
   from: Name,
   to: Name,
+  want: Capacity? = none,  // With none, it wants all that it can get.
   route: Frozen<Route> = Frozen.of(Set()),
   delay: Duration = 0s,
   rate: Size = 0,       // Bits a second, in each direction.
-  limit: Size? = none,  // The segment that stopped the rate's growth.
+  limit: Size? = none,  // The segment that stopped the rate's growth short of the want.
 }
 
 pub spec fn load(pairs: [Pair], segment: Size) -> Int {
@@ -28,11 +29,22 @@ pub spec fn fits_capacity(map: CableMap, pairs: [Pair]) -> Bool {
   every segment in 0..map.segments.size { load(pairs, segment) <= map.segments[segment].capacity }
 }
 
-// Each pair with a route names a segment on it that is full, so no rate can be raised by itself.
+// Nothing gets more than it wants, and a pair that gets just that has no limit.
+pub spec fn respects_wants(pairs: [Pair]) -> Bool {
+  every pair in pairs { respects_want(pair) }
+}
+
+spec fn respects_want(pair: Pair) -> Bool {
+  want = pair.want else return true
+  pair.rate < want or (pair.rate == want and pair.limit is none)
+}
+
+// Each pair with a route has all that it wants, or names a segment on that route that is full. So
+// no rate can be raised by itself.
 pub spec fn wastes_nothing(map: CableMap, pairs: [Pair]) -> Bool {
   every pair in pairs {
     match pair.limit {
-      none => pair.route.is_empty()
+      none => pair.route.is_empty() or pair.want == pair.rate
       some(segment) => pair.route.has(segment)
         and segment < map.segments.size
         and load(pairs, segment) == map.segments[segment].capacity
@@ -44,7 +56,7 @@ pub spec fn wastes_nothing(map: CableMap, pairs: [Pair]) -> Bool {
 pub spec fn meets_guarantees(map: CableMap, pairs: [Pair]) -> Bool {
   every pair in pairs {
     pair.route.is_empty() or any segment in pair.route {
-      pair.rate >= part_of(map, demands_of(pairs), pair.member, segment)
+      pair.rate >= part_of(map, demands_of(pairs), demand_of(pair), segment)
     }
   }
 }
@@ -53,8 +65,10 @@ pub spec fn idles_stranded_pairs(pairs: [Pair]) -> Bool {
   every pair in pairs { not pair.route.is_empty() or pair.rate == 0 }
 }
 
-pub spec fn demands_of(pairs: [Pair]) -> [Demand] {
-  pairs.map(pair => Demand { member: pair.member, route: pair.route })
+pub spec fn demands_of(pairs: [Pair]) -> [Demand] { pairs.map(pair => demand_of(pair)) }
+
+pub spec fn demand_of(pair: Pair) -> Demand {
+  Demand { member: pair.member, route: pair.route, want: pair.want else max_capacity }
 }
 
 // Nothing has changed but the rates and the limits.
@@ -75,12 +89,16 @@ spec fn is_balanced(map: CableMap, pairs: [Pair], spare: [Size]) -> Bool {
 // Sets every pair's rate and limit.
 pub fn share(map: CableMap, edit pairs: List<Pair>) {
   claim fits_capacity(map, pairs)
+  claim respects_wants(pairs)
   claim wastes_nothing(map, pairs)
   claim meets_guarantees(map, pairs)
   claim idles_stranded_pairs(pairs)
   claim has_same_routes(old pairs, pairs)
 
-  var growth = Growth(map, pairs.map(pair => Demand { member: pair.member, route: pair.route }))
+  var growth = Growth(map, pairs.map(pair => {
+    Demand { member: pair.member, route: pair.route, want: pair.want else max_capacity }
+  }))
+
   spec guarantees = growth.guarantees
   for edit pair in pairs {
     pair.rate = 0
@@ -102,6 +120,7 @@ pub fn share(map: CableMap, edit pairs: List<Pair>) {
     }
 
     raise(edit pairs[i], edit spare, growth.guarantees[i])
+    if pairs[i].is_satisfied() { growth.stop(i, pairs[i].route) }
   }
 
   while pairs.any(pair => pair.is_growing()) {
@@ -109,13 +128,38 @@ pub fn share(map: CableMap, edit pairs: List<Pair>) {
     invariant every j, pair in pairs { pair.rate >= guarantees[j] }
 
     bottleneck = growth.next_to_fill(spare) else panic("a growing pair is on some segment")
-    stop_at(map, edit pairs, edit spare, edit growth, bottleneck)
+
+    // A pair that reaches its want first leaves more for the others, so another segment may then be
+    // the next to fill.
+    satisfied = List.filled_by(pairs.size, i => Size(i)).filter(i => {
+      want = pairs[i].want else return false
+      pairs[i].is_growing()
+        and growth.gains_in_time(i, want - pairs[i].rate, bottleneck, spare[bottleneck])
+    })
+
+    for i in satisfied {
+      fill(edit pairs[i], edit spare)
+      growth.stop(i, pairs[i].route)
+    }
+
+    if satisfied.is_empty() {
+      stop_at(map, edit pairs, edit spare, edit growth, bottleneck)
+    }
   }
 
   proof keeps_demands(old pairs, pairs)
 }
 
-fn Pair.is_growing(self) -> Bool { @limit is none and not @route.is_empty() }
+fn Pair.is_growing(self) -> Bool {
+  @limit is none and not @route.is_empty() and not @is_satisfied()
+}
+
+fn Pair.is_satisfied(self) -> Bool { @want == @rate }
+
+// How much of `offer` the pair wants on top of its rate.
+fn Pair.wanted_of(self, offer: Size) -> Size {
+  if @want is some(want) { min(offer, want - @rate) } else { offer }
+}
 
 // Shares out what's left of the bottleneck, and stops the pairs that were growing on it. What
 // rounding leaves over has to be handed out here too, before any pair that stops later can take
@@ -128,7 +172,8 @@ fn stop_at(
   bottleneck: Size,
 ) {
   proved require is_balanced(map, pairs, spare), has_full_limits(pairs, spare)
-  claim is_balanced(map, pairs, spare), has_same_routes(old pairs, pairs)
+  proved require respects_wants(pairs)
+  claim is_balanced(map, pairs, spare), has_same_routes(old pairs, pairs), respects_wants(pairs)
   claim every i, pair in pairs { pair.rate >= (old pairs)[i].rate }
   claim every i, pair in pairs {
     not pair.route.is_empty() or pair.rate == (old pairs)[i].rate
@@ -159,7 +204,7 @@ fn stop_at(
   }
 
   for i in stopping {
-    if spare[bottleneck] == 0 { pairs[i].limit = bottleneck }
+    if spare[bottleneck] == 0 and not pairs[i].is_satisfied() { pairs[i].limit = bottleneck }
     growth.stop(i, pairs[i].route)
   }
 }
@@ -175,7 +220,7 @@ spec fn keeps_stopped_pairs(before: [Pair], after: [Pair]) -> Bool {
 
 spec fn is_held_back(pair: Pair, spare: [Size]) -> Bool {
   match pair.limit {
-    none => pair.route.is_empty()
+    none => pair.route.is_empty() or pair.want == pair.rate
     some(segment) => pair.route.has(segment) and segment < spare.size and spare[segment] == 0
   }
 }
@@ -190,26 +235,28 @@ spec fn is_paid_for(before: Pair, after: Pair, spare_before: [Size], spare_after
     }
 }
 
-// Adds `wanted` to the pair's rate, or as much of it as the route has room for.
-fn raise(edit pair: Pair, edit spare: List<Size>, wanted: Size) {
+// Adds `offer` to the pair's rate, or as much of it as the pair wants and the route has room for.
+fn raise(edit pair: Pair, edit spare: List<Size>, offer: Size) {
   claim is_paid_for(old pair, pair, old spare, spare)
   claim if not pair.route.is_empty()
-      and every segment in pair.route { segment >= spare.size or wanted <= (old spare)[segment] } {
-    pair.rate == old pair.rate + wanted
+      and every segment in pair.route { segment >= spare.size or offer <= (old spare)[segment] } {
+    pair.rate == min(old pair.rate + offer, pair.want else old pair.rate + offer)
   }
 
   if tightest(pair.route, spare) is some(segment) {
-    grant(edit pair, edit spare, min(wanted, spare[segment]))
+    grant(edit pair, edit spare, pair.wanted_of(min(offer, spare[segment])))
   }
 }
 
-// Gives the pair all the room on its route, and names a full segment as its limit.
+// Gives the pair all the room on its route that it wants. If it wants more, a full segment is named
+// as its limit.
 fn fill(edit pair: Pair, edit spare: List<Size>) {
   claim is_paid_for(old pair, pair, old spare, spare)
   claim is_held_back(pair, spare)
 
-  pair.limit = tightest(pair.route, spare)
-  if pair.limit is some(segment) { grant(edit pair, edit spare, spare[segment]) }
+  segment = tightest(pair.route, spare) else panic("a growing pair has a route")
+  grant(edit pair, edit spare, pair.wanted_of(spare[segment]))
+  pair.limit = if pair.is_satisfied() { none } else { segment }
 }
 
 fn tightest(route: Route, spare: [Size]) -> Size? {

@@ -3,11 +3,15 @@ import ./cable_map { CableMap, Name, differs_by_cut }
 import ./fairness
 import ./lane { Link }
 import ./routing { is_delay_of, is_shortest, may_use }
-import ./sharing { Pair, fits_capacity, idles_stranded_pairs, meets_guarantees, wastes_nothing }
+import ./sharing {
+  Pair, fits_capacity, idles_stranded_pairs, meets_guarantees, respects_wants, wastes_nothing,
+}
 
 pub type Traffic { pub readonly map: Frozen<CableMap>, pub readonly pairs: List<Pair> = [] }
   // The rates on a segment never add up to more than its capacity.
   claim fits_capacity(@map, @pairs)
+  // Nothing gets more than it wants.
+  claim respects_wants(@pairs)
   // Capacity is left spare only if nobody can use it.
   claim wastes_nothing(@map, @pairs)
   // Each pair gets at least its part, by its member's shares, of the segment where that's smallest.
@@ -46,17 +50,20 @@ spec fn is_same_pair(one: Pair, other: Pair) -> Bool {
     and one.call == other.call
     and one.from == other.from
     and one.to == other.to
+    and one.want == other.want
 }
 
 // However many pairs other members open, a pair can't be crowded below what its member owns of some
-// segment on its route, split among that member's own pairs there and rounded down.
+// segment on its route, split among that member's own pairs there and rounded down, unless it wants
+// no more than it has.
 pub proof fn nobody_is_crowded_out(traffic: Traffic, own: Pair) {
   require any pair in traffic.pairs { identical(pair, own) }, not own.route.is_empty()
-  claim any position in own.route { has_what_it_owns(traffic, own, position) }
+  claim own.want == own.rate
+    or any position in own.route { has_what_it_owns(traffic, own, position) }
 
   demands = sharing.demands_of(traffic.pairs)
   prove every position in own.route {
-    if own.rate >= fairness.part_of(traffic.map, demands, own.member, position) {
+    if own.rate >= fairness.level_of(traffic.map, demands, own.member, position) {
       has_what_it_owns(traffic, own, position)
     }
   } by {

@@ -15,6 +15,13 @@ spec fn is_usage_of(map: CableMap, usage: Usage) -> Bool {
     }
 }
 
+spec fn are_levels(map: CableMap, demands: [Demand], member: Str, levels: [Size]) -> Bool {
+  levels.size == map.segments.size and every segment in 0..levels.size {
+    wants_on(demands, member, segment).is_empty()
+      or levels[segment] == level_of(map, demands, member, segment)
+  }
+}
+
 spec fn is_counted(
   map: CableMap,
   demand: Demand,
@@ -96,7 +103,7 @@ proof fn share_is_listed_once(shares: Map<Text, Share>, member: Str) {
 proof fn parts_by_owner(map: CableMap, demands: [Demand], segment: Size, some_demands: [Demand]) {
   require segment < map.segments.size
   claim some_demands.sum(demand => {
-    if demand.route.has(segment) { part_of(map, demands, demand.member, segment) } else { 0 }
+    if demand.route.has(segment) { part_of(map, demands, demand, segment) } else { 0 }
   }) == owners_parts(map, demands, segment, some_demands, owners_of(map, segment))
 
   decreases some_demands.size
@@ -116,10 +123,9 @@ spec fn owners_parts(
   some_demands: [Demand],
   owners: [MapEntry<Text, Share>],
 ) -> Int {
-  owners.sum(
-    owner => pair_count(some_demands, owner.key, segment)
-      * part_of(map, demands, owner.key, segment)
-  )
+  owners.sum(owner => {
+    taken(wants_on(some_demands, owner.key, segment), level_of(map, demands, owner.key, segment))
+  })
 }
 
 proof fn owners_parts_after_adding(
@@ -133,8 +139,7 @@ proof fn owners_parts_after_adding(
   claim owners_parts(map, demands, segment, earlier + [last], owners)
     == owners_parts(map, demands, segment, earlier, owners)
       + if last.route.has(segment) {
-        owners.count(owner => owner.key == last.member)
-          * part_of(map, demands, last.member, segment)
+        owners.count(owner => owner.key == last.member) * part_of(map, demands, last, segment)
       } else {
         0
       }
@@ -170,7 +175,8 @@ proof fn owners_parts_fit(
     count = pair_count(demands, last.key, segment)
 
     // Parts are rounded down, so an owner's pairs together take no more than its share.
-    prove count * part_of(map, demands, last.key, segment) * shares_in_use(map, demands, segment)
+    prove taken(wants_on(demands, last.key, segment), level_of(map, demands, last.key, segment))
+        * shares_in_use(map, demands, segment)
       <= map.segments[segment].capacity * if count > 0 { last.value } else { 0 }
   }
 }

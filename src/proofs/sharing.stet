@@ -23,7 +23,7 @@ proof fn has_room_for_guarantee(
   raised = pairs.with_item_at(own, Pair { ..pairs[own], rate: guarantees[own] })
   keeps_demands(pairs, raised)
   prove every pair in raised {
-    not pair.route.has(segment) or pair.rate <= part_of(map, demands, pair.member, segment)
+    not pair.route.has(segment) or pair.rate <= part_of(map, demands, demand_of(pair), segment)
   }
 
   fairness.parts_fit(map, demands, segment)
