@@ -7,7 +7,7 @@ import server/listener
 import ./carry
 import ./exchange { CallerId, Dial, Exchange, Partner, Shared, Stream, changed }
 import ./lane
-import ./map_text { parse_name }
+import ./map_text { parse_name, parse_want }
 import ./operator
 import ./session
 
@@ -84,15 +84,24 @@ pub fn handle_connection(edit connection: listener.Connection, tokens: config.To
 
   connection.mark_idle()
   greeting = connection.read_line(session.max_greeting_size).utf8_lossy()
-  ["dial", token, station, call] =
-    greeting.words().list() else return connection.send("error expected dial TOKEN STATION CALL\n")
+  (token, station, call, want): (Str, Str, Str, Str?) = match greeting.words().list() {
+    ["dial", token, station, call] => (token, station, call, none)
+    ["dial", token, station, call, want] => (token, station, call, want)
+    else => return connection.send("error expected dial TOKEN STATION CALL [WANT]\n")
+  }
 
   member = session.sign_in(edit connection, token, tokens) else return
 
   // Those who are waiting may not have noticed yet, and a pairing now would cost them their line.
   if session.is_ending() { return connection.send(shutdown_line) }
   id = {
-    dial = Dial { member: parse_name(member), station: parse_name(station), call: parse_name(call) }
+    dial = Dial {
+      member: parse_name(member),
+      station: parse_name(station),
+      call: parse_name(call),
+      want: want.map(word => parse_want(word)),
+    }
+
     join(dial, connection.socket)
   } catch e {
     return connection.send("error {e}\n")

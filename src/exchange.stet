@@ -2,7 +2,7 @@
 import net
 import shared_state { SharedState, Table, Tx, Visitor }
 import tasks
-import ./cable_map { CableMap, MapError, Name, differs_by_cut }
+import ./cable_map { CableMap, Capacity, MapError, Name, differs_by_cut }
 import ./places { Places }
 import ./sharing { Pair }
 import ./traffic { Traffic, are_same_pairs }
@@ -13,7 +13,7 @@ pub const changed = tasks.Notify.new()
 pub shared port Shared = SharedState<Exchange>
 
 pub type CallerId = distinct Int
-pub data Dial { member: Name, station: Name, call: Name }
+pub data Dial { member: Name, station: Name, call: Name, want: Capacity? }
 pub data Partner { id: CallerId, socket: net.ConnId, pair_id: Int }
 
 // How far the stream from a caller's partner has got.
@@ -80,7 +80,8 @@ pub data Arrival { dial: Dial, socket: net.ConnId }
 pub spec fn arrival_of(history: [Arrival], id: CallerId) -> Arrival? { history.get(Int(id) - 1) }
 
 // The partner's socket is that of a caller of the same member, who dialed the same call at another
-// station. Their pair is routed for that member, between those stations.
+// station. Their pair is routed for that member, between those stations, and has the lesser of
+// their wants.
 pub spec fn is_fit_partner(
   history: [Arrival],
   pairs: [Pair],
@@ -96,10 +97,16 @@ pub spec fn is_fit_partner(
     and every pair in pairs {
       if pair.id == partner.pair_id {
         pair.member == own.dial.member
+          and is_lesser_want(pair.want, own.dial.want, other.dial.want)
           and ((pair.from == own.dial.station and pair.to == other.dial.station)
             or (pair.from == other.dial.station and pair.to == own.dial.station))
       }
     }
+}
+
+spec fn is_lesser_want(want: Capacity?, one: Capacity?, other: Capacity?) -> Bool {
+  least = want else return one is none and other is none
+  (want == one or want == other) and least <= (one else least) and least <= (other else least)
 }
 
 pub fn new(take places: Places) -> SharedState<Exchange> {
@@ -200,11 +207,15 @@ fn Exchange.pair_up(edit self, edit tx: Tx, first: CallerId, second: CallerId) {
   @callers.at_to_edit(first).partner = Partner { id: second, socket: second_socket, pair_id }
   @callers.at_to_edit(second).partner = Partner { id: first, socket: first_socket, pair_id }
 
-  Dial { member, call, station: from } = @callers.at(first).dial
-  to = @callers.at(second).dial.station
-  pair = Pair { id: pair_id, member, call, from, to }
+  Dial { member, call, station: from, want: first_want } = @callers.at(first).dial
+  Dial { station: to, want: second_want, .. } = @callers.at(second).dial
+  pair = Pair { id: pair_id, member, call, from, to, want: lesser_want(first_want, second_want) }
   @traffic.edit_value(traffic => traffic.add_pair(pair))
   tx.wake_all(changed)
+}
+
+fn lesser_want(one: Capacity?, other: Capacity?) -> Capacity? {
+  if one is some(first) and other is some(second) { min(first, second) } else { one else other }
 }
 
 // Returns the caller's partner. If it has none, it gives up its place, and so never gets one.

@@ -132,7 +132,6 @@ test "each cut and repair reports every pair's route, rate and limit" {
     pair_up("kaiyo", "video")
     pair_up("redwood", "backup")
     pair_up("moana", "voice", to: "hawaii")
-    video = "pair 1 member=kaiyo call=video from=tokyo to=oregon"
     backup = "pair 2 member=redwood call=backup from=tokyo to=oregon"
     voice = "pair 3 member=moana call=voice from=tokyo to=hawaii"
 
@@ -369,13 +368,16 @@ test "a caller who hung up isn't paired" {
 }
 
 test "a bad dial is refused" {
+  expected_dial = "error expected dial TOKEN STATION CALL [WANT]\n"
   with_relay(() => {
     (greeting, error) = each(
       ("dial guess tokyo chat", "error wrong token\n"),
       ("dial {token("operator")} tokyo chat", "error wrong token\n"),
       ("dial {token("kaiyo")} atlantis chat", "error there's no station atlantis\n"),
       ("dial {token("kaiyo")} tokyo a=b", "error {map_text.SyntaxError.bad_name}\n"),
-      ("cut direct", "error expected dial TOKEN STATION CALL\n"),
+      ("dial guess tokyo chat 5", "error wrong token\n"),
+      ("dial {token("kaiyo")} tokyo chat 1Mbps 1Mbps", expected_dial),
+      ("cut direct", expected_dial),
     )
     reply = write_bytes("caller", "{greeting}\n", 1s)
     expect reply.bytes() == error.bytes
@@ -630,6 +632,59 @@ test "a pair is dropped once its bytes have been stranded for 15 minutes, but no
 
     _ = command("repair direct")
     expect crossing_time("idle", 1) <= 45
+  })
+}
+
+// ## Wants
+
+const video = "pair 1 member=kaiyo call=video from=tokyo to=oregon"
+
+const bad_want =
+  "error a want is a whole number of kbps, Mbps, Gbps or Tbps, from 1kbps to 1000Tbps\n"
+
+// Starts the relay with the map in maps/pacific.map.
+fn with_pacific(scenario: fn()) {
+  with_relay(() => {
+    _ = load(pacific_file.utf8_lossy())
+    scenario()
+  })
+}
+
+test "a pair gets the lesser of its callers' wants, and leaves the rest to others" {
+  with_pacific(() => {
+    (first, second) = each(("5Mbps", "2Mbps"), ("2Mbps", "5Mbps"), ("2Mbps", ""), ("", "2Mbps"))
+    pair_up("kaiyo", "video")
+    _ = command("cut northern")
+    expect dial("guam", "moana", "guam", "feed {first}") == ""
+    shown = if first.is_empty() { "" } else { " want={first}" }
+    expect command("status").ends_with("\nwaiting member=moana call=feed at=guam{shown}\nok\n")
+
+    expect dial("hawaii", "moana", "hawaii", "feed {second}") == "paired guam\n"
+    feed = "pair 2 member=moana call=feed from=guam to=hawaii want=2Mbps"
+    expect pair_lines_in(command("status")) == [
+      "{video} route=mariana,central,aloha delay=65.5ms rate=38Mbps limit=central",
+      "{feed} route=central delay=31ms rate=2Mbps",
+    ]
+    expect pair_lines_in(command("cut central\ncut coral")).last() == "{feed} stranded"
+  })
+}
+
+test "a pair's bytes cross no faster than it wants" {
+  with_relay(() => {
+    _ = dial("chat tokyo", "kaiyo", "tokyo", "chat")
+    expect dial("chat oregon", "kaiyo", "oregon", "chat 80kbps") == "paired tokyo\n"
+    expect receive("chat tokyo") == "paired oregon\n"
+    expect 3040 <= crossing_time("chat", 30_000) <= 3045
+  })
+}
+
+test "a dial with a bad want is refused, and neither waits nor takes a partner" {
+  with_pacific(() => {
+    _ = dial("waiter", "kaiyo", "tokyo")
+    before = command("status")
+    want = each("0kbps", "5", "2.5Mbps", "1001Tbps")
+    expect dial("caller", "kaiyo", "oregon", "chat {want}") == bad_want
+    expect command("status") == before
   })
 }
 

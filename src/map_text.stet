@@ -18,6 +18,7 @@ pub table SyntaxError | advice: Str {
   bad_name            | "a name is 1 to 64 letters, digits, hyphens, underscores or dots"
   bad_length          | "a length is a whole number from 1km to 40000km"
   bad_capacity        | "a capacity is a whole number of kbps, Mbps, Gbps or Tbps, from 1kbps to 1000Tbps"
+  bad_want            | "a want is a whole number of kbps, Mbps, Gbps or Tbps, from 1kbps to 1000Tbps"
   bad_share           | "a share is MEMBER=N, with N from 1 to 1000000"
   repeated_owner      | "a member is listed twice"
   bad_owners          | "a segment has 1 to 64 owners"
@@ -46,6 +47,8 @@ pub fn add_line(edit map: CableMap, words: [Text]) {
 }
 
 pub fn parse_name(word: Str) -> Name { Name.of(word) else fail SyntaxError.bad_name }
+
+pub fn parse_want(word: Str) -> Capacity { parse_capacity(word) else fail SyntaxError.bad_want }
 
 fn parse_length(word: Str) -> Kilometers? { Kilometers.of(try number_before("km", word)) }
 

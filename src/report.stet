@@ -1,5 +1,5 @@
 // The lines that tell an operator how things stand.
-import ./cable_map { CableMap }
+import ./cable_map { CableMap, Capacity }
 import ./exchange { Dial }
 import ./lane
 import ./map_text { capacity_units }
@@ -12,20 +12,26 @@ pub fn pair_lines(traffic: Traffic) -> Text {
 
 fn pair_line(map: CableMap, pair: Pair) -> Text {
   // If more than 4 MiB would have to be on its way, the line says so, and otherwise it doesn't.
-  claim if pair.limit is some(segment) {
+  claim if not pair.route.is_empty() {
     if pair.rate * pair.delay.micros() > (4 << 20) * 8 * 1_000_000 {
       result.ends_with(" ceiling={rate_text(lane.ceiling(pair.delay))}\n")
-    } else {
+    } else if pair.limit is some(segment) {
       result.ends_with(" limit={map.segments[segment].name}\n")
+    } else {
+      result.ends_with(" rate={rate_text(pair.rate)}\n")
     }
   }
 
-  who = "pair {pair.id} member={pair.member} call={pair.call} from={pair.from} to={pair.to}"
-  limit = map.segments[pair.limit else return "{who} stranded\n"].name
+  who = "pair {pair.id} member={pair.member} call={pair.call}"
+  demand = "{who} from={pair.from} to={pair.to}{want_field(pair.want)}"
+  if pair.route.is_empty() { return "{demand} stranded\n" }
+
   route = pair.route.map(segment => map.segments[segment].name).join(",")
-  line = "{who} route={route} delay={pair.delay} rate={rate_text(pair.rate)} limit={limit}"
+  var line = "{demand} route={route} delay={pair.delay} rate={rate_text(pair.rate)}"
+  if pair.limit is some(segment) { line.add(" limit={map.segments[segment].name}") }
   ceiling = lane.ceiling(pair.delay)
-  if pair.rate > ceiling { "{line} ceiling={rate_text(ceiling)}\n" } else { "{line}\n" }
+  if pair.rate > ceiling { line.add(" ceiling={rate_text(ceiling)}") }
+  line + "\n"
 }
 
 pub fn segment_lines(traffic: Traffic) -> Text {
@@ -44,8 +50,14 @@ pub fn segment_lines(traffic: Traffic) -> Text {
 }
 
 pub fn waiter_lines(dials: [Dial]) -> Text {
-  dials.map(dial => "waiting member={dial.member} call={dial.call} at={dial.station}\n").join("")
+  dials
+    .map(dial => {
+      "waiting member={dial.member} call={dial.call} at={dial.station}{want_field(dial.want)}\n"
+    })
+    .join("")
 }
+
+fn want_field(want: Capacity?) -> Text { " want={rate_text(want else return "")}" }
 
 // Writes a rate exactly, in the largest unit that it reaches.
 fn rate_text(rate: Size) -> Text {

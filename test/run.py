@@ -3,6 +3,7 @@
 import contextlib
 import itertools
 import os
+import pathlib
 import random
 import resource
 import selectors
@@ -283,6 +284,29 @@ def rates_hold_in_real_time(operator):
     print("  two seconds' worth took", [round(each, 3) for each in seconds])
 
 
+def pacific_map():
+    """Here member0 stands for kaiyo, and member1 for moana."""
+    text = (pathlib.Path(__file__).parent.parent / "maps/pacific.map").read_text()
+    return text.replace("kaiyo", "member0").replace("moana", "member1").splitlines()
+
+
+def crossing_time(sender, receiver, size):
+    data = random.randbytes(size)
+    start = time.monotonic()
+    with ThreadPoolExecutor(1) as pool:
+        pool.submit(sender.sendall, data)
+        assert receiver.makefile("rb").read(size) == data
+    return time.monotonic() - start
+
+
+def a_want_holds_in_real_time(operator):
+    operator.load(pacific_map())
+    guam, hawaii = dial("member1", "guam", "feed 5Mbps"), dial("member1", "hawaii", "feed 2Mbps")
+    assert (read_line(guam), read_line(hawaii)) == ("paired hawaii\n", "paired guam\n")
+    for sender, receiver in [(guam, hawaii), (hawaii, guam)]:
+        assert 2.0 <= crossing_time(sender, receiver, 500_000) < 6.0
+
+
 def a_stream_survives_a_flapping_segment(operator):
     operator.load(TWO_ROUTES)
     west, east = pair("member0")
@@ -494,6 +518,7 @@ if __name__ == "__main__":
         a_close_stays_clean_though_the_partner_was_writing,
         every_ending_arrives_as_it_was_sent,
         rates_hold_in_real_time,
+        a_want_holds_in_real_time,
         a_stream_survives_a_flapping_segment,
     ])
     main(
