@@ -201,10 +201,10 @@ fn deliver(partner: Partner, bytes: [u8], edit lane: Lane) -> Outcome? {
 
 fn current_link(partner: Partner) -> Link? {
   claim if succeeds {
-    any Traffic.link(_, id) returned link { id == partner.pair_id and link == result }
+    any Traffic.link(_, id) returned link { id == :callers(partner.pair_id) and link == result }
   }
 
-  shared_state.read(Shared, state => state.traffic.link(partner.pair_id))
+  shared_state.read(Shared, state => state.traffic.link(:callers(partner.pair_id)))
 }
 
 fn has_changed(partner: Partner, link: Link?) -> Bool {

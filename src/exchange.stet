@@ -5,7 +5,7 @@ import tasks
 import ./cable_map { CableMap, Capacity, MapError, Name, differs_by_cut }
 import ./places { Places }
 import ./sharing { Pair }
-import ./traffic { Traffic, are_same_pairs }
+import ./traffic { Traffic, are_same_pairs, has_pair }
 
 // Any change may move any pair's rate, so each change wakes every caller.
 pub const changed = tasks.Notify.new()
@@ -32,7 +32,7 @@ pub type Exchange {
   pub readonly history: ProofOnly<List<Arrival>> = proof_only([]),
 }
   claim @history.size == @callers_so_far
-  claim every pair in @traffic.pairs { pair.id <= @pairs_so_far }
+  claim every pair in @traffic.pairs { pair.id is not :callers(number) or number <= @pairs_so_far }
   claim @traffic.pairs.all_distinct(pair => pair.id)
   claim every id: CallerId {
     if @callers.get(id) is some(caller) {
@@ -71,10 +71,6 @@ spec fn keeps_partner(
   before.get(id)?.partner is none or after.get(id)?.partner == before.get(id)?.partner
 }
 
-spec fn has_pair(pairs: [Pair], id: Int) -> Bool {
-  any pair in pairs { pair.id == id }
-}
-
 pub data Arrival { dial: Dial, socket: net.ConnId }
 
 pub spec fn arrival_of(history: [Arrival], id: CallerId) -> Arrival? { history.get(Int(id) - 1) }
@@ -95,7 +91,7 @@ pub spec fn is_fit_partner(
     and other.dial.call == own.dial.call
     and other.dial.station != own.dial.station
     and every pair in pairs {
-      if pair.id == partner.pair_id {
+      if pair.id == :callers(partner.pair_id) {
         pair.member == own.dial.member
           and is_lesser_want(pair.want, own.dial.want, other.dial.want)
           and ((pair.from == own.dial.station and pair.to == other.dial.station)
@@ -172,7 +168,7 @@ pub fn Exchange.join(edit self, edit tx: Tx, dial: Dial, socket: net.ConnId) -> 
 
   // Two callers get a pair of their own, so no two streams are paced by one rate.
   claim if succeeds and @callers.get(result)?.partner is some(partner) {
-    partner.pair_id > old @pairs_so_far and has_pair(@traffic.pairs, partner.pair_id)
+    partner.pair_id > old @pairs_so_far and has_pair(@traffic.pairs, :callers(partner.pair_id))
   }
 
   if not @traffic.map.stations.has(dial.station) { fail MapError.unknown_station(dial.station) }
@@ -199,7 +195,7 @@ fn Exchange.pair_up(edit self, edit tx: Tx, first: CallerId, second: CallerId) {
     and answers(other.dial, one.dial)
   claim @history == old @history
   claim @callers.get(second)?.partner?.pair_id == @pairs_so_far
-  claim @pairs_so_far > old @pairs_so_far, has_pair(@traffic.pairs, @pairs_so_far)
+  claim @pairs_so_far > old @pairs_so_far, has_pair(@traffic.pairs, :callers(@pairs_so_far))
 
   @pairs_so_far += 1
   (first_socket, second_socket) = (@callers.at(first).socket, @callers.at(second).socket)
@@ -209,7 +205,8 @@ fn Exchange.pair_up(edit self, edit tx: Tx, first: CallerId, second: CallerId) {
 
   Dial { member, call, station: from, want: first_want } = @callers.at(first).dial
   Dial { station: to, want: second_want, .. } = @callers.at(second).dial
-  pair = Pair { id: pair_id, member, call, from, to, want: lesser_want(first_want, second_want) }
+  want = lesser_want(first_want, second_want)
+  pair = Pair { id: :callers(pair_id), member, call, from, to, want }
   @traffic.edit_value(traffic => traffic.add_pair(pair))
   tx.wake_all(changed)
 }
@@ -241,7 +238,7 @@ pub fn Exchange.end_pair(edit self, edit tx: Tx, id: CallerId) {
 
   partner = @partner(id) else return
   @end_stream(edit tx, partner.id, :broken)
-  @traffic.edit_value(traffic => traffic.remove_pair(partner.pair_id))
+  @traffic.edit_value(traffic => traffic.remove_pair(:callers(partner.pair_id)))
   tx.wake_all(changed)
 }
 
@@ -261,7 +258,9 @@ fn remove(edit callers: Table<CallerId, Caller>, edit places: Frozen<Places>, id
 }
 
 spec fn ends_just_own_pair(before: [Pair], after: [Pair], own: Partner?) -> Bool {
-  every pair in before { has_pair(after, pair.id) == (pair.id != own?.pair_id) }
+  every pair in before {
+    has_pair(after, pair.id) != (own is some(partner) and pair.id == :callers(partner.pair_id))
+  }
 }
 
 pub fn Exchange.is_waiting(self, id: CallerId) -> Bool {

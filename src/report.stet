@@ -6,14 +6,17 @@ import ./map_text { capacity_units }
 import ./sharing { Pair }
 import ./traffic { Traffic }
 
+// The flows come after the other pairs.
 pub fn pair_lines(traffic: Traffic) -> Text {
-  traffic.pairs.map(pair => pair_line(traffic.map, pair)).join("")
+  pairs = traffic.pairs.sorted_by(pair => pair.id is :flow(_))
+  pairs.map(pair => pair_line(traffic.map, pair)).join("")
 }
 
 fn pair_line(map: CableMap, pair: Pair) -> Text {
   // If more than 4 MiB would have to be on its way, the line says so, and otherwise it doesn't.
+  // A flow has no bytes to hold.
   claim if not pair.route.is_empty() {
-    if pair.rate * pair.delay.micros() > (4 << 20) * 8 * 1_000_000 {
+    if pair.id is :callers(_) and pair.rate * pair.delay.micros() > (4 << 20) * 8 * 1_000_000 {
       result.ends_with(" ceiling={rate_text(lane.ceiling(pair.delay))}\n")
     } else if pair.limit is some(segment) {
       result.ends_with(" limit={map.segments[segment].name}\n")
@@ -22,15 +25,20 @@ fn pair_line(map: CableMap, pair: Pair) -> Text {
     }
   }
 
-  who = "pair {pair.id} member={pair.member} call={pair.call}"
-  demand = "{who} from={pair.from} to={pair.to}{want_field(pair.want)}"
+  title = match pair.id {
+    :callers(number) => "pair {number}"
+    :flow(name) => "flow {name}"
+  }
+
+  call = pair.call.map(name => " call={name}") else ""
+  demand = "{title} member={pair.member}{call} from={pair.from} to={pair.to}{want_field(pair.want)}"
   if pair.route.is_empty() { return "{demand} stranded\n" }
 
   route = pair.route.map(segment => map.segments[segment].name).join(",")
   var line = "{demand} route={route} delay={pair.delay} rate={rate_text(pair.rate)}"
   if pair.limit is some(segment) { line.add(" limit={map.segments[segment].name}") }
   ceiling = lane.ceiling(pair.delay)
-  if pair.rate > ceiling { line.add(" ceiling={rate_text(ceiling)}") }
+  if pair.id is :callers(_) and pair.rate > ceiling { line.add(" ceiling={rate_text(ceiling)}") }
   line + "\n"
 }
 

@@ -34,7 +34,15 @@ pub fn sample_map(segments: [SampleSegment]) -> CableMap {
 }
 
 pub fn pair_over(member: Name, route: [Size], want: Capacity? = none) -> Pair {
-  Pair { id: 1, member, call: "call", from: "a", to: "b", want, route: Frozen.of(Set.of(route)) }
+  Pair {
+    id: :callers(1),
+    member,
+    call: "call",
+    from: "a",
+    to: "b",
+    want,
+    route: Frozen.of(Set.of(route)),
+  }
 }
 
 // A pair's member, and the segments that it would cross. They needn't join up.

@@ -7,11 +7,14 @@ import ./routing { Route }
 
 part proofs/sharing
 
-// Two callers of one member, who dialed the same call at different stations.
+pub type PairId = callers(number: Int) | flow(name: Name)
+
+// Two callers of one member, who dialed the same call at different stations, or else a flow, which
+// is background traffic that an operator added. Routes and rates are the same for both.
 pub data Pair {
-  id: Int,
+  id: PairId,
   member: Name,
-  call: Name,
+  call: Name? = none,  // A flow has none.
   from: Name,
   to: Name,
   want: Capacity? = none,  // With none, it wants all that it can get.

@@ -1,11 +1,15 @@
-// The map and the pairs that cross it. Every change leaves each pair routed and its rate set.
-import ./cable_map { CableMap, Name, differs_by_cut }
+// The map and the pairs that cross it, including flows. Every change leaves each pair routed and
+// its rate set.
+import ./cable_map { CableMap, Capacity, MapError, Name, differs_by_cut }
 import ./fairness
 import ./lane { Link }
 import ./routing { is_delay_of, is_shortest, may_use }
 import ./sharing {
-  Pair, fits_capacity, idles_stranded_pairs, meets_guarantees, respects_wants, wastes_nothing,
+  Pair, PairId, fits_capacity, idles_stranded_pairs, meets_guarantees, respects_wants,
+  wastes_nothing,
 }
+
+const max_flows = 500
 
 pub type Traffic { pub readonly map: Frozen<CableMap>, pub readonly pairs: List<Pair> = [] }
   // The rates on a segment never add up to more than its capacity.
@@ -42,6 +46,10 @@ spec fn is_on_map(map: CableMap, pair: Pair) -> Bool {
 // They're the same pairs in the same order, whatever their routes and rates.
 pub spec fn are_same_pairs(before: [Pair], after: [Pair]) -> Bool {
   before.size == after.size and every i in 0..before.size { is_same_pair(before[i], after[i]) }
+}
+
+pub spec fn has_pair(pairs: [Pair], id: PairId) -> Bool {
+  any pair in pairs { pair.id == id }
 }
 
 spec fn is_same_pair(one: Pair, other: Pair) -> Bool {
@@ -112,7 +120,7 @@ pub fn Traffic.add_pair(edit self, take pair: Pair) {
   sharing.share(@map, edit @pairs)
 }
 
-pub fn Traffic.remove_pair(edit self, id: Int) {
+pub fn Traffic.remove_pair(edit self, id: PairId) {
   claim identical(@map, old @map)
   claim match (old @pairs).find_where(pair => pair.id == id) {
     some(position) => are_same_pairs((old @pairs).without(position), @pairs)
@@ -123,10 +131,68 @@ pub fn Traffic.remove_pair(edit self, id: Int) {
   sharing.share(@map, edit @pairs)
 }
 
+pub data Flow { name: Name, member: Name, from: Name, to: Name, want: Capacity }
+
+pub type FlowError = unknown_flow(Name) | same_ends | too_many_flows
+
+pub FlowError is Shown {
+  fn text(self) -> Text {
+    match self {
+      :unknown_flow(name) => "there's no flow {name}"
+      :same_ends => "a flow joins two different stations"
+      :too_many_flows => "there are at most {max_flows} flows"
+    }
+  }
+}
+
+// Adds a flow, or puts it in the position of the one that has its name.
+pub fn Traffic.set_flow(edit self, flow: Flow) {
+  claim succeeds
+    == (@map.stations.has(flow.from)
+      and @map.stations.has(flow.to)
+      and flow.from != flow.to
+      and (has_pair(old @pairs, :flow(flow.name))
+        or (old @pairs).count(pair => pair.id is :flow(_)) < 500))
+  claim identical(@map, old @map)
+  claim if fails { identical(@pairs, old @pairs) } else { sets_flow(old @pairs, @pairs, flow) }
+
+  Flow { name, member, from, to, want } = flow
+  if not @map.stations.has(from) { fail MapError.unknown_station(from) }
+  if not @map.stations.has(to) { fail MapError.unknown_station(to) }
+  if from == to { fail FlowError.same_ends }
+
+  var pair = Pair { id: :flow(name), member, from, to, want }
+  if @pairs.find_where(each => each.id == pair.id) is some(position) {
+    reroute(@map, edit pair)
+    @pairs[position] = pair
+    sharing.share(@map, edit @pairs)
+  } else if @flow_count() < max_flows {
+    @add_pair(pair)
+  } else {
+    fail FlowError.too_many_flows
+  }
+}
+
+spec fn sets_flow(before: [Pair], after: [Pair], flow: Flow) -> Bool {
+  Flow { name, member, from, to, want } = flow
+  own = Pair { id: :flow(name), member, from, to, want }
+  match before.find_where(pair => pair.id == own.id) {
+    some(position) => are_same_pairs(before.with_item_at(position, own), after)
+    none => are_same_pairs(before + [own], after)
+  }
+}
+
+pub fn Traffic.stop_flow(edit self, name: Name) {
+  if not @pairs.any(pair => pair.id == :flow(name)) { fail FlowError.unknown_flow(name) }
+  @remove_pair(:flow(name))
+}
+
+pub fn Traffic.flow_count(self) -> Size { @pairs.count(pair => pair.id is :flow(_)) }
+
 pub data PairEnded {}
 
 // Returns none while the pair can't send.
-pub fn Traffic.link(self, id: Int) -> Link? {
+pub fn Traffic.link(self, id: PairId) -> Link? {
   claim fails == not @pairs.any(pair => pair.id == id)
   claim if succeeds {
     any pair in @pairs {

@@ -13,13 +13,13 @@ test "a cut crowds the pairs that weren't on the segment, too" {
     "ab a b 5km 80kbps red=1 blue=3",
     "bc b c 5km 80kbps red=1",
   ]))
-  traffic.add_pair(Pair { id: 1, member: "red", call: "x", from: "a", to: "c" })
-  traffic.add_pair(Pair { id: 2, member: "blue", call: "x", from: "a", to: "b" })
+  traffic.add_pair(Pair { id: :callers(1), member: "red", call: "x", from: "a", to: "c" })
+  traffic.add_pair(Pair { id: :callers(2), member: "blue", call: "x", from: "a", to: "b" })
   expect summary(traffic) == [([0], 100_000, 0), ([1], 80_000, 1)]
 
   traffic.set_cut("ac", true)
   expect summary(traffic) == [([1, 2], 20_000, 1), ([1], 60_000, 1)]
-  traffic.remove_pair(2)
+  traffic.remove_pair(:callers(2))
   expect summary(traffic) == [([1, 2], 80_000, 1)]
   traffic.set_cut("bc", true)
   expect summary(traffic) == [([], 0, none)]
@@ -28,14 +28,14 @@ test "a cut crowds the pairs that weren't on the segment, too" {
 test "a pair's link has its route's delay and its rate, and a stranded pair is kept without one" {
   var traffic = Traffic.new()
   traffic.load(written_map(["near a b 200km 8kbps red=1", "far a b 1000km 2kbps red=1"]))
-  traffic.add_pair(Pair { id: 7, member: "red", call: "x", from: "b", to: "a" })
-  expect traffic.link(7) == Link { rate: 8000, delay: 1ms }
+  traffic.add_pair(Pair { id: :callers(7), member: "red", call: "x", from: "b", to: "a" })
+  expect traffic.link(:callers(7)) == Link { rate: 8000, delay: 1ms }
   traffic.set_cut("near", true)
-  expect traffic.link(7) == Link { rate: 2000, delay: 5ms }
+  expect traffic.link(:callers(7)) == Link { rate: 2000, delay: 5ms }
   traffic.set_cut("far", true)
-  expect traffic.link(7) is none
-  traffic.remove_pair(7)
-  expect traffic.link(7) fails PairEnded {}
+  expect traffic.link(:callers(7)) is none
+  traffic.remove_pair(:callers(7))
+  expect traffic.link(:callers(7)) fails PairEnded {}
 }
 
 type Position = Int where 0 <= it <= 7
@@ -50,7 +50,14 @@ test "routes and rates depend on how things stand, and not on how they came to" 
   for id, step in steps {
     match step {
       :add(member, from, to) => {
-        pairs.push(Pair { id, member: member.name, call: "x", from: from.name, to: to.name })
+        pairs.push(Pair {
+          id: :callers(id),
+          member: member.name,
+          call: "x",
+          from: from.name,
+          to: to.name,
+        })
+
         traffic.add_pair(pairs[pairs.size - 1])
       }
       :remove(at) => if at < pairs.size { traffic.remove_pair(pairs.remove(at).id) }
@@ -67,13 +74,63 @@ test "routes and rates depend on how things stand, and not on how they came to" 
   }
 }
 
+// ## Flows
+
+type FlowName = x | y | z
+type FlowStep = set(FlowName, Member, Station, Station, Capacity) | stop(FlowName) | cut(Position)
+
+test "flows are routed and given rates just as pairs with those wants are" (
+  segments: [SampleSegment; 8],
+  steps: [FlowStep; 16],
+) {
+  var traffic = Traffic.new(), map = sample_map(segments), flows = List<Flow>()
+  traffic.load(map)
+  for step in steps {
+    match step {
+      :set(name, member, from, to, want) => {
+        flow = Flow { name: name.name, member: member.name, from: from.name, to: to.name, want }
+        if from == to {
+          expect traffic.set_flow(flow) fails FlowError.same_ends
+        } else {
+          traffic.set_flow(flow)
+          position = flows.find_where(each => each.name == flow.name)
+          if position is some(at) { flows[at] = flow } else { flows.push(flow) }
+        }
+      }
+      :stop(name) => if flows.any(flow => flow.name == name.name) {
+        traffic.stop_flow(name.name)
+        flows.retain(flow => flow.name != name.name)
+      } else {
+        expect traffic.stop_flow(name.name) fails :unknown_flow(_)
+      }
+      :cut(at) => if at < map.segments.size {
+        map.set_cut("{at}", true)
+        traffic.set_cut("{at}", true)
+      }
+    }
+
+    var of_callers = Traffic.new()
+    of_callers.load(map)
+    for number, flow in flows {
+      Flow { member, from, to, want, .. } = flow
+      of_callers.add_pair(Pair { id: :callers(number), member, call: "x", from, to, want })
+    }
+
+    expect traffic.pairs.map(pair => pair.id) == flows.map(flow => PairId.flow(flow.name))
+    expect summary(traffic) == summary(of_callers)
+  }
+}
+
 // ## Which segment is named as the limit
 
 // Each call is a member and its two stations.
 fn with_pairs(map: CableMap, calls: [(Str, Str, Str)]) -> Traffic {
   var traffic = Traffic.new()
   traffic.load(map)
-  for id, (member, from, to) in calls { traffic.add_pair(Pair { id, member, call: "x", from, to }) }
+  for id, (member, from, to) in calls {
+    traffic.add_pair(Pair { id: :callers(id), member, call: "x", from, to })
+  }
+
   traffic
 }
 
@@ -163,4 +220,26 @@ test "on the Pacific map, each pair's rate and limit are the rule's after any cu
   }
 
   expect_rule_followed(traffic.map, traffic.pairs)
+}
+
+// Round wants, on round capacities, often meet just as a segment fills.
+test "on the Pacific map, flows get the rule's rates and limits after any cut" (seed: Int) {
+  var rng = random.new(seed), traffic = with_pairs(pacific_map(), [("kaiyo", "tokyo", "oregon")])
+  stations = traffic.map.stations.keys()
+  for number in 0..3 + rng.below(10) {
+    from = rng.below(stations.size)
+    traffic.set_flow(Flow {
+      name: "{number}",
+      member: ["kaiyo", "redwood", "moana"][rng.below(3)],
+      from: stations[from],
+      to: stations[(from + 1 + rng.below(stations.size - 1)) % stations.size],
+      want: 1_000_000 * (1 + rng.below(30)),
+    })
+  }
+
+  for segment in pacific_map().segments {
+    traffic.set_cut(segment.name, true)
+    expect_rule_followed(traffic.map, traffic.pairs)
+    traffic.set_cut(segment.name, false)
+  }
 }
