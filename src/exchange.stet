@@ -5,7 +5,7 @@ import tasks
 import ./cable_map { CableMap, Capacity, MapError, Name, differs_by_cut }
 import ./places { Places }
 import ./sharing { Pair }
-import ./traffic { Traffic, are_same_pairs, has_pair }
+import ./traffic { Flow, Traffic, are_same_pairs, has_pair }
 
 // Any change may move any pair's rate, so each change wakes every caller.
 pub const changed = tasks.Notify.new()
@@ -60,7 +60,13 @@ pub type Exchange {
   claim every method except [load, set_cut] { identical(@traffic.map, old @traffic.map) }
   // Only a new map or one of its own callers ends a pair.
   claim every method except [load, end_pair, leave] {
-    every pair in old @traffic.pairs { has_pair(@traffic.pairs, pair.id) }
+    every pair in old @traffic.pairs { pair.id is :flow(_) or has_pair(@traffic.pairs, pair.id) }
+  }
+  // Nothing that a caller does adds a flow or ends one.
+  claim every method except [load, set_flow, stop_flow] {
+    every name: Name {
+      has_pair(@traffic.pairs, :flow(name)) == has_pair(old @traffic.pairs, :flow(name))
+    }
   }
 
 spec fn keeps_partner(
@@ -137,6 +143,25 @@ pub fn Exchange.set_cut(edit self, edit tx: Tx, segment: Name, is_cut: Bool) {
   claim are_same_pairs(old @traffic.pairs, @traffic.pairs)
 
   @traffic.edit_value(traffic => traffic.set_cut(segment, is_cut))
+  tx.wake_all(changed)
+}
+
+pub fn Exchange.set_flow(edit self, edit tx: Tx, flow: Flow) {
+  // No flow takes a place, or costs a caller its own.
+  claim identical(@places, old @places), identical(@callers, old @callers)
+
+  @traffic.edit_value(traffic => traffic.set_flow(flow))
+  tx.wake_all(changed)
+}
+
+pub fn Exchange.stop_flow(edit self, edit tx: Tx, name: Name) {
+  claim identical(@places, old @places), identical(@callers, old @callers)
+  claim not has_pair(@traffic.pairs, :flow(name))
+  claim every pair in old @traffic.pairs {
+    pair.id == :flow(name) or has_pair(@traffic.pairs, pair.id)
+  }
+
+  @traffic.edit_value(traffic => traffic.stop_flow(name))
   tx.wake_all(changed)
 }
 

@@ -93,6 +93,8 @@ table Attempt  | line: Text {
   cut          | "cut direct"
   repair       | "repair east"
   load         | "load\nend"
+  flow         | "flow new kaiyo tokyo oregon 1kbps"
+  stop         | "stop old"
   status       | "status"
 }
 
@@ -103,6 +105,7 @@ test "nothing that's sent without an operator's token changes the map or shows i
 ) {
   with_relay(() => {
     _ = command("cut east")
+    flows = flow_lines_in(command("flow old moana tokyo hawaii 1kbps"))
     for number, (is_on_control_port, attempts) in visits {
       name = "stranger {number}"
       if is_on_control_port { connect_to(name, control_port) }
@@ -116,6 +119,7 @@ test "nothing that's sent without an operator's token changes the map or shows i
 
     segments = command("status").lines().filter(line => line.starts_with("segment"))
     expect segments.map(line => line.ends_with(" cut")) == [false, false, true]
+    expect flow_lines_in(command("status")) == flows
   })
 }
 
@@ -267,7 +271,9 @@ test "a mistaken or repeated command changes nothing" {
     _ = command("cut east")
     before = command("status")
     expect command("cut atlantic") == "error there's no segment atlantic\n"
-    expect command("cut") == "error expected load, cut SEGMENT, repair SEGMENT or status\n"
+    expect command("cut")
+      == "error expected load, cut SEGMENT, repair SEGMENT, flow NAME MEMBER FROM TO WANT,"
+        + " stop NAME or status\n"
     expect command("load\nstation\nend").starts_with("error line 1: expected station NAME")
     expect command("cut east\nrepair west") == "ok\nok\n"
     expect command("status") == before
@@ -685,6 +691,165 @@ test "a dial with a bad want is refused, and neither waits nor takes a partner" 
     want = each("0kbps", "5", "2.5Mbps", "1001Tbps")
     expect dial("caller", "kaiyo", "oregon", "chat {want}") == bad_want
     expect command("status") == before
+  })
+}
+
+// ## Flows
+
+fn flow_lines_in(reply: Str) -> List<Text> {
+  reply.lines().filter(line => line.starts_with("flow ")).map(line => Text(line))
+}
+
+// Returns what follows `rate=` on each line that has it.
+fn rates_in(reply: Str) -> List<Text> {
+  reply.lines().filter_map(line => Text(try line.cut_text(" rate=").1))
+}
+
+test "a flow crowds a pair until it's replaced or stopped" {
+  with_pacific(() => {
+    pair_up("kaiyo", "video")
+    expect command("flow bulk moana guam hawaii 50Mbps").lines() == [
+      "{video} route=northern delay=40ms rate=100Mbps limit=northern",
+      "flow bulk member=moana from=guam to=hawaii want=50Mbps"
+        + " route=central delay=31ms rate=40Mbps limit=central",
+      "ok",
+    ]
+    expect rates_in(command("cut northern")) == ["10Mbps limit=central", "30Mbps limit=central"]
+    expect rates_in(command("flow bulk moana guam hawaii 12Mbps"))
+      == ["28Mbps limit=central", "12Mbps"]
+    expect command("status").contains("segment central capacity=40Mbps assigned=40Mbps\n")
+    expect command("stop bulk")
+      == "{video} route=mariana,central,aloha delay=65.5ms rate=40Mbps limit=central\nok\n"
+  })
+}
+
+test "a member's flows split its part as far as they want it, and keep their order" {
+  with_pacific(() => {
+    pair_up("kaiyo", "video")
+    _ = command("cut northern")
+    _ = command("flow big moana guam hawaii 100Mbps")
+    _ = command("flow small moana guam hawaii 1Mbps")
+    expect rates_in(command("flow mid moana guam hawaii 12Mbps"))
+      == ["10Mbps limit=central", "17Mbps limit=central", "1Mbps", "12Mbps"]
+
+    _ = command("flow big moana guam hawaii 20Mbps")
+    reply = command("flow mid moana guam hawaii 20Mbps")
+    expect rates_in(reply)
+      == ["10Mbps limit=central", "14.5Mbps limit=central", "1Mbps", "14.5Mbps limit=central"]
+    expect flow_lines_in(reply).filter_map(line => Text(try line.words().get(1)))
+      == ["big", "small", "mid"]
+  })
+}
+
+test "flows grow until they reach their wants or fill the segment" {
+  with_relay(() => {
+    _ = load("station a\nstation b\nsegment x a b 1000km 100Mbps kaiyo=1 redwood=1 tui=2")
+    _ = command("flow t tui a b 10Mbps")
+    _ = command("flow k kaiyo a b 30Mbps")
+    expect rates_in(command("flow r redwood a b 100Mbps")) == ["10Mbps", "30Mbps", "60Mbps limit=x"]
+    expect rates_in(command("flow k kaiyo a b 45Mbps")) == ["10Mbps", "45Mbps", "45Mbps limit=x"]
+    expect rates_in(command("flow k kaiyo a b 46Mbps"))
+      == ["10Mbps", "45Mbps limit=x", "45Mbps limit=x"]
+    expect rates_in(command("stop r")) == ["10Mbps", "46Mbps"]
+    expect command("status").starts_with("segment x capacity=100Mbps assigned=56Mbps\n")
+  })
+}
+
+test "a flow is rerouted and stranded, and only a map without its station drops it" {
+  with_pacific(() => {
+    flow = "flow r member=redwood from=tokyo to=oregon want=50Mbps"
+    at_first = "{flow} route=northern delay=40ms rate=50Mbps\n"
+    expect command("flow r redwood tokyo oregon 50Mbps") == "{at_first}ok\n"
+    expect command("cut northern")
+      == "{flow} route=mariana,coral,southern,aloha delay=109.5ms rate=20Mbps limit=coral\nok\n"
+    expect command("cut coral") == "{flow} stranded\nok\n"
+    wait(1h, jumps: 10)
+    expect load(pacific_file.utf8_lossy()) == "{at_first}ok stations=5 segments=6\n"
+    expect load("station tokyo") == "ok stations=1 segments=0\n"
+    expect command("stop r") == "error there's no flow r\n"
+  })
+}
+
+test "a pair with a want may show its ceiling, but a flow never does" {
+  with_relay(() => {
+    _ = load(pacific_file.utf8_lossy().replace("Mbps", "Gbps"))
+    _ = dial("tokyo", "kaiyo", "tokyo", "video 1Gbps")
+    _ = dial("oregon", "kaiyo", "oregon", "video")
+    expect rates_in(command("flow r redwood tokyo oregon 200Gbps"))
+      == ["1Gbps ceiling=838.8608Mbps", "99Gbps limit=northern"]
+  })
+}
+
+test "flows come after the pairs and before the waiting callers, and use up no pair's number" {
+  with_relay(() => {
+    _ = command("flow video nobody tokyo oregon 1500kbps")
+    pair_up("kaiyo", "video")
+    _ = dial("waiter", "moana", "hawaii")
+    expect command("status").lines()[3..] == [
+      "{video} route=direct delay=40ms rate=800kbps limit=direct",
+      "flow video member=nobody from=tokyo to=oregon want=1.5Mbps stranded",
+      "waiting member=moana call=chat at=hawaii",
+      "ok",
+    ]
+  })
+}
+
+test "a refused flow or stop changes nothing" {
+  with_pacific(() => {
+    _ = command("flow f moana guam hawaii 1Mbps")
+    before = command("status")
+    expect command("flow f moana guam mars 1Mbps") == "error there's no station mars\n"
+    expect command("flow f moana mars guam 1Mbps") == "error there's no station mars\n"
+    expect command("flow f moana guam guam 1Mbps") == "error a flow joins two different stations\n"
+    for want in ["0kbps", "5", "2.5Mbps", "1001Tbps"] {
+      expect command("flow f moana guam hawaii {want}") == bad_want
+    }
+
+    for line in ["flow f= moana guam hawaii 1Mbps", "flow f m= guam hawaii 1Mbps", "stop f="] {
+      expect command(line) == "error {map_text.SyntaxError.bad_name}\n"
+    }
+
+    expect command("flow f moana guam hawaii").starts_with("error expected load")
+    expect command("status") == before
+  })
+}
+
+test "a live stream follows the rate that a flow leaves it" {
+  with_relay(() => {
+    pair_up("kaiyo", "chat")
+    _ = command("flow bulk redwood tokyo oregon 1Mbps")
+    expect 440 <= crossing_time("chat", 30_000) <= 445
+    _ = command("stop bulk")
+    expect 340 <= crossing_time("chat", 30_000) <= 345
+  })
+}
+
+test "a stream stays whole while operators add, replace and stop flows at once" {
+  with_relay(() => {
+    pair_up("kaiyo", "chat")
+    _ = command("cut direct")
+    connect_to("second operator", control_port)
+    _ = send("second operator", "login {token("operator")}\n")
+
+    simulate(only: [], () => tasks.each_index(3, i => {
+      if i == 2 {
+        post("chat tokyo", letter_streams[0])
+        expect receive_bytes("chat oregon", letter_streams[0].size) == letter_streams[0]
+        return
+      }
+
+      for line in [
+        "flow both moana hawaii oregon 30kbps",
+        "flow own{i} moana hawaii oregon 1Mbps",
+        "stop own{i}",
+      ] {
+        post(["operator", "second operator"][i], "{line}\n")
+        wait(1ms * Sim.below(150))
+      }
+    }))
+
+    _ = write_bytes_until("operator", "", 2s, _ => false)
+    expect rates_in(command("status")) == ["50kbps limit=east", "30kbps"]
   })
 }
 

@@ -5,12 +5,16 @@ import server/config
 import server/listener
 import ./cable_map { CableMap }
 import ./exchange { Exchange, Shared }
-import ./map_text { parse_name, words_of }
+import ./map_text { parse_name, parse_want, words_of }
 import ./report
 import ./session
+import ./traffic { Flow }
 
 pub const max_operators = 32
 const max_line_size = 8192
+
+const commands =
+  "load, cut SEGMENT, repair SEGMENT, flow NAME MEMBER FROM TO WANT, stop NAME or status"
 
 pub const options: listener.Options = listener.Options {
   max_connections: max_operators,
@@ -20,9 +24,11 @@ pub const options: listener.Options = listener.Options {
 }
 
 pub fn handle_connection(edit connection: listener.Connection, tokens: config.Tokens) {
-  // Until a connection has signed in, it can't change the map or see who is calling.
+  // Until a connection has signed in, it can't change the map or the flows, or see who is calling.
   claim before Exchange.load(_, _, _) { has_signed_in(tokens) }
   claim before Exchange.set_cut(_, _, _, _) { has_signed_in(tokens) }
+  claim before Exchange.set_flow(_, _, _) { has_signed_in(tokens) }
+  claim before Exchange.stop_flow(_, _, _) { has_signed_in(tokens) }
   claim before status() { has_signed_in(tokens) }
 
   connection.mark_idle()
@@ -42,8 +48,10 @@ pub fn handle_connection(edit connection: listener.Connection, tokens: config.To
       ["load"] => load(edit connection)
       ["cut", segment] => set_cut(segment, true)
       ["repair", segment] => set_cut(segment, false)
+      ["flow", name, member, from, to, want] => set_flow(name, member, from, to, want)
+      ["stop", name] => stop_flow(name)
       ["status"] => status()
-      else => "error expected load, cut SEGMENT, repair SEGMENT or status\n"
+      else => "error expected {commands}\n"
     }
 
     connection.send(reply)
@@ -76,6 +84,31 @@ fn load(edit connection: listener.Connection) -> Text {
 fn set_cut(segment: Str, is_cut: Bool) -> Text {
   shared_state.change(Shared, (state, tx) => {
     state.set_cut(edit tx, parse_name(segment), is_cut)
+    report.pair_lines(state.traffic) + "ok\n"
+  }) catch e {
+    "error {e}\n"
+  }
+}
+
+fn set_flow(name: Str, member: Str, from: Str, to: Str, want: Str) -> Text {
+  shared_state.change(Shared, (state, tx) => {
+    state.set_flow(edit tx, Flow {
+      name: parse_name(name),
+      member: parse_name(member),
+      from: parse_name(from),
+      to: parse_name(to),
+      want: parse_want(want),
+    })
+
+    report.pair_lines(state.traffic) + "ok\n"
+  }) catch e {
+    "error {e}\n"
+  }
+}
+
+fn stop_flow(name: Str) -> Text {
+  shared_state.change(Shared, (state, tx) => {
+    state.stop_flow(edit tx, parse_name(name))
     report.pair_lines(state.traffic) + "ok\n"
   }) catch e {
     "error {e}\n"

@@ -307,6 +307,40 @@ def a_want_holds_in_real_time(operator):
         assert 2.0 <= crossing_time(sender, receiver, 500_000) < 6.0
 
 
+def a_stream_follows_the_flows_in_real_time(operator):
+    operator.load(pacific_map())
+    tokyo, oregon = pair("member0", "tokyo", "oregon")
+    add_bulk = "flow bulk member1 guam hawaii 50Mbps"
+    commands = [add_bulk, "cut northern", "flow bulk member1 guam hawaii 12Mbps", "stop bulk"]
+    with ThreadPoolExecutor(1) as pool:
+        crossing = pool.submit(crossing_time, tokyo, oregon, 8_000_000)
+        for command in commands:
+            time.sleep(0.1)
+            operator.command(command)
+        crossing.result()
+
+    operator.command(add_bulk)
+    assert 2.0 <= crossing_time(tokyo, oregon, 2_500_000) < 6.0
+
+
+def there_are_at_most_500_flows_and_they_take_no_places(operator):
+    operator.load(pacific_map())
+    for n in range(500):
+        operator.command(f"flow f{n} member1 guam hawaii 1Mbps")
+    before = operator.command("status")
+    operator.socket.sendall(b"flow more member1 guam hawaii 1Mbps\n")
+    assert operator.lines.readline() == "error there are at most 500 flows\n"
+    operator.command("flow f7 member1 guam hawaii 1Mbps")
+    assert operator.command("status") == before
+
+    video = pair("member0", "tokyo", "oregon")
+    rates = [line.split(" rate=")[1] for line in operator.command("cut northern")[:-1]]
+    assert rates == ["10Mbps limit=central"] + ["60kbps limit=central"] * 500
+    waiters = [dial("member1", "guam", "wait") for _ in range(500)]
+    expect_waiting(operator, 500)
+    assert not has_heard([*video, *waiters])
+
+
 def a_stream_survives_a_flapping_segment(operator):
     operator.load(TWO_ROUTES)
     west, east = pair("member0")
@@ -519,6 +553,8 @@ if __name__ == "__main__":
         every_ending_arrives_as_it_was_sent,
         rates_hold_in_real_time,
         a_want_holds_in_real_time,
+        a_stream_follows_the_flows_in_real_time,
+        there_are_at_most_500_flows_and_they_take_no_places,
         a_stream_survives_a_flapping_segment,
     ])
     main(
