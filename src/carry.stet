@@ -85,6 +85,7 @@ pub fn carry(edit connection: listener.Connection, station: Str, partner: Partne
   // A stream that's cut short mustn't look complete.
   Net.reset_on_close(partner.socket)
   var lane = Lane.new(Clock.monotonic()), input = Input.open
+  var excused_until = Clock.monotonic()
   if deliver(partner, "paired {station}\n", edit lane) is some(failure) { return failure }
 
   while not session.is_ending() {
@@ -97,7 +98,10 @@ pub fn carry(edit connection: listener.Connection, station: Str, partner: Partne
       return if input is :closed { :delivered } else { :abandoned }
     }
 
-    if lane.stuck_since() is some(since) and now - since >= max_time_stuck { return :abandoned }
+    if lane.stuck_since() is some(since) {
+      if is_excused(partner) { excused_until = now }
+      if now - max(since, excused_until) >= max_time_stuck { return :abandoned }
+    }
 
     link = lane.link
     timeout = (lane.next_event() - Clock.monotonic()).clamp(0s, session.longest_wait)
@@ -205,6 +209,14 @@ fn current_link(partner: Partner) -> Link? {
   }
 
   shared_state.read(Shared, state => state.traffic.link(:callers(partner.pair_id)))
+}
+
+// A flow can crowd a pair's rate down to 0, and no flow may end a pair. So while there are flows,
+// only the time without a route counts against it.
+fn is_excused(partner: Partner) -> Bool {
+  shared_state.read(Shared, state => {
+    state.traffic.has_route(:callers(partner.pair_id)) and state.traffic.flow_count() > 0
+  })
 }
 
 fn has_changed(partner: Partner, link: Link?) -> Bool {

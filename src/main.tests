@@ -853,6 +853,30 @@ test "a stream stays whole while operators add, replace and stop flows at once" 
   })
 }
 
+// The segment is so lopsided that a flow of moana's leaves kaiyo's pair no whole bit a second.
+test "a pair that a flow crowds down to nothing isn't dropped for that" {
+  with_relay(() => {
+    _ = load("station a\nstation b\nsegment x a b 1km 1kbps kaiyo=1 moana=1000000")
+    _ = command("flow bulk moana a b 1Mbps")
+    pair_up("kaiyo", "chat", from: "a", to: "b")
+    expect rates_in(command("status")) == ["0bps limit=x", "1kbps limit=x"]
+    post("chat a", "hello")
+    wait(20m, jumps: 10)
+
+    // Only the time that it has no route counts, flows or not.
+    _ = command("cut x")
+    wait(14m, jumps: 10)
+    expect not is_closed("chat b")
+    if each(false, true) {
+      wait(2m, jumps: 10)
+      expect is_closed("chat b")
+    } else {
+      _ = command("repair x\nstop bulk")
+      expect receive_bytes("chat b", 5) == "hello"
+    }
+  })
+}
+
 // ## Starting and stopping
 
 test "the relay doesn't start with tokens that can't work" {

@@ -189,6 +189,10 @@ pub fn Traffic.stop_flow(edit self, name: Name) {
 
 pub fn Traffic.flow_count(self) -> Size { @pairs.count(pair => pair.id is :flow(_)) }
 
+pub fn Traffic.has_route(self, id: PairId) -> Bool {
+  @pairs.any(pair => pair.id == id and not pair.route.is_empty())
+}
+
 pub data PairEnded {}
 
 // Returns none while the pair can't send.
