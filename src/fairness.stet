@@ -168,7 +168,10 @@ fn guarantees(map: CableMap, demands: [Demand]) -> List<Size> {
     prove demands[..i + 1] == demands[..i] + [demand]
   }
 
-  levels = Map.of(usage.pair_counts.keys(), member => (member, usage.levels(map, demands, member)))
+  levels = Map.of(usage.pair_counts.keys(), member => {
+    (member, even_levels(demands, member, usage.member_parts(map, member)))
+  })
+
   demands.map(demand => {
     least_part(demand, levels.get(demand.member) else panic("every member was counted"))
   })
@@ -212,45 +215,63 @@ fn count_route(map: CableMap, demand: Demand, edit counts: List<Size>, edit shar
   }
 }
 
-// Returns the member's level on each segment where it has a pair.
-fn Usage.levels(self, map: CableMap, demands: [Demand], member: Str) -> List<Size> {
-  proved require is_usage_of(map, self), identical(@counted, demands)
-  claim are_levels(map, demands, member, result)
+// Returns the member's part of each segment where it has a pair.
+fn Usage.member_parts(self, map: CableMap, member: Str) -> List<Size> {
+  proved require is_usage_of(map, self)
+  claim result.size == map.segments.size
+  claim every segment in 0..result.size {
+    pair_count(@counted, member, segment) == 0
+      or result[segment] == member_part(map, @counted, member, segment)
+  }
 
-  wants = wants_by_segment(map.segments.size, demands, member)
-  List.filled_by(wants.size, segment => {
-    if wants[segment].is_empty() { return 0 }
-    owned = i128(map.segments[segment].capacity) * share_of(map, member, segment)
-    even_level(wants[segment], Size(owned / @shares[segment]))
+  counts = @pair_counts.get(member) else panic("every member was counted")
+  List.filled_by(counts.size, segment => {
+    if counts[segment] == 0 { return 0 }
+    Size(i128(map.segments[segment].capacity) * share_of(map, member, segment) / @shares[segment])
   })
 }
 
-fn wants_by_segment(segment_count: Size, demands: [Demand], member: Str) -> List<List<Capacity>> {
-  claim result.size == segment_count
-  claim every segment in 0..result.size { result[segment] == wants_on(demands, member, segment) }
-
-  var wants = List.filled(segment_count, List<Capacity>())
-  for demand in demands {
-    if demand.member != member { continue }
-    for segment in demand.route { wants[segment].push(demand.want) }
+// Returns the member's level on each segment. Each round splits what's left of its part evenly
+// among the pairs that want more. That at least halves what's left or the number of those pairs, so
+// there are few rounds.
+fn even_levels(demands: [Demand], member: Str, parts: [Size]) -> List<Size> {
+  claim result.size == parts.size
+  claim every segment in 0..parts.size {
+    result[segment]
+      == highest_level(wants_on(demands, member, segment), parts[segment], parts[segment])
   }
 
-  wants
+  var levels = List.filled(parts.size, Size(0))
+  loop {
+    tallies = tally(demands, member, levels)
+    raised = List.filled_by(parts.size, segment => {
+      next_level(levels[segment], tallies[segment], parts[segment])
+    })
+
+    if raised == levels { return levels }
+    levels = raised
+  }
 }
 
-// Splits what's left evenly among the pairs that want more, until there's too little to go round.
-// Each round at least halves what's left or the number of those pairs, so there are few.
-fn even_level(wants: [Capacity], amount: Size) -> Size {
-  claim result == highest_level(wants, amount, amount)
+// What a member's pairs on a segment take at some level, and how many of them want more.
+data Tally { amount: Size = 0, wanting_more: Size = 0 }
 
-  var level: Size = 0
-  loop {
-    wanting_more = wants.count(want => want > level)
-    if wanting_more == 0 { return amount }
-    left = amount - wants.sum(want => min(want, level))
-    if left < wanting_more { return level }
-    level += left / wanting_more
+fn tally(demands: [Demand], member: Str, levels: [Size]) -> List<Tally> {
+  var tallies = List.filled(levels.size, Tally {})
+  for demand in demands {
+    if demand.member != member { continue }
+    for segment in demand.route {
+      tallies[segment].amount += min(demand.want, levels[segment])
+      if demand.want > levels[segment] { tallies[segment].wanting_more += 1 }
+    }
   }
+
+  tallies
+}
+
+fn next_level(level: Size, at_level: Tally, whole: Size) -> Size {
+  if at_level.wanting_more == 0 { return whole }
+  level + (whole - at_level.amount) / at_level.wanting_more
 }
 
 fn least_part(demand: Demand, levels: [Size]) -> Size {

@@ -15,13 +15,6 @@ spec fn is_usage_of(map: CableMap, usage: Usage) -> Bool {
     }
 }
 
-spec fn are_levels(map: CableMap, demands: [Demand], member: Str, levels: [Size]) -> Bool {
-  levels.size == map.segments.size and every segment in 0..levels.size {
-    wants_on(demands, member, segment).is_empty()
-      or levels[segment] == level_of(map, demands, member, segment)
-  }
-}
-
 spec fn is_counted(
   map: CableMap,
   demand: Demand,
