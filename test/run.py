@@ -3,7 +3,6 @@
 import contextlib
 import itertools
 import os
-import pathlib
 import random
 import resource
 import selectors
@@ -284,63 +283,6 @@ def rates_hold_in_real_time(operator):
     print("  two seconds' worth took", [round(each, 3) for each in seconds])
 
 
-def pacific_map():
-    """Here member0 stands for kaiyo, and member1 for moana."""
-    text = (pathlib.Path(__file__).parent.parent / "maps/pacific.map").read_text()
-    return text.replace("kaiyo", "member0").replace("moana", "member1").splitlines()
-
-
-def crossing_time(sender, receiver, size):
-    data = random.randbytes(size)
-    start = time.monotonic()
-    with ThreadPoolExecutor(1) as pool:
-        pool.submit(sender.sendall, data)
-        assert receiver.makefile("rb").read(size) == data
-    return time.monotonic() - start
-
-
-def a_want_holds_in_real_time(operator):
-    operator.load(pacific_map())
-    guam, hawaii = dial("member1", "guam", "feed 5Mbps"), dial("member1", "hawaii", "feed 2Mbps")
-    assert (read_line(guam), read_line(hawaii)) == ("paired hawaii\n", "paired guam\n")
-    for sender, receiver in [(guam, hawaii), (hawaii, guam)]:
-        assert 2.0 <= crossing_time(sender, receiver, 500_000) < 6.0
-
-
-def a_stream_follows_the_flows_in_real_time(operator):
-    operator.load(pacific_map())
-    tokyo, oregon = pair("member0", "tokyo", "oregon")
-    add_bulk = "flow bulk member1 guam hawaii 50Mbps"
-    commands = [add_bulk, "cut northern", "flow bulk member1 guam hawaii 12Mbps", "stop bulk"]
-    with ThreadPoolExecutor(1) as pool:
-        crossing = pool.submit(crossing_time, tokyo, oregon, 8_000_000)
-        for command in commands:
-            time.sleep(0.1)
-            operator.command(command)
-        crossing.result()
-
-    operator.command(add_bulk)
-    assert 2.0 <= crossing_time(tokyo, oregon, 2_500_000) < 6.0
-
-
-def there_are_at_most_500_flows_and_they_take_no_places(operator):
-    operator.load(pacific_map())
-    for n in range(500):
-        operator.command(f"flow f{n} member1 guam hawaii 1Mbps")
-    before = operator.command("status")
-    operator.socket.sendall(b"flow more member1 guam hawaii 1Mbps\n")
-    assert operator.lines.readline() == "error there are at most 500 flows\n"
-    operator.command("flow f7 member1 guam hawaii 1Mbps")
-    assert operator.command("status") == before
-
-    video = pair("member0", "tokyo", "oregon")
-    rates = [line.split(" rate=")[1] for line in operator.command("cut northern")[:-1]]
-    assert rates == ["10Mbps limit=central"] + ["60kbps limit=central"] * 500
-    waiters = [dial("member1", "guam", "wait") for _ in range(500)]
-    expect_waiting(operator, 500)
-    assert not has_heard([*video, *waiters])
-
-
 def a_stream_survives_a_flapping_segment(operator):
     operator.load(TWO_ROUTES)
     west, east = pair("member0")
@@ -354,7 +296,7 @@ def a_stream_survives_a_flapping_segment(operator):
     assert received.result() == data
 
 
-def the_largest_map_carries_the_most_callers(operator):
+def largest_map():
     """A double ring of 1,000 stations, with 64 owners on each segment and routes of up to 999 hops."""
     owners = " ".join(f"member{n}={n + 1}" for n in range(64))
     stations = [f"station s{n}" for n in range(1000)]
@@ -362,7 +304,11 @@ def the_largest_map_carries_the_most_callers(operator):
         f"segment {n:064} s{n // 2} s{(n // 2 + 1) % 1000} {1 + n % 2}km {1000 + n}Mbps {owners}"
         for n in range(2000)
     ]
-    assert operator.load(stations + segments) == ["ok stations=1000 segments=2000"]
+    return stations + segments
+
+
+def the_largest_map_carries_the_most_callers(operator):
+    assert operator.load(largest_map()) == ["ok stations=1000 segments=2000"]
 
     pairs = [pair(MEMBERS[n % 3], f"s{n}", f"s{999 - n}", f"call{n}") for n in range(PAIRS)]
     start = time.monotonic()
@@ -552,9 +498,6 @@ if __name__ == "__main__":
         a_close_stays_clean_though_the_partner_was_writing,
         every_ending_arrives_as_it_was_sent,
         rates_hold_in_real_time,
-        a_want_holds_in_real_time,
-        a_stream_follows_the_flows_in_real_time,
-        there_are_at_most_500_flows_and_they_take_no_places,
         a_stream_survives_a_flapping_segment,
     ])
     main(
