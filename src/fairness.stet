@@ -6,7 +6,7 @@
 import ./cable_map { CableMap, Capacity, Name, Share }
 import ./routing { Route }
 
-part proofs/fairness
+part proofs/fairness, proofs/levels
 
 pub data Demand { member: Name, route: Frozen<Route>, want: Capacity }
 
@@ -47,6 +47,10 @@ pub spec fn wants_on(demands: [Demand], member: Str, segment: Size) -> [Capacity
 
 // The highest level, up to `most`, at which these pairs together take no more than `amount`.
 pub spec fn highest_level(wants: [Capacity], amount: Int, most: Int) -> Int {
+  claim 0 <= result <= max(most, 0)
+  claim amount < 0 or taken(wants, result) <= amount
+  claim result >= most or taken(wants, result + 1) > amount
+
   if most <= 0 { return 0 }
   if taken(wants, most) <= amount { most } else { highest_level(wants, amount, most - 1) }
 }
@@ -84,6 +88,18 @@ pub proof fn parts_fit(map: CableMap, demands: [Demand], segment: Size) {
   owners_parts_fit(map, demands, segment, owners_of(map, segment))
 }
 
+pub proof fn level_is_within_capacity(
+  map: CableMap,
+  demands: [Demand],
+  member: Str,
+  segment: Size,
+) {
+  require routing.may_use(map, member, segment), pair_count(demands, member, segment) > 0
+  claim level_of(map, demands, member, segment) <= map.segments[segment].capacity
+
+  prove share_held(map, member, segment) <= shares_in_use(map, demands, segment)
+}
+
 // A part is smallest when all the segment's owners are using it.
 pub proof fn part_is_at_least_what_is_owned(
   map: CableMap,
@@ -97,6 +113,18 @@ pub proof fn part_is_at_least_what_is_owned(
   claim (rate + 1) * pair_count(demands, member, segment)
       * map.segments[segment].shares.values().sum()
     > map.segments[segment].capacity * share_held(map, member, segment)
+
+  wants = wants_on(demands, member, segment)
+  amount = member_part(map, demands, member, segment)
+  level = level_of(map, demands, member, segment)
+  count = pair_count(demands, member, segment)
+  in_use = shares_in_use(map, demands, segment)
+  prove wants.size == count
+  takes_at_most_the_level(wants, level + 1)
+  prove (level + 1) * count > amount
+  prove 0 < in_use <= map.segments[segment].shares.values().sum()
+  prove (amount + 1) * in_use > map.segments[segment].capacity * share_held(map, member, segment)
+  prove (rate + 1) * count >= amount + 1
 }
 
 // The pairs that are still growing. A pair is known by its position among the demands.
@@ -243,10 +271,30 @@ fn even_levels(demands: [Demand], member: Str, parts: [Size]) -> List<Size> {
 
   var levels = List.filled(parts.size, Size(0))
   loop {
+    invariant levels.size == parts.size and every segment in 0..parts.size {
+      fits_level(wants_on(demands, member, segment), levels[segment], parts[segment])
+    }
+
     tallies = tally(demands, member, levels)
     raised = List.filled_by(parts.size, segment => {
       next_level(levels[segment], tallies[segment], parts[segment])
     })
+
+    prove every segment in 0..parts.size {
+      is_progress(
+        wants_on(demands, member, segment),
+        levels[segment],
+        raised[segment],
+        parts[segment],
+      )
+    } by {
+      round_makes_progress(
+        wants_on(demands, member, segment),
+        levels[segment],
+        raised[segment],
+        parts[segment],
+      )
+    }
 
     if raised == levels { return levels }
     levels = raised
@@ -257,16 +305,42 @@ fn even_levels(demands: [Demand], member: Str, parts: [Size]) -> List<Size> {
 data Tally { amount: Size = 0, wanting_more: Size = 0 }
 
 fn tally(demands: [Demand], member: Str, levels: [Size]) -> List<Tally> {
+  claim are_tallies(demands, member, levels, result)
+
   var tallies = List.filled(levels.size, Tally {})
-  for demand in demands {
-    if demand.member != member { continue }
-    for segment in demand.route {
-      tallies[segment].amount += min(demand.want, levels[segment])
-      if demand.want > levels[segment] { tallies[segment].wanting_more += 1 }
-    }
+  for i, demand in demands {
+    invariant are_tallies(demands[..i], member, levels, tallies)
+
+    if demand.member == member { tally_route(demand, levels, edit tallies) }
+    proof wants_after_adding(demands[..i], demand, member, levels.size)
+    prove demands[..i + 1] == demands[..i] + [demand]
   }
 
   tallies
+}
+
+fn tally_route(demand: Demand, levels: [Size], edit tallies: List<Tally>) {
+  proved require tallies.size == levels.size
+  claim tallies.size == levels.size and every segment in 0..levels.size {
+    if demand.route.has(segment) {
+      is_tallied(demand.want, levels[segment], (old tallies)[segment], tallies[segment])
+    } else {
+      tallies[segment] == (old tallies)[segment]
+    }
+  }
+
+  for segment in demand.route {
+    invariant tallies.size == levels.size and every other in 0..levels.size {
+      if demand.route.has(other) and not _rest.has(other) {
+        is_tallied(demand.want, levels[other], (old tallies)[other], tallies[other])
+      } else {
+        tallies[other] == (old tallies)[other]
+      }
+    }
+
+    tallies[segment].amount += min(demand.want, levels[segment])
+    if demand.want > levels[segment] { tallies[segment].wanting_more += 1 }
+  }
 }
 
 fn next_level(level: Size, at_level: Tally, whole: Size) -> Size {

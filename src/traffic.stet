@@ -70,6 +70,19 @@ pub proof fn nobody_is_crowded_out(traffic: Traffic, own: Pair) {
     or any position in own.route { has_what_it_owns(traffic, own, position) }
 
   demands = sharing.demands_of(traffic.pairs)
+  prove own.want == own.rate or any position in own.route {
+    own.rate >= fairness.level_of(traffic.map, demands, own.member, position)
+  } by {
+    prove every position in own.route {
+      fairness.level_of(traffic.map, demands, own.member, position) <= cable_map.max_capacity
+    } by {
+      prove fairness.pair_count(demands, own.member, position)
+        == traffic.pairs.count(pair => pair.member == own.member and pair.route.has(position))
+      prove fairness.pair_count(demands, own.member, position) > 0
+      fairness.level_is_within_capacity(traffic.map, demands, own.member, position)
+    }
+  }
+
   prove every position in own.route {
     if own.rate >= fairness.level_of(traffic.map, demands, own.member, position) {
       has_what_it_owns(traffic, own, position)
