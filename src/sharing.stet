@@ -134,20 +134,8 @@ pub fn share(map: CableMap, edit pairs: List<Pair>) {
 
     // A pair that reaches its want first leaves more for the others, so another segment may then be
     // the next to fill.
-    satisfied = List.filled_by(pairs.size, i => Size(i)).filter(i => {
-      want = pairs[i].want else return false
-      pairs[i].is_growing()
-        and growth.gains_in_time(i, want - pairs[i].rate, bottleneck, spare[bottleneck])
-    })
-
-    for i in satisfied {
-      fill(edit pairs[i], edit spare)
-      growth.stop(i, pairs[i].route)
-    }
-
-    if satisfied.is_empty() {
-      stop_at(map, edit pairs, edit spare, edit growth, bottleneck)
-    }
+    if stop_at_wants(map, edit pairs, edit spare, edit growth, bottleneck) { continue }
+    stop_at(map, edit pairs, edit spare, edit growth, bottleneck)
   }
 
   proof keeps_demands(old pairs, pairs)
@@ -162,6 +150,39 @@ fn Pair.is_satisfied(self) -> Bool { @want == @rate }
 // How much of `offer` the pair wants on top of its rate.
 fn Pair.wanted_of(self, offer: Size) -> Size {
   if @want is some(want) { min(offer, want - @rate) } else { offer }
+}
+
+// Gives their wants to the pairs that reach them by the time the bottleneck fills, and stops them.
+// Returns whether there were any.
+fn stop_at_wants(
+  map: CableMap,
+  edit pairs: List<Pair>,
+  edit spare: List<Size>,
+  edit growth: Growth,
+  bottleneck: Size,
+) -> Bool {
+  proved require is_balanced(map, pairs, spare), has_full_limits(pairs, spare)
+  proved require respects_wants(pairs)
+  claim is_balanced(map, pairs, spare), has_same_routes(old pairs, pairs), respects_wants(pairs)
+  claim every i, pair in pairs { pair.rate >= (old pairs)[i].rate }
+  claim every i, pair in pairs {
+    not pair.route.is_empty() or pair.rate == (old pairs)[i].rate
+  }
+
+  claim has_full_limits(pairs, spare), keeps_stopped_pairs(old pairs, pairs)
+
+  stopping = List.filled_by(pairs.size, i => Size(i)).filter(i => {
+    want = pairs[i].want else return false
+    pairs[i].is_growing()
+      and growth.gains_in_time(i, want - pairs[i].rate, bottleneck, spare[bottleneck])
+  })
+
+  for i in stopping {
+    fill(edit pairs[i], edit spare)
+    growth.stop(i, pairs[i].route)
+  }
+
+  not stopping.is_empty()
 }
 
 // Shares out what's left of the bottleneck, and stops the pairs that were growing on it. What

@@ -196,6 +196,13 @@ spec fn sets_flow(before: [Pair], after: [Pair], flow: Flow) -> Bool {
 }
 
 pub fn Traffic.stop_flow(edit self, name: Name) {
+  claim succeeds == has_pair(old @pairs, :flow(name))
+  claim identical(@map, old @map)
+  claim match (old @pairs).find_where(pair => pair.id == :flow(name)) {
+    some(position) => are_same_pairs((old @pairs).without(position), @pairs)
+    none => identical(@pairs, old @pairs)
+  }
+
   if not @pairs.any(pair => pair.id == :flow(name)) { fail FlowError.unknown_flow(name) }
   @remove_pair(:flow(name))
 }
