@@ -196,13 +196,18 @@ fn guarantees(map: CableMap, demands: [Demand]) -> List<Size> {
     prove demands[..i + 1] == demands[..i] + [demand]
   }
 
-  levels = Map.of(usage.pair_counts.keys(), member => {
-    (member, even_levels(demands, member, usage.member_parts(map, member)))
-  })
+  levels = Map.of(usage.pair_counts.keys(), member => (member, usage.levels(map, demands, member)))
+  var amounts = List<Size>()
+  for i, demand in demands {
+    // Saying this pair by pair keeps the proof quick.
+    invariant amounts.size == i
+      and every j in 0..i { is_least_part(map, demands, demands[j], amounts[j]) }
 
-  demands.map(demand => {
-    least_part(demand, levels.get(demand.member) else panic("every member was counted"))
-  })
+    own_levels = levels.get(demand.member) else panic("every member was counted")
+    amounts.push(least_part(map, demands, demand, own_levels))
+  }
+
+  amounts
 }
 
 data Usage {
@@ -243,25 +248,26 @@ fn count_route(map: CableMap, demand: Demand, edit counts: List<Size>, edit shar
   }
 }
 
-// Returns the member's part of each segment where it has a pair.
-fn Usage.member_parts(self, map: CableMap, member: Str) -> List<Size> {
-  proved require is_usage_of(map, self)
-  claim result.size == map.segments.size
-  claim every segment in 0..result.size {
-    pair_count(@counted, member, segment) == 0
-      or result[segment] == member_part(map, @counted, member, segment)
-  }
+// Returns the member's level on each segment where it has a pair.
+fn Usage.levels(self, map: CableMap, demands: [Demand], member: Str) -> List<Size> {
+  proved require is_usage_of(map, self), identical(@counted, demands)
+  claim are_levels(map, demands, member, result)
 
   counts = @pair_counts.get(member) else panic("every member was counted")
-  List.filled_by(counts.size, segment => {
+  parts = List.filled_by(counts.size, segment => {
     if counts[segment] == 0 { return 0 }
     Size(i128(map.segments[segment].capacity) * share_of(map, member, segment) / @shares[segment])
   })
+
+  prove every segment in 0..parts.size {
+    counts[segment] == 0 or parts[segment] == member_part(map, demands, member, segment)
+  }
+
+  even_levels(demands, member, parts)
 }
 
-// Returns the member's level on each segment. Each round splits what's left of its part evenly
-// among the pairs that want more. That at least halves what's left or the number of those pairs, so
-// there are few rounds.
+// Each round splits what's left of the member's part of a segment evenly among the pairs that want
+// more. That at least halves what's left or the number of those pairs, so there are few rounds.
 fn even_levels(demands: [Demand], member: Str, parts: [Size]) -> List<Size> {
   claim result.size == parts.size
   claim every segment in 0..parts.size {
@@ -348,9 +354,14 @@ fn next_level(level: Size, at_level: Tally, whole: Size) -> Size {
   level + (whole - at_level.amount) / at_level.wanting_more
 }
 
-fn least_part(demand: Demand, levels: [Size]) -> Size {
-  least_level = demand.route.keys().map(segment => levels[segment]).min() else 0
-  min(least_level, demand.want)
+fn least_part(map: CableMap, demands: [Demand], own: Demand, levels: [Size]) -> Size {
+  proved require are_levels(map, demands, own.member, levels)
+  proved require every segment in own.route { pair_count(demands, own.member, segment) > 0 }
+  claim is_least_part(map, demands, own, result)
+
+  amounts = own.route.keys().map(segment => min(levels[segment], Size(own.want)))
+  prove every i, segment in own.route.keys() { amounts[i] == part_of(map, demands, own, segment) }
+  amounts.min() else 0
 }
 
 fn share_of(map: CableMap, member: Str, segment: Size) -> Share {

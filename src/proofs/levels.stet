@@ -1,6 +1,13 @@
 // Why the rounds find the highest level that fits in a member's part.
 part of fairness
 
+spec fn are_levels(map: CableMap, demands: [Demand], member: Str, levels: [Size]) -> Bool {
+  levels.size == map.segments.size and every segment in 0..levels.size {
+    pair_count(demands, member, segment) == 0
+      or levels[segment] == level_of(map, demands, member, segment)
+  }
+}
+
 spec fn fits_level(wants: [Capacity], level: Int, whole: Int) -> Bool {
   0 <= level <= whole and taken(wants, level) <= whole
 }
