@@ -124,7 +124,6 @@ pub proof fn part_is_at_least_what_is_owned(
   prove (level + 1) * count > amount
   prove 0 < in_use <= map.segments[segment].shares.values().sum()
   prove (amount + 1) * in_use > map.segments[segment].capacity * share_held(map, member, segment)
-  prove (rate + 1) * count >= amount + 1
 }
 
 // The pairs that are still growing. A pair is known by its position among the demands.
@@ -319,7 +318,6 @@ fn tally(demands: [Demand], member: Str, levels: [Size]) -> List<Tally> {
 
     if demand.member == member { tally_route(demand, levels, edit tallies) }
     proof wants_after_adding(demands[..i], demand, member, levels.size)
-    prove demands[..i + 1] == demands[..i] + [demand]
   }
 
   tallies
@@ -360,7 +358,6 @@ fn least_part(map: CableMap, demands: [Demand], own: Demand, levels: [Size]) -> 
   claim is_least_part(map, demands, own, result)
 
   amounts = own.route.keys().map(segment => min(levels[segment], Size(own.want)))
-  prove every i, segment in own.route.keys() { amounts[i] == part_of(map, demands, own, segment) }
   amounts.min() else 0
 }
 

@@ -167,10 +167,6 @@ proof fn owners_parts_fit(
     owners_parts_fit(map, demands, segment, owners[..owners.size - 1])
     count = pair_count(demands, last.key, segment)
 
-    prove wants_on(demands, last.key, segment).size == count
-    prove member_part(map, demands, last.key, segment) * shares_in_use(map, demands, segment)
-      <= map.segments[segment].capacity * last.value
-
     // Parts are rounded down, so an owner's pairs together take no more than its share.
     prove taken(wants_on(demands, last.key, segment), level_of(map, demands, last.key, segment))
         * shares_in_use(map, demands, segment)

@@ -55,11 +55,7 @@ proof fn round_makes_progress(wants: [Capacity], level: Int, raised: Int, whole:
 
   claim is_progress(wants, level, raised, whole)
 
-  highest = highest_level(wants, whole, whole)
   raising_takes(wants, level, raised)
-  raising_takes(wants, level, level + 1)
-  if highest > level { raising_takes(wants, level, highest) }
-  if highest < level { raising_takes(wants, highest + 1, level) }
 }
 
 // Only the pairs that want more take more when the level is raised.
