@@ -31,19 +31,18 @@ In rules 1 to 8 and 12, "pair" includes flows.
   as a minor one on the others too.
 - A weight is the pair's guarantee in whole bits a second, rounded down, and at least 1. So two pairs
   that are guaranteed 0.99 and 1.99 bps grow alike.
-- What a member's pairs don't want of its part of a segment stays with that member when guarantees
-  are worked out, and its whole share counts there however little they want. Other members only
-  get the unused amount as they grow.
-- A pair's want is the lesser of those that its callers gave, and plays no part in who is paired.
-- A flow has no callers, bytes, place or timeout, and doesn't use up a pair's number. Replacing one
-  may change its member and stations too, and it keeps its position. One that's stopped and added
-  again comes last. A new map drops the flows whose stations it lacks.
+- A member's whole share counts on a segment, however little its pairs there want. What they leave
+  raises no other member's guarantee, and is shared out with the rest.
+- A flow doesn't use up a pair's number. Replacing one may change its member and stations too, and it
+  keeps its position. One that's stopped and added again comes last.
 - A flow whose member has no share on any way between its stations is stranded, and not refused.
 - Of several mistakes in a dial or a flow, a wrong token is reported first, then a bad name, a bad
   want, an unknown station, the same station twice, and last a lack of room.
 - Every pairing and hang-up shares out all the rates at once, and no stream moves meanwhile. As
   measured on the largest map, 500 pairs on routes of 1,000 segments hold other streams for 4 s when
-  they hang up together, and a shutdown takes 5 s. On the Pacific map the hold-up is under 0.1 s.
+  they hang up together, and a shutdown takes 5 s. With 500 flows on such routes too, those
+  are 16 s and 20 s, and each `flow` or `stop` holds streams for 0.3 s. On the Pacific map the
+  hold-up from 500 hang-ups is about 0.1 s, or 0.2 s with 500 flows.
 - An idle pair keeps its rate. Rates depend on who is paired, and not on who is sending.
 - Bytes that are already on a segment when it's cut still arrive, on their old schedule. A byte
   takes the delay of the route that the pair had when its last bit left.
