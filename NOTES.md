@@ -1,7 +1,10 @@
 # Notes
 
 ## Open questions
-None.
+- Is a reset enough for a paired caller who is dropped? The ticket for `drop` gives every dropped
+  caller the line `error an operator dropped this call`, but after `paired` that would pass for the
+  partner's bytes, against rule 11. So only a waiting caller gets the line, and a paired one is
+  reset. That shows that its call didn't finish, but not that an operator ended it.
 
 ## Rules that must always hold
 In rules 1 to 8 and 12, "pair" includes flows.
@@ -15,8 +18,8 @@ In rules 1 to 8 and 12, "pair" includes flows.
    that route's delay and the pair's rate allow.
 6. My pair always gets at least its guarantee, however many pairs other members have. That's its
    part, by my shares and my pairs' wants, of the segment where that part is smallest.
-7. Only an operator changes the map, or adds or stops a flow. Only a caller of my own member is
-   paired with me.
+7. Only an operator changes the map, adds or stops a flow, or drops a call. Only a caller of my own
+   member is paired with me.
 8. My pair's limit is the segment that held it back, and never one that other pairs filled
    afterwards.
 9. If my pair's rate is above its ceiling, every report says so.
@@ -24,6 +27,8 @@ In rules 1 to 8 and 12, "pair" includes flows.
 11. The relay's own words never appear in my stream after `paired`.
 12. No pair gets more than it wants, and one that gets just that has no limit.
 13. No flow ends my pair, or costs me my place.
+14. A drop ends just that member's callers on that call. Every other caller, pair and flow stays.
+15. Nobody is paired with a caller who has been dropped.
 
 ## Other rules
 - A share is both a right of way and a weight. A pair has one weight for its whole route, taken from
@@ -60,7 +65,13 @@ In rules 1 to 8 and 12, "pair" includes flows.
 - If a caller's connection breaks, the bytes that the relay was already carrying for it go on to the
   partner before the reset. Those that it hadn't yet queued for the cable may be lost.
 - A reset waits until the caller has taken the bytes that were written to it, unless it takes none
-  for 60 s or the relay shuts down. Meanwhile the caller keeps its place, but its pair has no rate.
+  for 60 s, an operator drops its call or the relay shuts down. Meanwhile the caller keeps its place,
+  but its pair has no rate.
+- A caller whose reset is waiting like that isn't listed. A `drop` of its call resets it too, without
+  counting it, but only if some pair or waiting caller on that call is listed.
+- A dropped caller's place is free by the time that the operator has the reply.
+- A drop can't take back a close that has already crossed. The caller who got it has the whole of its
+  partner's stream, and only notices the reset if it sends more.
 - A pair is reset if a caller's socket is full and takes nothing for 60 s while bytes wait for it.
   TCP shows reading in large steps, so that includes a caller who reads only 200 bytes a second.
 - A pair is reset if it has had something to send and no route for 15 minutes. A pair that's only
