@@ -144,6 +144,19 @@ pub fn Traffic.remove_pair(edit self, id: PairId) {
   sharing.share(@map, edit @pairs)
 }
 
+// Ends every pair of callers that the member has on this call, and shares out the rates just once.
+pub fn Traffic.remove_call(edit self, member: Name, call: Name) {
+  claim identical(@map, old @map)
+  claim are_same_pairs((old @pairs).filter(pair => not is_on_call(pair, member, call)), @pairs)
+
+  @pairs.retain(pair => not is_on_call(pair, member, call))
+  sharing.share(@map, edit @pairs)
+}
+
+pub fn is_on_call(pair: Pair, member: Name, call: Name) -> Bool {
+  pair.id is :callers(_) and pair.member == member and pair.call == call
+}
+
 pub data Flow { name: Name, member: Name, from: Name, to: Name, want: Capacity }
 
 pub type FlowError = unknown_flow(Name) | same_ends | too_many_flows

@@ -38,8 +38,27 @@ test "a pair's link has its route's delay and its rate, and a stranded pair is k
   expect traffic.link(:callers(7)) fails PairEnded {}
 }
 
+test "removing a call ends all of its pairs and nothing else, and shares out what they had" {
+  var traffic = Traffic.new()
+  traffic.load(written_map(["ab a b 5km 90kbps red=2 blue=1"]))
+  traffic.set_flow(Flow { name: "x", member: "red", from: "a", to: "b", want: 10_000 })
+  for id, (member, call) in [("red", "x"), ("blue", "x"), ("red", "X"), ("red", "x")] {
+    traffic.add_pair(Pair { id: :callers(id), member, call, from: "a", to: "b" })
+  }
+
+  traffic.remove_call("red", "x")
+  expect traffic.pairs.map(pair => pair.id) == [:flow("x"), :callers(1), :callers(2)]
+  expect traffic.rates() == [10_000, 30_000, 50_000]
+}
+
 type Position = Int where 0 <= it <= 7
-type Step = add(Member, Station, Station) | remove(Position) | cut(Position) | repair(Position)
+
+type Step =
+  | add(Member, Station, Station)
+  | remove(Position)
+  | remove_call(Member)
+  | cut(Position)
+  | repair(Position)
 
 test "routes and rates depend on how things stand, and not on how they came to" (
   segments: [SampleSegment; 8],
@@ -61,6 +80,10 @@ test "routes and rates depend on how things stand, and not on how they came to" 
         traffic.add_pair(pairs[pairs.size - 1])
       }
       :remove(at) => if at < pairs.size { traffic.remove_pair(pairs.remove(at).id) }
+      :remove_call(member) => {
+        traffic.remove_call(member.name, "x")
+        pairs.retain(pair => pair.member != member.name)
+      }
       :cut(at) | :repair(at) => if at < map.segments.size {
         map.set_cut("{at}", step is :cut(_))
         traffic.set_cut("{at}", step is :cut(_))
