@@ -110,6 +110,7 @@ pub fn handle_connection(edit connection: listener.Connection, tokens: config.To
   place = Place { id }
   ending = wait_for_partner(edit connection, place.id)
   partner = stop_waiting(place.id) else return connection.send(match ending {
+    _ if is_dropped(place.id) => "error an operator dropped this call\n"
     :settled => "error the map no longer has {station}\n"
     :closed => "error you closed before a partner came\n"
     :shutdown => shutdown_line
@@ -119,7 +120,7 @@ pub fn handle_connection(edit connection: listener.Connection, tokens: config.To
   if converse(edit connection, place.id, station, partner) { return }
   if session.is_ending() { let_waiters_go_first() }
   shared_state.change(Shared, (state, tx) => state.end_pair(edit tx, place.id))
-  wait_until_received(connection.socket)
+  wait_until_received(place.id, connection.socket)
   fail listener.EndReason.aborted
 }
 
@@ -129,11 +130,12 @@ fn let_waiters_go_first() {
   _ = tasks.sleep(waiters_head_start)
 }
 
-// A reset discards what the caller's system hasn't taken yet, though those bytes have crossed.
-fn wait_until_received(socket: net.ConnId) {
+// A reset discards what the caller's system hasn't taken yet, though those bytes have crossed. An
+// operator's drop doesn't wait for them.
+fn wait_until_received(id: CallerId, socket: net.ConnId) {
   var backlog = Net.unacked_bytes(socket), last_progress = Clock.monotonic()
   while backlog > 0 and Net.peek(socket) is not :broken and not session.is_ending() {
-    if Clock.monotonic() - last_progress >= carry.write_timeout { return }
+    if is_dropped(id) or Clock.monotonic() - last_progress >= carry.write_timeout { return }
     _ = tasks.sleep(backlog_poll_time)
     left = Net.unacked_bytes(socket)
     if left < backlog { last_progress = Clock.monotonic() }
@@ -168,7 +170,7 @@ fn converse(
 }
 
 type WaitEnding =
-  | settled  // The caller was paired, or a new map dropped it.
+  | settled  // The caller was paired, or a new map or an operator dropped it.
   | closed
   | shutdown
 
@@ -192,5 +194,7 @@ fn wait_for_partner(edit connection: listener.Connection, id: CallerId) -> WaitE
 }
 
 fn is_waiting(id: CallerId) -> Bool { shared_state.read(Shared, state => state.is_waiting(id)) }
+
+fn is_dropped(id: CallerId) -> Bool { shared_state.read(Shared, state => state.is_dropped(id)) }
 
 fn incoming(id: CallerId) -> Stream { shared_state.read(Shared, state => state.incoming(id)) }

@@ -5,7 +5,7 @@ import tasks
 import ./cable_map { CableMap, Capacity, MapError, Name, differs_by_cut }
 import ./places { Places }
 import ./sharing { Pair }
-import ./traffic { Flow, Traffic, are_same_pairs, has_pair }
+import ./traffic { Flow, Traffic, are_same_pairs, has_pair, is_on_call }
 
 // Any change may move any pair's rate, so each change wakes every caller.
 pub const changed = tasks.Notify.new()
@@ -20,7 +20,14 @@ pub data Partner { id: CallerId, socket: net.ConnId, pair_id: Int }
 pub type Stream = open | whole | broken
 
 // A caller keeps its partner after that one has left, so it's never paired twice.
-data Caller { dial: Dial, socket: net.ConnId, partner: Partner? = none, incoming: Stream = :open }
+// One who is dropped has no place and no pair, and only stays until its task has found that out.
+data Caller {
+  dial: Dial,
+  socket: net.ConnId,
+  partner: Partner? = none,
+  incoming: Stream = :open,
+  is_dropped: Bool = false,
+}
 
 pub type Exchange {
   pub readonly traffic: Frozen<Traffic>,  // Frozen, so that only a change to it copies the pairs.
@@ -49,7 +56,10 @@ pub type Exchange {
   }
   // Each caller, waiting or paired, holds one of its member's places, and nobody else holds any.
   claim every member: Text, id: Int {
-    @places.holds(member, id) == (@callers.get(CallerId(id))?.dial.member == member)
+    @places.holds(member, id)
+      == (@callers.get(CallerId(id)) is some(caller)
+        and caller.dial.member == member
+        and not caller.is_dropped)
   }
   claim every method { (old @history).is_prefix_of(@history) }
   // Once a caller is paired, it can find that out for as long as it stays.
@@ -58,8 +68,8 @@ pub type Exchange {
   }
   // Nothing that a caller does changes the map.
   claim every method except [load, set_cut] { identical(@traffic.map, old @traffic.map) }
-  // Only a new map or one of its own callers ends a pair.
-  claim every method except [load, end_pair, leave] {
+  // Only a new map, a drop or one of its own callers ends a pair.
+  claim every method except [load, drop_call, end_pair, leave] {
     every pair in old @traffic.pairs { pair.id is :flow(_) or has_pair(@traffic.pairs, pair.id) }
   }
   // Nothing that a caller does adds a flow or ends one.
@@ -165,9 +175,38 @@ pub fn Exchange.stop_flow(edit self, edit tx: Tx, name: Name) {
   tx.wake_all(changed)
 }
 
-// The callers who have no partner yet, with the longest waiting first.
+pub data Dropped { pairs: Size, waiting: Size }
+pub data UnknownCall { member: Name, call: Name }
+
+pub UnknownCall is Shown {
+  fn text(self) -> Text { "there's no call {@call} for {@member}" }
+}
+
+// Drops every caller of the member who dialed this call, and frees their places and rates.
+pub fn Exchange.drop_call(edit self, edit tx: Tx, member: Name, call: Name) -> Dropped {
+  ids = @callers.keys_where(
+    (_, caller) => caller.dial.member == member and caller.dial.call == call
+  )
+  pairs = @traffic.pairs.count(pair => is_on_call(pair, member, call))
+  waiting = ids.count(id => @is_waiting(id))
+  if pairs == 0 and waiting == 0 { fail UnknownCall { member, call } }
+
+  if pairs > 0 {
+    @traffic.edit_value(traffic => traffic.remove_call(member, call))
+  }
+
+  for id in ids {
+    @callers.at_to_edit(id).is_dropped = true
+    @places.edit_value(places => places.release(member, Int(id)))
+  }
+
+  tx.wake_all(changed)
+  Dropped { pairs, waiting }
+}
+
+// The callers who are waiting for a partner, with the longest waiting first.
 pub fn Exchange.waiters(self) -> List<Dial> {
-  ids = @callers.keys_where((_, caller) => caller.partner is none)
+  ids = @callers.keys().filter(id => @is_waiting(id))
   ids.sorted().map(id => @callers.at(id).dial)
 }
 
@@ -243,7 +282,7 @@ fn lesser_want(one: Capacity?, other: Capacity?) -> Capacity? {
 // Returns the caller's partner. If it has none, it gives up its place, and so never gets one.
 pub fn Exchange.stop_waiting(edit self, id: CallerId) -> Partner? {
   claim result == (old @callers).get(id)?.partner
-  claim result is not none or @callers.get(id) is none
+  claim result is not none or @callers.get(id) is none or @is_dropped(id)
 
   if @is_waiting(id) { remove(edit @callers, edit @places, id) }
   @partner(id)
@@ -289,7 +328,11 @@ spec fn ends_just_own_pair(before: [Pair], after: [Pair], own: Partner?) -> Bool
 }
 
 pub fn Exchange.is_waiting(self, id: CallerId) -> Bool {
-  @callers.get(id) is some(caller) and caller.partner is none
+  @callers.get(id) is some(caller) and caller.partner is none and not caller.is_dropped
+}
+
+pub fn Exchange.is_dropped(self, id: CallerId) -> Bool {
+  @callers.get(id) is some(caller) and caller.is_dropped
 }
 
 pub fn Exchange.partner(self, id: CallerId) -> Partner? {

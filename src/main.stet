@@ -32,6 +32,7 @@ claim never uses Exchange.load except [operator.handle_connection]
 claim never uses Exchange.set_cut except [operator.handle_connection]
 claim never uses Exchange.set_flow except [operator.handle_connection]
 claim never uses Exchange.stop_flow except [operator.handle_connection]
+claim never uses Exchange.drop_call except [operator.handle_connection]
 claim never uses Exchange.join except [caller.handle_connection]
 
 // The exit code is 2 for a bad setting, and 1 for any other failure.

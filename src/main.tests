@@ -95,6 +95,7 @@ table Attempt  | line: Text {
   load         | "load\nend"
   flow         | "flow new kaiyo tokyo oregon 1kbps"
   stop         | "stop old"
+  drop         | "drop moana old"
   status       | "status"
 }
 
@@ -106,6 +107,7 @@ test "nothing that's sent without an operator's token changes the map or shows i
   with_relay(() => {
     _ = command("cut east")
     flows = flow_lines_in(command("flow old moana tokyo hawaii 1kbps"))
+    _ = dial("waiter", "moana", "hawaii", "old")
     for number, (is_on_control_port, attempts) in visits {
       name = "stranger {number}"
       if is_on_control_port { connect_to(name, control_port) }
@@ -120,6 +122,7 @@ test "nothing that's sent without an operator's token changes the map or shows i
     segments = command("status").lines().filter(line => line.starts_with("segment"))
     expect segments.map(line => line.ends_with(" cut")) == [false, false, true]
     expect flow_lines_in(command("status")) == flows
+    expect waiter_lines_in(command("status")).has("waiting member=moana call=old at=hawaii")
   })
 }
 
@@ -273,7 +276,7 @@ test "a mistaken or repeated command changes nothing" {
     expect command("cut atlantic") == "error there's no segment atlantic\n"
     expect command("cut")
       == "error expected load, cut SEGMENT, repair SEGMENT, flow NAME MEMBER FROM TO WANT,"
-        + " stop NAME or status\n"
+        + " stop NAME, drop MEMBER CALL or status\n"
     expect command("load\nstation\nend").starts_with("error line 1: expected station NAME")
     expect command("cut east\nrepair west") == "ok\nok\n"
     expect command("status") == before
@@ -874,6 +877,112 @@ test "a pair that a flow crowds down to nothing isn't dropped for that" {
       _ = command("repair x\nstop bulk")
       expect receive_bytes("chat b", 5) == "hello"
     }
+  })
+}
+
+// ## Dropping a call
+
+const dropped_line = "error an operator dropped this call\n"
+
+fn waiter_lines_in(reply: Str) -> List<Text> {
+  reply.lines().filter(line => line.starts_with("waiting ")).map(line => Text(line))
+}
+
+test "a drop tells the call's waiting callers, and leaves other members and calls waiting" {
+  with_pacific(() => {
+    _ = dial("first", "moana", "guam", "feed")
+    _ = dial("other member", "kaiyo", "guam", "feed")
+    _ = dial("other call", "moana", "guam", "Feed")
+    _ = dial("last", "moana", "guam", "feed 2Mbps")
+
+    expect command("drop moana feed") == "ok pairs=0 waiting=2\n"
+    expect last_words("first") == dropped_line and last_words("last") == dropped_line
+    expect waiter_lines_in(command("status"))
+      == ["waiting member=kaiyo call=feed at=guam", "waiting member=moana call=Feed at=guam"]
+  })
+}
+
+test "a drop gives a pair's rate to the others, and puts no words in its streams" {
+  with_pacific(() => {
+    pair_up("kaiyo", "video")
+    pair_up("moana", "feed", from: "guam", to: "hawaii")
+    expect rates_in(command("cut northern")) == ["10Mbps limit=central", "30Mbps limit=central"]
+
+    expect command("drop moana feed").lines() == [
+      "{video} route=mariana,central,aloha delay=65.5ms rate=40Mbps limit=central",
+      "ok pairs=1 waiting=0",
+    ]
+    expect last_words("feed guam") == "" and last_words("feed hawaii") == ""
+  })
+}
+
+test "a drop clears a pair whose callers both closed while it was stranded" {
+  with_pacific(() => {
+    pair_up("redwood", "old")
+    _ = command("cut northern\ncut coral")
+    close("old tokyo")
+    close("old oregon")
+    wait(1s)
+    expect pair_lines_in(command("status"))
+      == ["pair 1 member=redwood call=old from=tokyo to=oregon stranded"]
+
+    expect command("drop redwood old") == "ok pairs=1 waiting=0\n"
+    expect command("repair northern") == "ok\n"
+  })
+}
+
+test "a drop leaves a flow and another member's stream that have the call's name" {
+  with_pacific(() => {
+    pair_up("kaiyo", "feed")
+    _ = command("flow feed moana guam hawaii 2Mbps")
+    _ = dial("waiter", "moana", "sydney", "feed")
+    flow =
+      "flow feed member=moana from=guam to=hawaii want=2Mbps route=central delay=31ms rate=2Mbps"
+    bytes = numbered_bytes(3000)
+
+    post("feed tokyo", bytes[..1000])
+    expect command("drop moana feed").lines() == [
+      "pair 1 member=kaiyo call=feed from=tokyo to=oregon"
+        + " route=northern delay=40ms rate=100Mbps limit=northern",
+      flow,
+      "ok pairs=0 waiting=1",
+    ]
+    post("feed tokyo", bytes[1000..2000])
+    expect command("drop moana feed") == "error there's no call feed for moana\n"
+    post("feed tokyo", bytes[2000..])
+
+    expect flow_lines_in(command("status")) == [flow]
+    expect receive_bytes("feed oregon", bytes.size) == bytes
+  })
+}
+
+test "a dropped call can be dialed again at once, and finds none of its old callers" {
+  with_pacific(() => {
+    _ = dial("dropped", "moana", "guam", "feed")
+    expect command("drop moana feed") == "ok pairs=0 waiting=1\n"
+    expect dial("second", "moana", "hawaii", "feed") == ""
+    expect waiter_lines_in(command("status")) == ["waiting member=moana call=feed at=hawaii"]
+    expect dial("third", "moana", "sydney", "feed") == "paired hawaii\n"
+  })
+}
+
+test "a refused drop changes nothing" {
+  with_pacific(() => {
+    _ = dial("waiter", "moana", "guam", "feed")
+    expect command("drop tui feed") == "error there's no call feed for tui\n"
+    for line in ["drop moana fe!d", "drop mo!na feed"] {
+      expect command(line)
+        == "error a name is 1 to 64 letters, digits, hyphens, underscores or dots\n"
+    }
+
+    expect command("drop moana")
+      == "error expected load, cut SEGMENT, repair SEGMENT, flow NAME MEMBER FROM TO WANT,"
+        + " stop NAME, drop MEMBER CALL or status\n"
+    connect_to("stranger", control_port)
+    expect send("stranger", "drop moana feed\n") == "error expected login TOKEN\n"
+
+    expect waiter_lines_in(command("status")) == ["waiting member=moana call=feed at=guam"]
+    expect receive("waiter") == "" and not is_closed("waiter")
   })
 }
 

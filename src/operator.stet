@@ -13,8 +13,7 @@ import ./traffic { Flow }
 pub const max_operators = 32
 const max_line_size = 8192
 
-const commands =
-  "load, cut SEGMENT, repair SEGMENT, flow NAME MEMBER FROM TO WANT, stop NAME or status"
+const commands = "load, cut SEGMENT, repair SEGMENT, flow NAME MEMBER FROM TO WANT, stop NAME, drop MEMBER CALL or status"
 
 pub const options: listener.Options = listener.Options {
   max_connections: max_operators,
@@ -24,11 +23,13 @@ pub const options: listener.Options = listener.Options {
 }
 
 pub fn handle_connection(edit connection: listener.Connection, tokens: config.Tokens) {
-  // Until a connection has signed in, it can't change the map or the flows, or see who is calling.
+  // Until a connection has signed in, it can't change the map or the flows, drop a call, or see who
+  // is calling.
   claim before Exchange.load(_, _, _) { has_signed_in(tokens) }
   claim before Exchange.set_cut(_, _, _, _) { has_signed_in(tokens) }
   claim before Exchange.set_flow(_, _, _) { has_signed_in(tokens) }
   claim before Exchange.stop_flow(_, _, _) { has_signed_in(tokens) }
+  claim before Exchange.drop_call(_, _, _, _) { has_signed_in(tokens) }
   claim before status() { has_signed_in(tokens) }
 
   connection.mark_idle()
@@ -50,6 +51,7 @@ pub fn handle_connection(edit connection: listener.Connection, tokens: config.To
       ["repair", segment] => set_cut(segment, false)
       ["flow", name, member, from, to, want] => set_flow(name, member, from, to, want)
       ["stop", name] => stop_flow(name)
+      ["drop", member, call] => drop_call(member, call)
       ["status"] => status()
       else => "error expected {commands}\n"
     }
@@ -110,6 +112,15 @@ fn stop_flow(name: Str) -> Text {
   shared_state.change(Shared, (state, tx) => {
     state.stop_flow(edit tx, parse_name(name))
     report.pair_lines(state.traffic) + "ok\n"
+  }) catch e {
+    "error {e}\n"
+  }
+}
+
+fn drop_call(member: Str, call: Str) -> Text {
+  shared_state.change(Shared, (state, tx) => {
+    dropped = state.drop_call(edit tx, parse_name(member), parse_name(call))
+    report.pair_lines(state.traffic) + "ok pairs={dropped.pairs} waiting={dropped.waiting}\n"
   }) catch e {
     "error {e}\n"
   }
