@@ -327,12 +327,12 @@ type Member = kaiyo | redwood | moana
 type Station = tokyo | oregon
 type Call = chat | mail
 type Position = Int where 0 <= it <= 3
-type CallerStep = dial(Member, Station, Call) | give_up(Position)
+type CallerStep = dial(Member, Station, Call) | give_up(Position) | drop(Member, Call)
 
 // Each caller says who it is as it dials, so a stream that went to the wrong caller would show.
-test "callers are paired as a plain list of those waiting says" (steps: [CallerStep; 12]) {
+test "callers are paired as a plain list of those waiting says" (steps: [CallerStep; 18]) {
   with_relay(() => {
-    var waiting = List<(Text, Member, Station, Call)>()
+    var waiting = List<(Text, Member, Station, Call)>(), pairs = List<(Text, Member, Text, Call)>()
     for number, step in steps {
       match step {
         :dial(member, station, call) => {
@@ -346,6 +346,7 @@ test "callers are paired as a plain list of those waiting says" (steps: [CallerS
             (partner, _, far_station, _) = waiting.remove(found)
             expect reply + receive(name) == "paired {far_station}\n{partner}"
             expect receive(partner) == "paired {station}\n{name}"
+            pairs.push((partner, member, name, call))
           } else {
             expect reply == ""
             waiting.push((name, member, station, call))
@@ -357,7 +358,28 @@ test "callers are paired as a plain list of those waiting says" (steps: [CallerS
           close(name)
           wait(1s)
         }
+        :drop(member, call) => {
+          waiters = waiting.filter(each => each.1 == member and each.3 == call)
+          ended = pairs.filter(each => each.1 == member and each.3 == call)
+          waiting.retain(each => not waiters.has(each))
+          pairs.retain(each => not ended.has(each))
+
+          reply = command("drop {member} {call}")
+          if waiters.is_empty() and ended.is_empty() {
+            expect reply == "error there's no call {call} for {member}\n"
+          } else {
+            expect reply.lines()[pairs.size..] == ["ok pairs={ended.size} waiting={waiters.size}"]
+          }
+
+          for (name, _, _, _) in waiters { expect last_words(name) == dropped_line }
+          for (one, _, other, _) in ended { expect last_words(one) + last_words(other) == "" }
+        }
       }
+    }
+
+    for (one, _, other, _) in pairs {
+      post(one, "still here")
+      expect receive(other) == "still here"
     }
 
     for (name, _, _, _) in waiting { expect receive(name) == "" }
@@ -983,6 +1005,66 @@ test "a refused drop changes nothing" {
 
     expect waiter_lines_in(command("status")) == ["waiting member=moana call=feed at=guam"]
     expect receive("waiter") == "" and not is_closed("waiter")
+  })
+}
+
+test "a caller whose partner dials just as it's dropped is either told so or paired, never both" {
+  with_relay(() => {
+    _ = dial("waiter", "kaiyo", "tokyo")
+    _ = send("partner", "dial {token("kaiyo")} oregon chat")
+    (heard, reply, _) = simulate(only: [], () => {
+      tasks.all(
+        () => last_words("waiter"),
+        () => command("drop kaiyo chat"),
+        () => post("partner", "\n"),
+      )
+    })
+
+    if heard == dropped_line {
+      expect reply == "ok pairs=0 waiting=1\n"
+      expect receive("partner") == ""
+      expect waiter_lines_in(command("status")) == ["waiting member=kaiyo call=chat at=oregon"]
+    } else {
+      // A reset discards what hasn't been taken, which may be the greeting.
+      expect reply == "ok pairs=1 waiting=0\n"
+      expect heard is "paired oregon\n" | ""
+      expect last_words("partner") is "paired tokyo\n" | ""
+    }
+  })
+}
+
+test "of operators who drop a call at once, one drops it all, and another stream stays whole" {
+  with_relay(() => {
+    pair_up("kaiyo", "old")
+    pair_up("kaiyo", "chat")
+    _ = dial("waiter", "kaiyo", "hawaii", "old")
+    _ = command("cut direct")
+    connect_to("second operator", control_port)
+    _ = send("second operator", "login {token("operator")}\n")
+    post("old tokyo", letter_streams[1])
+    post("chat tokyo", letter_streams[0])
+
+    replies = simulate(only: [], () => {
+      tasks.map_index(2, i => send(["operator", "second operator"][i], "drop kaiyo old\n"))
+    })
+
+    expect replies.filter_map(reply => Text(try reply.lines().last())).sorted()
+      == ["error there's no call old for kaiyo", "ok pairs=1 waiting=1"]
+    expect last_words("waiter") == dropped_line
+    expect letter_streams[1].starts_with(last_words("old oregon"))
+    expect receive_bytes("chat oregon", letter_streams[0].size) == letter_streams[0]
+  })
+}
+
+test "a waiting caller is told of whichever came first, a drop or a map without its station" {
+  with_relay(() => {
+    _ = dial("waiter", "kaiyo", "tokyo")
+    (commands, line) = each(
+      ("drop kaiyo chat\nload\nend", dropped_line),
+      ("load\nend\ndrop kaiyo chat", "error the map no longer has tokyo\n"),
+    )
+    _ = command(commands)
+    expect last_words("waiter") == line
   })
 }
 
