@@ -1,19 +1,11 @@
 #!/usr/bin/env python3
 """Checks the one-minute limits over real sockets. Run it with PROGRAM=tmp/main PORT=7000."""
 import pathlib
-import socket
 import sys
 import time
 
 sys.path.insert(0, str(pathlib.Path(__file__).parent.parent / "test"))
-from run import TWO_ROUTES, main, pair, reset
-
-ESTABLISHED = 1
-
-
-def is_connected(caller):
-    """Tells without reading, which would count as progress."""
-    return caller.getsockopt(socket.IPPROTO_TCP, socket.TCP_INFO, 1)[0] == ESTABLISHED
+from run import TWO_ROUTES, is_connected, main, pair, reset
 
 
 def a_caller_who_reads_nothing_is_reset_after_a_minute(operator):

@@ -16,6 +16,7 @@ CALLER_PORT = int(os.environ["PORT"])
 CONTROL_PORT = CALLER_PORT + 1
 MEMBERS = ["member0", "member1", "member2"]
 PAIRS = 500
+ESTABLISHED = 1
 TWO_ROUTES = [
     "station a",
     "station b",
@@ -88,6 +89,11 @@ def read_to_end(caller):
 def reset(caller):
     caller.setsockopt(socket.SOL_SOCKET, socket.SO_LINGER, struct.pack("ii", 1, 0))
     caller.close()
+
+
+def is_connected(caller):
+    """Tells without reading, which would count as progress."""
+    return caller.getsockopt(socket.IPPROTO_TCP, socket.TCP_INFO, 1)[0] == ESTABLISHED
 
 
 def read_to_ending(caller):
