@@ -66,6 +66,22 @@ pub type Exchange {
   claim every method except [leave] {
     every id: CallerId { keeps_partner(old @callers, @callers, id) }
   }
+  // A caller who has stopped waiting, as one who is dropped has, never waits again or gets chosen.
+  claim every method {
+    every id: CallerId {
+      (not @is_waiting(id) or can_be_paired(old self, id))
+        and if (old @callers).get(id)?.partner is none
+            and @callers.get(id)?.partner is some(other) {
+              can_be_paired(old self, id) and can_be_paired(old self, other.id)
+            }
+    }
+  }
+  // Only a drop marks a caller as dropped, and it can find that out for as long as it stays.
+  claim every method except [drop_call] {
+    every id: CallerId {
+      @callers.get(id) is none or @is_dropped(id) == (old self).is_dropped(id)
+    }
+  }
   // Nothing that a caller does changes the map.
   claim every method except [load, set_cut] { identical(@traffic.map, old @traffic.map) }
   // Only a new map, a drop or one of its own callers ends a pair.
@@ -87,13 +103,21 @@ spec fn keeps_partner(
   before.get(id)?.partner is none or after.get(id)?.partner == before.get(id)?.partner
 }
 
+// The caller is waiting, or hasn't dialed yet.
+spec fn can_be_paired(exchange: Exchange, id: CallerId) -> Bool {
+  arrival_of(exchange.history, id) is none
+    or (exchange.callers.get(id) is some(caller)
+      and caller.partner is none
+      and not caller.is_dropped)
+}
+
 pub data Arrival { dial: Dial, socket: net.ConnId }
 
 pub spec fn arrival_of(history: [Arrival], id: CallerId) -> Arrival? { history.get(Int(id) - 1) }
 
 // The partner's socket is that of a caller of the same member, who dialed the same call at another
-// station. Their pair is routed for that member, between those stations, and has the lesser of
-// their wants.
+// station. Their pair is listed under that call, is routed for that member between those stations,
+// and has the lesser of their wants.
 pub spec fn is_fit_partner(
   history: [Arrival],
   pairs: [Pair],
@@ -109,6 +133,7 @@ pub spec fn is_fit_partner(
     and every pair in pairs {
       if pair.id == :callers(partner.pair_id) {
         pair.member == own.dial.member
+          and pair.call == own.dial.call
           and is_lesser_want(pair.want, own.dial.want, other.dial.want)
           and ((pair.from == own.dial.station and pair.to == other.dial.station)
             or (pair.from == other.dial.station and pair.to == own.dial.station))
@@ -184,9 +209,43 @@ pub UnknownCall is Shown {
 
 // Drops every caller of the member who dialed this call, and frees their places and rates.
 pub fn Exchange.drop_call(edit self, edit tx: Tx, member: Name, call: Name) -> Dropped {
-  ids = @callers.keys_where(
-    (_, caller) => caller.dial.member == member and caller.dial.call == call
+  // It's refused just when no such pair or waiting caller is listed, and then changes nothing.
+  claim succeeds
+    == ((any pair in old @traffic.pairs { is_pair_of(pair, member, call) }) or any id: CallerId {
+      (old self).is_waiting(id) and has_dialed(old @callers, id, member, call)
+    })
+
+  claim if fails { identical(self, old self) }
+
+  // It drops just that member's callers on that call, and ends just their pairs.
+  claim if succeeds {
+    every id: CallerId {
+      if has_dialed(old @callers, id, member, call) {
+        @is_dropped(id)
+      } else {
+        @callers.get(id) == (old @callers).get(id)
+      }
+    }
+  }
+
+  claim are_same_pairs(
+    (old @traffic.pairs).filter(pair => not is_pair_of(pair, member, call)),
+    @traffic.pairs,
   )
+  claim if succeeds {
+    result.pairs == (old @traffic.pairs).size - @traffic.pairs.size
+  }
+
+  // No caller who stays loses its pair, and none who is dropped keeps a rate.
+  claim every id: CallerId {
+    if (old @callers).get(id)?.partner is some(partner) {
+      has_pair(@traffic.pairs, :callers(partner.pair_id))
+        == (has_pair(old @traffic.pairs, :callers(partner.pair_id))
+          and not has_dialed(old @callers, id, member, call))
+    }
+  }
+
+  ids = callers_on(@callers, member, call)
   pairs = @traffic.pairs.count(pair => is_on_call(pair, member, call))
   waiting = ids.count(id => @is_waiting(id))
   if pairs == 0 and waiting == 0 { fail UnknownCall { member, call } }
@@ -195,13 +254,70 @@ pub fn Exchange.drop_call(edit self, edit tx: Tx, member: Name, call: Name) -> D
     @traffic.edit_value(traffic => traffic.remove_call(member, call))
   }
 
-  for id in ids {
-    @callers.at_to_edit(id).is_dropped = true
-    @places.edit_value(places => places.release(member, Int(id)))
-  }
-
+  mark_dropped(edit @callers, ids)
+  @places.edit_value(places => release_all(edit places, member, ids))
   tx.wake_all(changed)
   Dropped { pairs, waiting }
+}
+
+fn callers_on(callers: Table<CallerId, Caller>, member: Name, call: Name) -> List<CallerId> {
+  claim every id: CallerId { result.has(id) == has_dialed(callers, id, member, call) }
+
+  callers.keys_where((_, caller) => caller.dial.member == member and caller.dial.call == call)
+}
+
+fn mark_dropped(edit callers: Table<CallerId, Caller>, ids: [CallerId]) {
+  claim are_marked(old callers, callers, ids)
+
+  for done, id in ids {
+    invariant are_marked(old callers, callers, ids[..done])
+
+    callers.at_to_edit(id).is_dropped = true
+  }
+}
+
+spec fn are_marked(
+  before: Table<CallerId, Caller>,
+  after: Table<CallerId, Caller>,
+  ids: [CallerId],
+) -> Bool {
+  every id: CallerId {
+    match before.get(id) {
+      some(caller) => after.get(id)
+        == Caller { ..caller, is_dropped: caller.is_dropped or ids.has(id) }
+      none => after.get(id) is none
+    }
+  }
+}
+
+fn release_all(edit places: Places, member: Name, ids: [CallerId]) {
+  claim are_released(old places, places, member, ids)
+
+  for done, id in ids {
+    invariant are_released(old places, places, member, ids[..done])
+
+    places.release(member, Int(id))
+  }
+}
+
+spec fn are_released(before: Places, after: Places, member: Name, ids: [CallerId]) -> Bool {
+  every owner: Text, id: Int {
+    after.holds(owner, id)
+      == (before.holds(owner, id) and not (owner == member and ids.has(CallerId(id))))
+  }
+}
+
+spec fn is_pair_of(pair: Pair, member: Name, call: Name) -> Bool {
+  pair.id is not :flow(_) and pair.member == member and pair.call == call
+}
+
+spec fn has_dialed(
+  callers: Table<CallerId, Caller>,
+  id: CallerId,
+  member: Name,
+  call: Name,
+) -> Bool {
+  callers.get(id) is some(caller) and caller.dial.member == member and caller.dial.call == call
 }
 
 // The callers who are waiting for a partner, with the longest waiting first.
@@ -256,6 +372,8 @@ fn Exchange.pair_up(edit self, edit tx: Tx, first: CallerId, second: CallerId) {
     and @callers.get(second) is some(other)
     and one.partner is none
     and other.partner is none
+    and not one.is_dropped
+    and not other.is_dropped
     and answers(other.dial, one.dial)
   claim @history == old @history
   claim @callers.get(second)?.partner?.pair_id == @pairs_so_far
