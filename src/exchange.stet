@@ -164,6 +164,11 @@ pub fn Exchange.load(edit self, edit tx: Tx, map: CableMap) {
 
   @traffic.edit_value(traffic => traffic.load(map))
   for id in @callers.keys_where((_, caller) => not map.stations.has(caller.dial.station)) {
+    invariant every other: CallerId {
+      @callers.get(other) == (old @callers).get(other)
+        or (@callers.get(other) is none and (old @callers).get(other)?.partner is none)
+    }
+
     if @is_waiting(id) { remove(edit @callers, edit @places, id) }
   }
 
