@@ -1,5 +1,65 @@
 # Reviews
 
+## 2027-01-07, second review, of dcea7d4
+
+**One bug found.** Everything below was run against the built relay, over real sockets.
+
+### Bug: a flow or a cut resets a busy pair after about a minute
+The application is an ordinary blocking server whose replies are longer than its requests. The caller
+at oregon runs `while chunk := s.recv(4096): s.sendall(binascii.hexlify(chunk))`. The one at tokyo
+sends 100 MB, reads all the while, and closes its side at the end. Both are kaiyo's. Left alone, the
+job finishes in about 18 s.
+
+- **With a flow.** Load stations tokyo and oregon with `segment x tokyo oregon 8000km 100Mbps kaiyo=1
+  moana=999`. Two seconds into the job, send `flow bulk moana tokyo oregon 100Mbps`, which leaves the
+  pair `rate=100kbps`. Send `stop bulk` 90 s later.
+- **With a cut.** On the Pacific map, two seconds into the job, send `cut northern` and `cut central`.
+  Send `repair northern` 90 s later.
+
+**The right answer:** the job slows down or waits, and then finishes with all 200 MB of replies, as it
+does when the `stop` or the `repair` comes after 50 s. The ticket for flows says that "no flow ends a
+pair" must hold, and so does NOTES.md's rule 13. README.md says that a stranded pair's "bytes wait for
+a repair", and NOTES.md gives it 15 minutes.
+
+**What happened:** both callers were reset 60 to 80 s after the flow or the cut, with about 25 MB of
+the replies delivered, and the pair left the reports. That was 5 of 5 runs with the flow, and 4 of 5
+with the cut, so try more than once. On the Pacific map, 500 kaiyo flows from tokyo to oregon did it
+too, in 3 of 3. A plain echo server survived the cut.
+
+NOTES.md does allow a reset when a caller's socket takes nothing for 60 s, and the first review's gap
+4 is about callers who choose to read slowly. But this server reads again as soon as the relay takes
+its reply, so the flow or the cut alone ends the pair. A member would conclude that its application
+can't survive a break of 90 s.
+
+### What else I tried
+- 640 ways to end a stranded stream: five sizes of backlog, the sender's close or reset, the partner
+  sending or closing before or after it, and then a repair, a new map or a shutdown. No stream that
+  was cut short ended in a close, and no pair was left behind. A timed-out write also ended in a reset.
+- Up to 490 pairs all sending both ways at once, beside 500 flows. On the Pacific map, the bytes that
+  crossed added up to the segment's capacity, within 1%.
+- Replies of 65 MB to `load`, `cut`, `stop`, `drop` and `status`, with 64 members and hundreds of
+  different wants. Each took under a second. 31 such replies at once took 6 s and 2 GB.
+- 96,000 short calls on one relay, with no growth in memory, open files or time for each call.
+- Operators' scripts that close early, never read, or have a line that's too long among good ones.
+  A dial sent a byte at a time, and how delays from 5 µs to 199.8 s are written.
+- 1,500 random maps full of ties. Cutting a segment that a pair wasn't on never moved it.
+
+### Gaps for the owner to decide
+1. **Of two equally short routes, one can be full while the other is empty.** Load `segment old a b
+   1000km 1Mbps kaiyo=1`, and then `new`, the same but with 100Mbps. Two pairs get 500kbps each on
+   old, and new shows `assigned=0bps`. That meets NOTES.md's rule 3, but SPEC.md says that "capacity
+   is left spare only if nobody can use it". No page says how a tie is broken, and on 29 of the 1,500
+   maps, swapping a flow's two stations changed its route.
+2. **Many busy pairs add delay to every other pair, and no report shows it.** On the Pacific map, a
+   pair on coral with `delay=32.5ms` had round trips of 67 ms. With 490 pairs sharing northern's
+   100 Mbps, they took 145 ms, or 174 ms with 500 flows too. With 200 pairs they took 69 ms. README.md
+   warns that a busy machine lowers rates, but not that it lengthens delays.
+3. **An operator's last command is ignored if it has no newline.** Send `cut northern` without one,
+   and close the sending side. Nothing is cut and there's no error, so the last line that the script
+   reads is the previous command's `ok`. The same goes for a `load` that never gets its `end`.
+4. **TCP's urgent byte is dropped.** `abc`, an urgent `X` and `def` arrive as `abcdef`, with no urgent
+   mark. README.md says that the stream suits "any protocol", and Telnet and FTP's abort use that byte.
+
 ## 2027-01-07, of 4f47f0b
 
 **No bug found.** Everything below was run against the built relay, over real sockets.
