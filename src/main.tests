@@ -565,21 +565,48 @@ test "a caller's last words arrive, though its partner writes to it after it has
   })
 }
 
-test "a caller who stops reading holds up nobody else, and is dropped after a minute" {
+// Sends Oregon more than its socket holds, and returns those bytes.
+fn overfill_socket(call: Str) -> List<u8> {
+  bytes = List.filled_by(120_000, at => 'a' + u8(at % 23))
+  for chunk in bytes.chunks(40_000) {
+    post("{call} tokyo", chunk)
+    wait(1s)
+  }
+
+  bytes
+}
+
+test "a caller who stops reading holds up nobody else, and its partner's bytes wait for it" {
   with_relay(() => {
     pair_up("kaiyo", "deaf")
     pair_up("kaiyo", "chat")
-    for _ in 0..3 {
-      post("deaf tokyo", numbered_bytes(40_000))
-      wait(1s)
-    }
+    bytes = overfill_socket("deaf")
+    close("deaf tokyo")
 
     expect crossing_time("chat", 1) <= 45
-    wait(50s)
+    wait(each(200s, 24h), jumps: 10)
     expect command("status").contains("call=deaf")
-    wait(20s)
-    expect not command("status").contains("call=deaf")
-    expect is_closed("deaf tokyo")
+    expect last_words("deaf oregon").bytes == bytes
+  })
+}
+
+// A blocking server doesn't read while its replies are held up.
+test "a pair outlasts a cut or a flow that keeps a caller from reading" {
+  with_pacific(() => {
+    (start, time, end) = each(
+      ("cut northern\ncut central", 90s, "repair northern"),
+      ("cut northern\ncut central", 10m, "repair northern"),
+      ("flow bulk redwood tokyo oregon 100Mbps", 90s, "stop bulk"),
+    )
+    pair_up("kaiyo", "job")
+    requests = overfill_socket("job")
+    _ = command(start)
+    wait(time, jumps: 10)
+
+    _ = command(end)
+    expect receive_bytes("job oregon", requests.size) == requests
+    post("job oregon", "reply")
+    expect receive("job tokyo") == "reply"
   })
 }
 

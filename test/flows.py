@@ -1,17 +1,12 @@
 #!/usr/bin/env python3
 """Checks wants and flows on the built relay, in real time and at the largest sizes."""
-import pathlib
 import random
 import time
 from concurrent.futures import ThreadPoolExecutor
 
-from run import MEMBERS, PAIRS, dial, expect_waiting, has_heard, largest_map, main, pair, read_line
-
-
-def pacific_map():
-    """Here member0 stands for kaiyo, and member1 for moana."""
-    text = (pathlib.Path(__file__).parent.parent / "maps/pacific.map").read_text()
-    return text.replace("kaiyo", "member0").replace("moana", "member1").splitlines()
+from run import (
+    MEMBERS, PAIRS, dial, expect_waiting, has_heard, largest_map, main, pacific_map, pair, read_line,
+)
 
 
 def crossing_time(sender, receiver, size):

@@ -3,6 +3,7 @@
 import contextlib
 import itertools
 import os
+import pathlib
 import random
 import resource
 import selectors
@@ -28,6 +29,12 @@ LONG_ROUTE = [  # It takes 0.6 s from a to b.
     *(f"station {name}" for name in "axyb"),
     *(f"segment {one}{other} {one} {other} 40000km 10Gbps member0=1" for one, other in ["ax", "xy", "yb"]),
 ]
+
+
+def pacific_map():
+    """Here member0 stands for kaiyo, and member1 for moana."""
+    text = (pathlib.Path(__file__).parent.parent / "maps/pacific.map").read_text()
+    return text.replace("kaiyo", "member0").replace("moana", "member1").splitlines()
 
 
 def token(owner):
