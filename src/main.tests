@@ -565,15 +565,16 @@ test "a caller's last words arrive, though its partner writes to it after it has
   })
 }
 
+const backlog: List<u8> = numbered_bytes(120_000).map(byte => 'a' + byte % 26)
+
 // Sends Oregon more than its socket holds, and returns those bytes.
 fn overfill_socket(call: Str) -> List<u8> {
-  bytes = List.filled_by(120_000, at => 'a' + u8(at % 23))
-  for chunk in bytes.chunks(40_000) {
+  for chunk in backlog.chunks(40_000) {
     post("{call} tokyo", chunk)
     wait(1s)
   }
 
-  bytes
+  backlog
 }
 
 test "a caller who stops reading holds up nobody else, and its partner's bytes wait for it" {
@@ -607,6 +608,45 @@ test "a pair outlasts a cut or a flow that keeps a caller from reading" {
     expect receive_bytes("job oregon", requests.size) == requests
     post("job oregon", "reply")
     expect receive("job tokyo") == "reply"
+  })
+}
+
+type Hours = Int where 1 <= it <= 1000
+type ShortBreak = Int where 1 <= it <= 14  // In minutes.
+type Hitch = catch_up | pause(Hours) | crowding(Hours) | outage(ShortBreak)
+
+// Oregon is behind through every hitch, and only reads when it catches up.
+test "however long a caller goes without reading, its pair stays and it gets every byte" (
+  hitches: [Hitch; 4],
+) {
+  with_relay(() => {
+    pair_up("kaiyo", "chat")
+    _ = command("cut east")
+    bytes = overfill_socket("chat")
+    for hitch in hitches {
+      match hitch {
+        :catch_up => {
+          expect receive_bytes("chat oregon", bytes.size) == bytes
+          _ = overfill_socket("chat")
+        }
+        :pause(hours) => wait(1h * hours, jumps: 10)
+        :crowding(hours) => {
+          _ = command("flow bulk redwood tokyo oregon 1Mbps")
+          wait(1h * hours, jumps: 10)
+          _ = command("stop bulk")
+        }
+        :outage(minutes) => {
+          _ = command("cut direct")
+          wait(1m * minutes, jumps: 10)
+          _ = command("repair direct")
+        }
+      }
+
+      expect command("status").contains("call=chat")
+    }
+
+    close("chat tokyo")
+    expect last_words("chat oregon").bytes == bytes
   })
 }
 
