@@ -1,10 +1,7 @@
 # Notes
 
 ## Open questions
-- Is a reset enough for a paired caller who is dropped? The ticket for `drop` gives every dropped
-  caller the line `error an operator dropped this call`, but after `paired` that would pass for the
-  partner's bytes, against rule 11. So only a waiting caller gets the line, and a paired one is
-  reset. That shows that its call didn't finish, but not that an operator ended it.
+None.
 
 ## Rules that must always hold
 In rules 1 to 8 and 12, "pair" includes flows.
@@ -29,6 +26,7 @@ In rules 1 to 8 and 12, "pair" includes flows.
 13. No flow ends my pair, or costs me my place.
 14. A drop ends just that member's callers on that call. Every other caller, pair and flow stays.
 15. Nobody is paired with a caller who has been dropped.
+16. However slowly my application reads, the relay doesn't end my pair for it.
 
 ## Other rules
 - A share is both a right of way and a weight. A pair has one weight for its whole route, taken from
@@ -72,10 +70,9 @@ In rules 1 to 8 and 12, "pair" includes flows.
 - A dropped caller's place is free by the time that the operator has the reply.
 - A drop can't take back a close that has already crossed. The caller who got it has the whole of its
   partner's stream, and only notices the reset if it sends more.
-- A pair is reset if a caller's socket is full and takes nothing for 60 s while bytes wait for it.
-  TCP shows reading in large steps, so that includes a caller who reads only 200 bytes a second.
-- A pair is reset if it has had something to send and no route for 15 minutes. A pair that's only
-  idle is never dropped.
+- A pair is reset if it has had something to send and no route for 15 minutes, whether or not its
+  callers are reading. Bytes that have crossed, and only wait to be read, don't count. A pair that's
+  only idle is never dropped.
 - Rates are whole bits a second. On an absurdly crowded segment one may be 0, and that pair waits as
   a stranded one does. But while the relay has any flow, that wait doesn't count toward the 15
   minutes, since a flow may be its cause.

@@ -33,6 +33,7 @@ pub fn place_count() -> Size {
   min(max_places, min(with_lanes.effective_max_connections(), for_callers))
 }
 
+const max_reset_wait = 60s  // For a caller who takes none of what was written to it.
 const backlog_poll_time = 50ms
 const waiters_head_start = 50ms
 const shutdown_line = "error the relay is shutting down\n"
@@ -135,7 +136,7 @@ fn let_waiters_go_first() {
 fn wait_until_received(id: CallerId, socket: net.ConnId) {
   var backlog = Net.unacked_bytes(socket), last_progress = Clock.monotonic()
   while backlog > 0 and Net.peek(socket) is not :broken and not session.is_ending() {
-    if is_dropped(id) or Clock.monotonic() - last_progress >= carry.write_timeout { return }
+    if is_dropped(id) or Clock.monotonic() - last_progress >= max_reset_wait { return }
     _ = tasks.sleep(backlog_poll_time)
     left = Net.unacked_bytes(socket)
     if left < backlog { last_progress = Clock.monotonic() }

@@ -3,7 +3,6 @@
 // Once two callers are paired, each one's task reads its own socket and is the only one to write to
 // the other's. So the bytes never pass through the shared state, and a caller who stops reading
 // holds up only the bytes that are meant for it.
-import net
 import shared_state
 import tasks
 import server/listener
@@ -11,9 +10,6 @@ import ./exchange { Partner, Shared, changed }
 import ./lane { Lane, Link }
 import ./session
 import ./traffic { Traffic }
-
-// How long a caller may go without reading what has arrived for it.
-pub const write_timeout = 60s
 
 // TCP on Linux gives up after about this long too. Without it, callers who hung up while they had
 // no route would keep their places for ever.
@@ -25,6 +21,14 @@ pub type Outcome =
   | abandoned     // The pair can't go on.
 
 type Input = open | closed | broken
+
+// Times how long a stream has been stuck without a break.
+type StuckTimer { since: MonotonicTime? = none }
+
+fn StuckTimer.has_run_out(edit self, is_stuck: Bool) -> Bool {
+  @since = if is_stuck { @since else Clock.monotonic() } else { none }
+  @since is some(since) and Clock.monotonic() - since >= max_time_stuck
+}
 
 pub fn carry(edit connection: listener.Connection, station: Str, partner: Partner) -> Outcome {
   // Each time that bytes are taken from the lane, it has been given the link last looked up.
@@ -42,14 +46,14 @@ pub fn carry(edit connection: listener.Connection, station: Str, partner: Partne
   claim before Lane.close(_, now) { last Clock.monotonic returned time and time == now }
 
   // After the greeting, only bytes that have crossed are delivered, and only to the partner.
-  claim before deliver(to, bytes, _) {
+  claim before deliver(partner: to, bytes: bytes) {
     to == partner
       and (deliver.calls.size == 0
         or (last Lane.take_arrived returned arrived and arrived == bytes))
   }
 
   // Each batch is delivered once, before the next is taken.
-  claim before deliver(_, _, _) { deliver.calls.size == Lane.take_arrived.calls.size }
+  claim before deliver(_, _, _, _, _) { deliver.calls.size == Lane.take_arrived.calls.size }
   claim before Lane.take_arrived(_, _) { deliver.calls.size == Lane.take_arrived.calls.size + 1 }
 
   // A stream never goes on past a failed write, and is only whole once its last batch is written.
@@ -85,23 +89,26 @@ pub fn carry(edit connection: listener.Connection, station: Str, partner: Partne
   // A stream that's cut short mustn't look complete.
   Net.reset_on_close(partner.socket)
   var lane = Lane.new(Clock.monotonic()), input = Input.open
-  var excused_until = Clock.monotonic()
-  if deliver(partner, "paired {station}\n", edit lane) is some(failure) { return failure }
+  var timer = StuckTimer {}
+  greeting = "paired {station}\n"
+  if deliver(partner, greeting, connection, edit lane, edit timer) is some(failure) {
+    return failure
+  }
 
   while not session.is_ending() {
     invariant input is not :closed or wait_and_read failed :closed
 
     now = update_link(edit lane, partner) catch _ { return :abandoned }
     arrived = lane.take_arrived(now)
-    if deliver(partner, arrived, edit lane) is some(failure) { return failure }
+    if deliver(partner, arrived, connection, edit lane, edit timer) is some(failure) {
+      return failure
+    }
+
     if lane.has_ended(now) {
       return if input is :closed { :delivered } else { :abandoned }
     }
 
-    if lane.stuck_since() is some(since) {
-      if is_excused(partner) { excused_until = now }
-      if now - max(since, excused_until) >= max_time_stuck { return :abandoned }
-    }
+    if timer.has_run_out(is_stuck(connection, lane, partner)) { return :abandoned }
 
     link = lane.link
     timeout = (lane.next_event() - Clock.monotonic()).clamp(0s, session.longest_wait)
@@ -126,10 +133,15 @@ fn update_link(edit lane: Lane, partner: Partner) -> MonotonicTime {
   now
 }
 
-// Keeps the lane's link up to date, until the task is canceled or the pair ends.
-fn follow_link(edit lane: Lane, partner: Partner) {
-  while not tasks.is_canceled()
-      and changed.wait_until(forever, () => has_changed(partner, lane.link)) {
+// Keeps the lane's link up to date, until the task is canceled or the pair can't go on.
+fn follow_link(
+  connection: listener.Connection,
+  edit lane: Lane,
+  edit timer: StuckTimer,
+  partner: Partner,
+) {
+  while not session.is_ending() and not timer.has_run_out(is_stuck(connection, lane, partner)) {
+    _ = changed.wait_until(session.longest_wait, () => has_changed(partner, lane.link))
     _ = update_link(edit lane, partner) catch _ { return }
   }
 }
@@ -161,7 +173,13 @@ fn wait_and_read(
 }
 
 // Returns none if the bytes were sent.
-fn deliver(partner: Partner, bytes: [u8], edit lane: Lane) -> Outcome? {
+fn deliver(
+  partner: Partner,
+  bytes: [u8],
+  connection: listener.Connection,
+  edit lane: Lane,
+  edit timer: StuckTimer,
+) -> Outcome? {
   claim before Net.write_some(socket, written) { socket == partner.socket and written == bytes }
   claim before Net.write(socket, rest) {
     socket == partner.socket
@@ -185,21 +203,17 @@ fn deliver(partner: Partner, bytes: [u8], edit lane: Lane) -> Outcome? {
 
   if count == bytes.size { return none }
 
-  // The rest waits for the partner to read. The lane goes on sending meanwhile, so it still has to
-  // hear of each cut and each new rate.
+  // The rest waits for the partner to read, however long that takes. The lane goes on sending
+  // meanwhile, so it still has to hear of each cut and each new rate.
   (_, written) = tasks.race(
-    () => follow_link(edit lane, partner),
-    () => tasks.idle_write_timeout(write_timeout, () => Net.write(partner.socket, bytes[count..])),
+    () => follow_link(connection, edit lane, edit timer, partner),
+    () => tasks.idle_write_timeout(forever, () => Net.write(partner.socket, bytes[count..])),
   )
 
   match written {
     :sent => none
     :closed | :malformed => :partner_gone
-    :canceled => :abandoned
-    :timed_out => {
-      net.reset(partner.socket)  // It has had its time to read what's left.
-      :abandoned
-    }
+    :canceled | :timed_out => :abandoned
   }
 }
 
@@ -209,6 +223,18 @@ fn current_link(partner: Partner) -> Link? {
   }
 
   shared_state.read(Shared, state => state.traffic.link(:callers(partner.pair_id)))
+}
+
+// Whether the caller has sent something that has no way to cross. While its partner isn't reading,
+// that may not have got as far as the lane.
+fn is_stuck(connection: listener.Connection, lane: Lane, partner: Partner) -> Bool {
+  lane.link is none
+    and (lane.has_unsent() or (lane.is_open() and has_unread_input(connection)))
+    and not is_excused(partner)
+}
+
+fn has_unread_input(connection: listener.Connection) -> Bool {
+  connection.buffered_size() > 0 or Net.peek(connection.socket) is not :quiet
 }
 
 // A flow can crowd a pair's rate down to 0, and no flow may end a pair. So while there are flows,

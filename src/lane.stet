@@ -195,10 +195,10 @@ pub fn Lane.next_event(self) -> MonotonicTime {
   }
 }
 
-// Since when the lane has had something to send, and no link to send it on.
-pub fn Lane.stuck_since(self) -> MonotonicTime? {
-  if @link is none and has_unsent(@queued, @end) { @clock } else { none }
-}
+pub fn Lane.is_open(self) -> Bool { @end is :open }
+
+// Whether any bytes, or the stream's end, have yet to leave.
+pub fn Lane.has_unsent(self) -> Bool { has_unsent(@queued, @end) }
 
 fn has_unsent(queued: Size, end: End) -> Bool { queued > 0 or end is :queued }
 

@@ -60,14 +60,14 @@ test "the part of a packet that was sent before a cut still arrives" {
 
 test "with no link, bytes wait, and then start from the repair" {
   var lane = lane_on(none)
-  expect lane.stuck_since() is none
+  expect not lane.has_unsent()
   lane.accept("held", at(1s))
   lane.close(at(2s))
   lane.set_link(none, at(3s))
-  expect lane.take_arrived(at(60s)) == "" and lane.stuck_since() == at(1s)
+  expect lane.take_arrived(at(60s)) == "" and lane.has_unsent()
 
   lane.set_link(slow_link(10ms), at(60s))
-  expect lane.take_arrived(at(60s + 13ms)) == "" and lane.stuck_since() is none
+  expect lane.take_arrived(at(60s + 13ms)) == "" and not lane.has_unsent()
   expect lane.take_arrived(at(60s + 14ms)) == "held" and lane.has_ended(at(60s + 14ms))
 }
 

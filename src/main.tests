@@ -733,6 +733,39 @@ test "a pair is dropped once its bytes have been stranded for 15 minutes, but no
   })
 }
 
+test "the 15 minutes run while a caller isn't reading, but only for bytes that have yet to cross" {
+  with_relay(() => {
+    pair_up("redwood", "chat")
+    has_more = each(false, true)
+    fill_socket("chat")
+    post("chat tokyo", "crossed")
+    wait(1h, jumps: 10)
+    _ = command("cut direct")
+    wait(each(0s, 5m))
+    if has_more { post("chat tokyo", "stranded") }
+
+    wait(14m + 55s, jumps: 10)
+    expect command("status").contains("call=chat")
+    wait(10s)
+    expect command("status").contains("call=chat") != has_more
+    expect is_closed("chat tokyo") == has_more
+  })
+}
+
+test "the 15 minutes neither start again nor end sooner when a caller catches up" {
+  with_relay(() => {
+    pair_up("redwood", "chat")
+    _ = overfill_socket("chat")
+    _ = command("cut direct")
+    wait(9m)
+    _ = receive("chat oregon")
+    wait(5m + 55s)
+    expect command("status").contains("call=chat")
+    wait(10s)
+    expect is_closed("chat tokyo") and is_closed("chat oregon")
+  })
+}
+
 // ## Wants
 
 const video = "pair 1 member=kaiyo call=video from=tokyo to=oregon"
