@@ -61,7 +61,9 @@ In rules 1 to 8 and 12, "pair" includes flows.
 - A stream that ends any other way ends in a reset, so that it can't look complete. That includes a
   shutdown of the relay.
 - If a caller's connection breaks, the bytes that the relay was already carrying for it go on to the
-  partner before the reset. Those that it hadn't yet queued for the cable may be lost.
+  partner before the reset. Those that it hadn't yet queued for the cable may be lost. The pair stays
+  until they've been written, however slowly the partner reads. While the partner is behind, what it
+  sends is discarded, so that it isn't kept from reading.
 - A reset waits until the caller has taken the bytes that were written to it, unless it takes none
   for 60 s, an operator drops its call or the relay shuts down. Meanwhile the caller keeps its place,
   but its pair has no rate.

@@ -35,6 +35,7 @@ pub fn place_count() -> Size {
 
 const max_reset_wait = 60s  // For a caller who takes none of what was written to it.
 const backlog_poll_time = 50ms
+const discard_size = 1 << 20
 const waiters_head_start = 50ms
 const shutdown_line = "error the relay is shutting down\n"
 
@@ -135,7 +136,7 @@ fn let_waiters_go_first() {
 // operator's drop doesn't wait for them.
 fn wait_until_received(id: CallerId, socket: net.ConnId) {
   var backlog = Net.unacked_bytes(socket), last_progress = Clock.monotonic()
-  while backlog > 0 and Net.peek(socket) is not :broken and not session.is_ending() {
+  while is_behind(socket) and not session.is_ending() {
     if is_dropped(id) or Clock.monotonic() - last_progress >= max_reset_wait { return }
     _ = tasks.sleep(backlog_poll_time)
     left = Net.unacked_bytes(socket)
@@ -164,10 +165,24 @@ fn converse(
   if outgoing is :whole { Net.shutdown(partner.socket) }
   shared_state.change(Shared, (state, tx) => state.end_stream(edit tx, partner.id, outgoing))
   while incoming(id) is :open and not session.is_ending() {
-    _ = changed.wait_until(session.longest_wait, () => incoming(id) is not :open)
+    if outgoing is :broken and is_behind(connection.socket) { discard_input(connection.socket) }
+    timeout = if outgoing is :broken { backlog_poll_time } else { session.longest_wait }
+    _ = changed.wait_until(timeout, () => incoming(id) is not :open)
   }
 
   outgoing is :whole and incoming(id) is :whole
+}
+
+// Whether bytes have been written to the caller that its system hasn't taken, and still could.
+fn is_behind(socket: net.ConnId) -> Bool {
+  Net.unacked_bytes(socket) > 0 and Net.peek(socket) is not :broken
+}
+
+// A caller may not read until its own bytes are taken, though they have nobody left to go to.
+fn discard_input(socket: net.ConnId) {
+  var input = List<u8>()
+  input.reserve(discard_size)
+  _ = Net.read_some(socket, edit input, discard_size)
 }
 
 type WaitEnding =

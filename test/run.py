@@ -196,6 +196,18 @@ def a_late_reader_gets_everything(operator):
     assert read_to_end(east) == data
 
 
+def a_blocking_server_is_not_left_hanging_by_a_partner_who_has_gone(operator):
+    """It reads nothing until its reply has been taken, and the relay has nowhere to send that."""
+    operator.load(TWO_ROUTES)
+    west, east = pair("member0")
+    west.settimeout(2)
+    with contextlib.suppress(TimeoutError):
+        west.sendall(bytes(50_000_000))
+    reset(west)
+    east.sendall(bytes(10_000_000))
+    expect_reset(east)
+
+
 def a_reset_that_a_write_sees_first_is_passed_on(operator):
     """The system reports a reset only once, and the relay's next read mustn't take it for a close."""
     operator.load(TWO_ROUTES)
@@ -506,6 +518,7 @@ if __name__ == "__main__":
         a_reset_is_passed_on,
         a_late_reader_gets_everything,
         a_reset_behind_a_backlog_is_passed_on,
+        a_blocking_server_is_not_left_hanging_by_a_partner_who_has_gone,
         a_reset_that_a_write_sees_first_is_passed_on,
         a_reset_waits_for_a_late_reader,
         a_close_stays_clean_though_the_partner_was_writing,
