@@ -105,6 +105,18 @@ def a_slow_reader_gets_everything(operator, bytes_a_second):
     assert first + rest == data and ending == "close", (len(first + rest), ending)
 
 
+def a_slow_reader_gets_the_last_bytes(operator):
+    """Both callers have closed, and about half of these bytes wait in the relay's socket."""
+    operator.load(pacific_map())
+    tokyo, oregon = patient_pair("slow")
+    data = random.randbytes(250_000)
+    send_and_close(oregon, b"")
+    send_and_close(tokyo, data)
+    time.sleep(600)
+    received, ending = read_to_ending(oregon)
+    assert received == data and ending == "close", (len(received), ending)
+
+
 def a_slow_reader_can_be_dropped(operator):
     operator.load(pacific_map())
     tokyo, oregon = patient_pair("slow")
@@ -139,6 +151,7 @@ CASES = [
     (a_job_outlasts_a_flow,),
     (a_slow_reader_gets_everything, 1000),
     (a_slow_reader_gets_everything, 0),
+    (a_slow_reader_gets_the_last_bytes,),
     (a_slow_reader_can_be_dropped,),
     (only_a_reset_gives_up_on_a_caller_who_reads_nothing,),
 ]

@@ -186,7 +186,7 @@ def a_reset_behind_a_backlog_is_passed_on(operator):
 
 
 def a_late_reader_gets_everything(operator):
-    """The relay is done with both callers while most of the bytes are still in its kernel's buffer."""
+    """Both callers have closed while most of the bytes are still in the relay's socket."""
     operator.load(TWO_ROUTES)
     west, east = pair("member0")
     data = random.randbytes(1_000_000)
@@ -194,6 +194,45 @@ def a_late_reader_gets_everything(operator):
     send_and_close(west, data)
     time.sleep(5)
     assert read_to_end(east) == data
+
+
+def expect_pairs(operator, count):
+    deadline = time.monotonic() + 30
+    while (found := sum(line.startswith("pair") for line in operator.command("status"))) != count:
+        assert time.monotonic() < deadline, f"{found} pairs are listed, and not {count}"
+        time.sleep(0.05)
+
+
+def a_pair_lasts_until_a_late_reader_has_its_bytes(operator):
+    """Tries each way for both to close, and each thing that can then happen to the one who's behind."""
+    operator.load(TWO_ROUTES)
+    cases = list(itertools.product([10, 250_000], ["half-close", "gone"], ["read", "reset", "drop"]))
+    data = random.randbytes(250_000)
+    pairs = [pair("member0", call=f"call{n}") for n in range(len(cases))]
+    for (size, _, _), (west, _) in zip(cases, pairs):
+        send_and_close(west, data[:size])
+    time.sleep(2)
+    for (_, sender, _), (west, east) in zip(cases, pairs):
+        if sender == "gone":
+            west.close()
+        east.sendall(b"more")
+    time.sleep(0.5)
+    for _, east in pairs:
+        east.sendall(b"more")
+        east.shutdown(socket.SHUT_WR)
+    time.sleep(1)
+    expect_pairs(operator, sum(size > 10 for size, _, _ in cases))
+
+    for n, ((size, _, step), (_, east)) in enumerate(zip(cases, pairs)):
+        if step == "read":
+            assert read_to_ending(east) == (data[:size], "close"), cases[n]
+        elif step == "reset":
+            reset(east)
+        elif size > 10:
+            assert operator.command(f"drop member0 call{n}")[-1] == "ok pairs=1 waiting=0"
+            time.sleep(0.5)
+            expect_reset(east)
+    expect_pairs(operator, 0)
 
 
 def a_blocking_server_is_not_left_hanging_by_a_partner_who_has_gone(operator):
@@ -518,6 +557,7 @@ if __name__ == "__main__":
         a_reset_is_passed_on,
         a_late_reader_gets_everything,
         a_reset_behind_a_backlog_is_passed_on,
+        a_pair_lasts_until_a_late_reader_has_its_bytes,
         a_blocking_server_is_not_left_hanging_by_a_partner_who_has_gone,
         a_reset_that_a_write_sees_first_is_passed_on,
         a_reset_waits_for_a_late_reader,
