@@ -56,8 +56,9 @@ In rules 1 to 8 and 12, "pair" includes flows.
 - A caller who is waiting when the relay shuts down is sent `error the relay is shutting down` and a
   close. So is one whose dial is read during the shutdown.
 - Once a caller is paired, its close crosses the cable after its last byte, and the other direction
-  stays open. The pair keeps its rate until both directions have ended. A close that the relay has
-  read arrives as a close, even if the partner's bytes then find the caller gone.
+  stays open. The pair is listed, and keeps its rate, until both directions have ended and each
+  caller's system has taken all that came before its partner's close. A close that the relay has read
+  arrives as a close, even if the partner's bytes then find the caller gone.
 - A stream that ends any other way ends in a reset, so that it can't look complete. That includes a
   shutdown of the relay.
 - If a caller's connection breaks, the bytes that the relay was already carrying for it go on to the
@@ -70,7 +71,7 @@ In rules 1 to 8 and 12, "pair" includes flows.
 - A caller whose reset is waiting like that isn't listed. A `drop` of its call resets it too, without
   counting it, but only if some pair or waiting caller on that call is listed.
 - A dropped caller's place is free by the time that the operator has the reply.
-- A drop can't take back a close that has already crossed. The caller who got it has the whole of its
+- A drop can't take back a close that has already reached a caller. That caller has the whole of its
   partner's stream, and only notices the reset if it sends more.
 - A pair is reset if it has had something to send and no route for 15 minutes, whether or not its
   callers are reading. Bytes that have crossed, and only wait to be read, don't count. A pair that's

@@ -165,9 +165,19 @@ fn converse(
   if outgoing is :whole { Net.shutdown(partner.socket) }
   shared_state.change(Shared, (state, tx) => state.end_stream(edit tx, partner.id, outgoing))
   while incoming(id) is :open and not session.is_ending() {
-    if outgoing is :broken and is_behind(connection.socket) { discard_input(connection.socket) }
     timeout = if outgoing is :broken { backlog_poll_time } else { session.longest_wait }
+    if outgoing is :broken { discard_if_behind(connection.socket) }
     _ = changed.wait_until(timeout, () => incoming(id) is not :open)
+  }
+
+  // Once a socket is closed, the system soon gives up on a slow reader. So the pair lasts until
+  // each whole stream has been taken.
+  while not session.is_ending()
+      and ((outgoing is :whole and is_behind(partner.socket))
+        or (incoming(id) is :whole and is_behind(connection.socket))) {
+    if has_pair_ended(partner) { return false }
+    if outgoing is :broken { discard_if_behind(connection.socket) }
+    _ = tasks.sleep(backlog_poll_time)
   }
 
   outgoing is :whole and incoming(id) is :whole
@@ -179,7 +189,8 @@ fn is_behind(socket: net.ConnId) -> Bool {
 }
 
 // A caller may not read until its own bytes are taken, though they have nobody left to go to.
-fn discard_input(socket: net.ConnId) {
+fn discard_if_behind(socket: net.ConnId) {
+  if not is_behind(socket) { return }
   var input = List<u8>()
   input.reserve(discard_size)
   _ = Net.read_some(socket, edit input, discard_size)
@@ -212,5 +223,11 @@ fn wait_for_partner(edit connection: listener.Connection, id: CallerId) -> WaitE
 fn is_waiting(id: CallerId) -> Bool { shared_state.read(Shared, state => state.is_waiting(id)) }
 
 fn is_dropped(id: CallerId) -> Bool { shared_state.read(Shared, state => state.is_dropped(id)) }
+
+fn has_pair_ended(partner: Partner) -> Bool {
+  shared_state.read(Shared, state => {
+    not state.traffic.pairs.any(pair => pair.id == :callers(partner.pair_id))
+  })
+}
 
 fn incoming(id: CallerId) -> Stream { shared_state.read(Shared, state => state.incoming(id)) }
