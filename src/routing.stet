@@ -38,6 +38,22 @@ pub spec fn is_shortest(map: CableMap, member: Str, route: [Size], from: Str, to
   }
 }
 
+// None of these segments has less capacity than this.
+pub spec fn has_width(map: CableMap, segments: [Size], width: Int) -> Bool {
+  every segment in segments { (map.segments.get(segment)?.capacity else 0) >= width }
+}
+
+// The route is as wide as any way through that has the same length.
+pub spec fn is_widest(map: CableMap, member: Str, route: [Size], from: Str, to: Str) -> Bool {
+  every way: List<Size>, width: Int {
+    if is_way(map, member, way, from, to)
+        and kilometers(map, way) == kilometers(map, route)
+        and has_width(map, way, width) {
+      has_width(map, route, width)
+    }
+  }
+}
+
 // Each kilometer adds 5 µs.
 pub spec fn is_delay_of(map: CableMap, route: Route, time: Duration) -> Bool {
   time.micros() == 5 * kilometers(map, route.keys())
@@ -47,6 +63,7 @@ pub fn shortest_route(map: CableMap, member: Str, from: Str, to: Str) -> Route {
   require map.stations.has(from) and map.stations.has(to)
   claim every segment in result { may_use(map, member, segment) }
   claim is_shortest(map, member, result.keys(), from, to)
+  claim is_widest(map, member, result.keys(), from, to)
 
   cables = usable_cables(map, member)
   paths = search(map.stations.size, cables, node(map, from))
@@ -59,6 +76,13 @@ pub fn shortest_route(map: CableMap, member: Str, from: Str, to: Str) -> Route {
   prove route.all_distinct(segment => segment)
   proof set_keeps_order(route)
   Set.of(route)
+}
+
+// The way back is over the same segments.
+pub proof fn is_same_both_ways(map: CableMap, member: Str, from: Str, to: Str) {
+  require map.stations.has(from) and map.stations.has(to)
+  claim shortest_route(map, member, to, from).keys()
+    == shortest_route(map, member, from, to).keys().reversed()
 }
 
 // A segment as the search sees it, with numbers for stations.

@@ -60,3 +60,38 @@ test "a route joins its stations, and no other is shorter" (
   expect at == to.name
   expect delay(map, route) == 5us * least
 }
+
+// Tries every way through that doesn't visit a station twice, and returns each length and width.
+fn all_ways(map: CableMap, at: Str, to: Str, visited: List<Text>) -> List<(Int, Int)> {
+  if at == to { return [(0, cable_map.max_capacity)] }
+  if visited.has(at) { return [] }
+  map.segments.flat_map(segment => {
+    next = far_end(segment, at) else return []
+    all_ways(map, next, to, visited + [Text(at)])
+      .map(((length, width)) => { (length + segment.length, min(width, Int(segment.capacity))) })
+  })
+}
+
+type Few = Int where 1 <= it <= 3
+
+// With so few lengths and capacities, most of these maps have ties.
+test "a route is the widest of the shortest, and has the same segments both ways" (
+  segments: [(Station, Station, Few, Few); 9],
+) {
+  map = sample_map(segments.map(((from, to, length, kbps)) => {
+    SampleSegment { from, to, length, capacity: 1000 * kbps, shares: [(:red, 1)] }
+  }))
+
+  for from in map.stations {
+    for to in map.stations {
+      route = shortest_route(map, "red", from, to).keys()
+      expect shortest_route(map, "red", to, from).keys() == route.reversed()
+      if route.is_empty() { continue }
+
+      length = route.sum(segment => Int(map.segments[segment].length))
+      width = route.map(segment => Int(map.segments[segment].capacity)).min()
+      best = all_ways(map, from, to, []).min_by(way => (way.0, -way.1)) else panic("no way through")
+      expect length == best.0 and width == best.1
+    }
+  }
+}

@@ -3,7 +3,7 @@
 import ./cable_map { CableMap, Capacity, MapError, Name, differs_by_cut }
 import ./fairness
 import ./lane { Link }
-import ./routing { is_delay_of, is_shortest, may_use }
+import ./routing { is_delay_of, is_shortest, is_widest, may_use }
 import ./sharing {
   Pair, PairId, fits_capacity, idles_stranded_pairs, meets_guarantees, respects_wants,
   wastes_nothing,
@@ -24,7 +24,8 @@ pub type Traffic { pub readonly map: Frozen<CableMap>, pub readonly pairs: List<
   claim idles_stranded_pairs(@pairs)
   // A member uses only segments where it holds a share, and that aren't cut.
   claim has_lawful_routes(@map, @pairs)
-  // Each pair has the shortest route between its stations, if there's any, and that route's delay.
+  // Each pair has the widest of the shortest routes between its stations, if there's any, and that
+  // route's delay.
   claim every pair in @pairs { is_routed(@map, pair) }
 
 spec fn has_lawful_routes(map: CableMap, pairs: [Pair]) -> Bool {
@@ -36,6 +37,7 @@ spec fn has_lawful_routes(map: CableMap, pairs: [Pair]) -> Bool {
 spec fn is_routed(map: CableMap, pair: Pair) -> Bool {
   is_on_map(map, pair)
     and is_shortest(map, pair.member, pair.route.keys(), pair.from, pair.to)
+    and is_widest(map, pair.member, pair.route.keys(), pair.from, pair.to)
     and is_delay_of(map, pair.route, pair.delay)
 }
 
