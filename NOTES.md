@@ -11,8 +11,8 @@ In rules 1 to 8 and 12, "pair" includes flows.
 3. Capacity is left spare only if nobody can use it: each pair with a route has all that it wants,
    or has as its limit a segment on that route whose rates add up to exactly its capacity.
 4. My bytes arrive once each and in the order that I sent them, even when my route gets shorter.
-5. My pair takes the shortest surviving route that I may use, and its bytes travel no faster than
-   that route's delay and the pair's rate allow.
+5. My pair takes the shortest surviving route that I may use, and the widest of those, whichever end
+   dialed first. Its bytes travel no faster than that route's delay and the pair's rate allow.
 6. My pair always gets at least its guarantee, however many pairs other members have. That's its
    part, by my shares and my pairs' wants, of the segment where that part is smallest.
 7. Only an operator changes the map, adds or stops a flow, or drops a call. Only a caller of my own
