@@ -30,6 +30,34 @@ def closing_between_commands_is_no_error(operator):
     assert operator.command("status")[0] == "segment northern capacity=100Mbps cut"
 
 
+def a_script_that_is_cut_off_anywhere_does_just_its_whole_commands(operator):
+    """The relay ends up as those commands alone leave it, and any bytes after them get the error."""
+    commands = [
+        "cut northern\n",
+        "\n",
+        "  # a comment\n",
+        "flow f member1 guam hawaii 1Mbps\r\n",
+        "nonsense\n",
+        "load\nstation guam\nmistake\n\nend\n",
+        "load\nstation guam\nstation hawaii\nsegment x guam hawaii 1km 1kbps member1=1\nend\n",
+        "status\n",
+        "drop member0 call\n",
+        "stop f\n",
+        "repair x\n",
+    ]
+
+    def outcome(script):
+        operator.load(pacific_map())
+        return reply_to(LOGIN + script), operator.command("status")
+
+    for count, command in enumerate(commands):
+        whole = "".join(commands[:count])
+        replies, status = outcome(whole)
+        assert UNFINISHED not in replies, whole
+        for size in range(1, len(command)):
+            assert outcome(whole + command[:size]) == (replies + UNFINISHED, status), command[:size]
+
+
 def an_unfinished_login_or_dial_gets_no_reply(operator):
     assert reply_to(LOGIN.strip()) == ""
     assert reply_to(f"dial {token('member0')} tokyo call", CALLER_PORT) == ""
@@ -38,5 +66,6 @@ def an_unfinished_login_or_dial_gets_no_reply(operator):
 main([
     an_unfinished_command_is_refused,
     closing_between_commands_is_no_error,
+    a_script_that_is_cut_off_anywhere_does_just_its_whole_commands,
     an_unfinished_login_or_dial_gets_no_reply,
 ])
