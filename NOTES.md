@@ -27,6 +27,7 @@ In rules 1 to 8 and 12, "pair" includes flows.
 14. A drop ends just that member's callers on that call. Every other caller, pair and flow stays.
 15. Nobody is paired with a caller who has been dropped.
 16. However slowly my application reads, the relay doesn't end my pair for it.
+17. An operator who closes partway through a command is told that it wasn't carried out.
 
 ## Other rules
 - A share is both a right of way and a weight. A pair has one weight for its whole route, taken from
@@ -101,5 +102,8 @@ In rules 1 to 8 and 12, "pair" includes flows.
 - 20 places are kept for each member in MEMBERS, however many tokens it has. If that's more than half
   of the places, half are divided evenly instead, rounding down. A member's callers fill its kept
   places first, and the rest go to whoever dials first. Nobody is dropped to make room.
+- An operator's last line is unfinished if it lacks its newline, even if it's only spaces or a comment.
+  A map with no `end` gets that error in place of one about its lines. An unfinished `login` or `dial`
+  gets a close and no reply.
 - A first line has at most 512 bytes, and an operator's later lines 8,192.
 - The relay doesn't start if a member and an operator have the same token.

@@ -15,6 +15,8 @@ const max_line_size = 8192
 
 const commands = "load, cut SEGMENT, repair SEGMENT, flow NAME MEMBER FROM TO WANT, stop NAME, drop MEMBER CALL or status"
 
+const unfinished_line = "error you closed before the command ended\n"
+
 pub const options: listener.Options = listener.Options {
   max_connections: max_operators,
   files_per_connection: 0,
@@ -44,9 +46,14 @@ pub fn handle_connection(edit connection: listener.Connection, tokens: config.To
   connection.idle_timeout = forever
   loop {
     connection.mark_idle()
-    reply = match words_of(connection.read_line(max_line_size)) {
+    line = connection.read_line(max_line_size) catch :closed {
+      if connection.buffered_size() > 0 { connection.send(unfinished_line) }
+      return
+    }
+
+    reply = match words_of(line) {
       [] => continue
-      ["load"] => load(edit connection)
+      ["load"] => load(edit connection) catch :closed { return connection.send(unfinished_line) }
       ["cut", segment] => set_cut(segment, true)
       ["repair", segment] => set_cut(segment, false)
       ["flow", name, member, from, to, want] => set_flow(name, member, from, to, want)
