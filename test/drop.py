@@ -13,7 +13,7 @@ DROPPED = "an operator dropped this call"
 
 
 def expect_disconnected(callers):
-    """They don't read, and without the drop they would have a minute."""
+    """They don't read, so only the drop can end their connections."""
     deadline = time.monotonic() + 20
     while any(is_connected(caller) for caller in callers):
         assert time.monotonic() < deadline, "a dropped caller is still connected"
