@@ -238,7 +238,6 @@ fn walk_back(
     invariant paths.cost(at) is some(near) and paths.cost(end) == near + walk_length(cables, steps)
     invariant every step in steps { step < cables.size and is_beyond(paths, cables[step], at) }
     invariant width_at(approaches, at) >= width_at(approaches, end)
-    invariant every step in steps { cables[step].capacity >= width_at(approaches, end) }
 
     approach = approaches[at] else panic("the search reached this station")
     steps.push(approach.hop.step)

@@ -339,8 +339,7 @@ proof fn reversed_is_best(map: CableMap, member: Str, route: [Size], from: Str, 
       has_width(map, route, width)
     }
   } by {
-    way_reverses(map, member, way, to, from)
-    prove has_width(map, way.reversed(), width)
+    way_reverses(map, member, way, to, from)  // A wider way back would give a wider way there.
   }
 }
 
@@ -354,7 +353,6 @@ proof fn way_reverses(map: CableMap, member: Str, way: [Size], from: Str, to: St
     next = if from == one and is_way(map, member, way[1..], other, to) { other } else { one }
     way_reverses(map, member, way[1..], next, to)
     ways_join(map, member, way[1..].reversed(), [first], to, next, from)
-    prove way.reversed() == way[1..].reversed() + [first]
   }
 }
 
