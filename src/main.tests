@@ -5,28 +5,29 @@ import tasks
 import server/scenarios {
   checkpoint, close, connect_to, send_sigterm, wait, write_bytes, write_bytes_until,
 }
-import ./map_text
 import ./samples { pacific_file }
 
 with scenarios
 
+// ## Starting the relay
+
 const control_port = 9001
 
 // The direct route takes 40 ms, and the one by Hawaii 100 ms. Only kaiyo may use both.
-const pacific = """
-  load
+const triangle = """
   station tokyo
   station hawaii
   station oregon
   segment direct tokyo oregon 8000km 800kbps kaiyo=75 redwood=25
   segment west tokyo hawaii 12000km 400kbps kaiyo=50 moana=50
   segment east hawaii oregon 8000km 80kbps kaiyo=50 moana=50
-  end
   """
+
+const pacific: Text = pacific_file.utf8_lossy()
 
 fn token(owner: Str) -> Text { "{owner}-token-0123456789" }
 
-// Starts the relay, and has the connection "operator" sign in and load the map.
+// Starts the relay with no map, and signs in the connection "operator".
 fn with_relay(scenario: fn()) {
   settings = [
     "--listen=127.0.0.1:8090",
@@ -35,21 +36,77 @@ fn with_relay(scenario: fn()) {
     "OPERATORS=olga:{token("operator")}",
   ]
   scenarios.run(main, settings: settings, () => {
-    connect_to("operator", control_port)
-    expect command("login {token("operator")}") == "ok\n"
-    expect command(pacific) == "ok stations=3 segments=3\n"
+    sign_in("operator")
     scenario()
   })
 }
+
+fn with_triangle(scenario: fn()) {
+  with_relay(() => {
+    expect load(triangle) == "ok stations=3 segments=3\n"
+    scenario()
+  })
+}
+
+fn with_pacific(scenario: fn()) {
+  with_relay(() => {
+    expect load(pacific) == "ok stations=5 segments=6\n"
+    scenario()
+  })
+}
+
+// ## Sending and receiving
 
 // Sends text on the named connection, which stays open, and returns what arrives within a second.
 fn send(connection: Str, text: Str) -> Text {
   write_bytes(connection, text, 1s).bytes().utf8_lossy()
 }
 
+// Sends without reading, or waiting for a reply.
+fn post(connection: Str, bytes: [u8]) { _ = write_bytes_until(connection, bytes, 0s, _ => true) }
+
 fn receive(connection: Str) -> Text { send(connection, "") }
 
+fn receive_bytes(connection: Str, count: Int, limit: Duration = 30s) -> List<u8> {
+  write_bytes_until(connection, "", limit, reply => reply.bytes().size >= count).bytes()
+}
+
+// Returns all that arrives, and expects the connection to end after it.
+fn last_words(connection: Str) -> Text {
+  reply = write_bytes_until(connection, "", 2s, _ => false)
+  expect reply.is_closed()
+  reply.bytes().utf8_lossy()
+}
+
 fn is_closed(connection: Str) -> Bool { write_bytes(connection, "", 1s).is_closed() }
+
+// ## Operators
+
+fn sign_in(connection: Str) {
+  connect_to(connection, control_port)
+  expect send(connection, "login {token("operator")}\n") == "ok\n"
+}
+
+fn command(line: Str) -> Text { send("operator", "{line}\n") }
+
+fn load(map: Str) -> Text { command("load\n{map}\nend") }
+
+// Returns the lines that start with this word, such as `pair` or `waiting`.
+fn lines_in(reply: Str, kind: Str) -> List<Text> {
+  reply.lines().filter(line => line.starts_with("{kind} ")).map(line => Text(line))
+}
+
+// Returns the value of each field that has this name.
+fn values_in(reply: Str, field: Str) -> List<Text> {
+  reply.words().filter_map(word => Text(try word.strip_prefix("{field}=")))
+}
+
+// Returns the rest of each line that has this field, from the field's value on.
+fn tails_in(reply: Str, field: Str) -> List<Text> {
+  reply.lines().filter_map(line => Text(try line.cut_text(" {field}=").1))
+}
+
+// ## Callers
 
 fn dial(connection: Str, member: Str, station: Str, call: Str = "chat") -> Text {
   send(connection, "dial {token(member)} {station} {call}\n")
@@ -62,12 +119,70 @@ fn pair_up(member: Str, call: Str, from: Str = "tokyo", to: Str = "oregon") {
   expect receive("{call} {from}") == "paired {to}\n"
 }
 
-fn command(line: Str) -> Text { send("operator", "{line}\n") }
+// No stretch of these looks like another, so any that's moved shows.
+fn numbered_bytes(count: Int, seed: Int = 0) -> List<u8> {
+  var rng = random.new(seed)
+  List.filled_by(count, _ => u8(rng.below(256)))
+}
+
+// A simulation's runs share a budget of steps, and a scene spends many on bytes that aren't text.
+// These take 600 ms by way of Hawaii, so they still outlast a test's cuts and repairs.
+const letter_streams: List<List<u8>> =
+  List.filled_by(3, seed => numbered_bytes(3000, seed).map(byte => 'a' + byte % 26))
+
+// Returns how many milliseconds it takes for this many bytes to get from Tokyo to Oregon.
+fn crossing_time(call: Str, size: Int) -> Int {
+  start = checkpoint().at
+  (_, end) = tasks.all(
+    () => post("{call} tokyo", numbered_bytes(size)),
+    () => {
+      expect receive_bytes("{call} oregon", size).size == size
+      checkpoint().at
+    },
+  )
+
+  end - start - 150  // A scene adds this much even to a reply that the relay sends at once.
+}
+
+// ## A caller who isn't reading
+
+// Sends Oregon just what its socket holds. Nothing waits in the relay yet, but the next byte will.
+// These bytes aren't letters, so a test can count the letters that it sends after them.
+fn fill_socket_exactly(call: Str) {
+  post("{call} tokyo", List.filled(64 << 10, u8('.')))
+  wait(1s)
+}
+
+const backlog: List<u8> = numbered_bytes(120_000).map(byte => 'a' + byte % 26)
+
+// Sends Oregon more than its socket holds, so that the rest waits in the relay. Returns the bytes.
+fn build_backlog(call: Str) -> List<u8> {
+  for chunk in backlog.chunks(40_000) {
+    post("{call} tokyo", chunk)
+    wait(1s)
+  }
+
+  backlog
+}
+
+// ## Lines that several tests expect
+
+const video = "pair 1 member=kaiyo call=video from=tokyo to=oregon"
+
+const bad_name = "error a name is 1 to 64 letters, digits, hyphens, underscores or dots\n"
+
+const bad_want =
+  "error a want is a whole number of kbps, Mbps, Gbps or Tbps, from 1kbps to 1000Tbps\n"
+
+const dropped_line = "error an operator dropped this call\n"
+
+const unknown_command = "error expected load, cut SEGMENT, repair SEGMENT,"
+  + " flow NAME MEMBER FROM TO WANT, stop NAME, drop MEMBER CALL or status\n"
 
 // ## Operators
 
 test "only an operator's token opens the control port" {
-  with_relay(() => {
+  with_triangle(() => {
     connect_to("stranger", control_port)
     (greeting, error) = each(
       ("login guess", "error wrong token\n"),
@@ -104,9 +219,9 @@ type Visit = (Bool, [Attempt; 3])
 test "nothing that's sent without an operator's token changes the map or shows it" (
   visits: [Visit; 6],
 ) {
-  with_relay(() => {
+  with_triangle(() => {
     _ = command("cut east")
-    flows = flow_lines_in(command("flow old moana tokyo hawaii 1kbps"))
+    flows = lines_in(command("flow old moana tokyo hawaii 1kbps"), "flow")
     _ = dial("waiter", "moana", "hawaii", "old")
     for number, (is_on_control_port, attempts) in visits {
       name = "stranger {number}"
@@ -119,15 +234,15 @@ test "nothing that's sent without an operator's token changes the map or shows i
       expect not reply.contains("capacity=")
     }
 
-    segments = command("status").lines().filter(line => line.starts_with("segment"))
+    segments = lines_in(command("status"), "segment")
     expect segments.map(line => line.ends_with(" cut")) == [false, false, true]
-    expect flow_lines_in(command("status")) == flows
-    expect waiter_lines_in(command("status")).has("waiting member=moana call=old at=hawaii")
+    expect lines_in(command("status"), "flow") == flows
+    expect lines_in(command("status"), "waiting").has("waiting member=moana call=old at=hawaii")
   })
 }
 
 test "a bad map gets one error, which names its first bad line" {
-  with_relay(() => {
+  with_triangle(() => {
     expect command("load\nstation a\n\nstation a\nnonsense\nend")
       == "error line 3: there's already a station a\n"
     expect command("load\nend") == "ok stations=0 segments=0\n"
@@ -135,7 +250,7 @@ test "a bad map gets one error, which names its first bad line" {
 }
 
 test "each cut and repair reports every pair's route, rate and limit" {
-  with_relay(() => {
+  with_triangle(() => {
     pair_up("kaiyo", "video")
     pair_up("redwood", "backup")
     pair_up("moana", "voice", to: "hawaii")
@@ -157,49 +272,36 @@ test "each cut and repair reports every pair's route, rate and limit" {
   })
 }
 
-fn limits_in(reply: Str) -> List<Text> {
-  reply.words().filter_map(word => Text(try word.strip_prefix("limit=")))
-}
-
 test "every kind of report names the segment that stopped each pair" {
-  with_relay(() => {
-    map = pacific_file.utf8_lossy()
-    _ = command("load\n{map}end")
+  with_pacific(() => {
     pair_up("moana", "one", from: "oregon", to: "tokyo")
     pair_up("moana", "two", from: "oregon", to: "sydney")
     pair_up("redwood", "three", from: "oregon", to: "tokyo")
 
     limits: List<Text> = ["aloha", "southern", "southern"]
-    expect limits_in(command("cut northern")) == limits
+    expect values_in(command("cut northern"), "limit") == limits
     status = command("status")
-    expect limits_in(status) == limits
+    expect values_in(status, "limit") == limits
     expect status.contains("segment southern capacity=30Mbps assigned=30Mbps\n")
 
     _ = command("cut coral")
-    expect limits_in(command("repair coral")) == limits
-    without_northern = map.replace("segment northern", "# segment northern")
-    expect limits_in(command("load\n{without_northern}end")) == limits
+    expect values_in(command("repair coral"), "limit") == limits
+    without_northern = pacific.replace("segment northern", "# segment northern")
+    expect values_in(load(without_northern), "limit") == limits
   })
-}
-
-fn load(map: Str) -> Text { command("load\n{map}\nend") }
-
-fn pair_lines_in(reply: Str) -> List<Text> {
-  reply.lines().filter(line => line.starts_with("pair ")).map(line => Text(line))
 }
 
 // Checks that the reply has this many pairs, whose lines end alike, and that `status` agrees.
 fn expect_endings(reply: Str, ending: Str, count: Int = 1) {
-  lines = pair_lines_in(reply)
+  lines = lines_in(reply, "pair")
   expect lines.size == count
   for line in lines { expect line.ends_with(ending) }
-  expect pair_lines_in(command("status")) == lines
+  expect lines_in(command("status"), "pair") == lines
 }
 
 test "every kind of report says when a pair's rate is above its ceiling" {
   with_relay(() => {
-    ordinary = pacific_file.utf8_lossy()
-    fast = ordinary.replace("Mbps", "Gbps")
+    fast = pacific.replace("Mbps", "Gbps")
     _ = load(fast)
     pair_up("kaiyo", "video")
     northern = " delay=40ms rate=100Gbps limit=northern ceiling=838.8608Mbps"
@@ -209,7 +311,7 @@ test "every kind of report says when a pair's rate is above its ceiling" {
     expect_endings(command("cut northern"), central)
     expect_endings(command("cut central"), " stranded")
     expect_endings(command("repair central"), central)
-    expect_endings(load(ordinary), " rate=100Mbps limit=northern")
+    expect_endings(load(pacific), " rate=100Mbps limit=northern")
     expect_endings(load(fast), northern)
   })
 }
@@ -248,7 +350,7 @@ test "a ceiling changes no rate, and is only shown while a pair's own rate is ab
 }
 
 test "status shows segments, pairs and waiting callers, and not a pair that has ended" {
-  with_relay(() => {
+  with_triangle(() => {
     pair_up("kaiyo", "video")
     pair_up("redwood", "backup")
     _ = dial("waiter", "moana", "hawaii")
@@ -270,13 +372,11 @@ test "status shows segments, pairs and waiting callers, and not a pair that has 
 }
 
 test "a mistaken or repeated command changes nothing" {
-  with_relay(() => {
+  with_triangle(() => {
     _ = command("cut east")
     before = command("status")
     expect command("cut atlantic") == "error there's no segment atlantic\n"
-    expect command("cut")
-      == "error expected load, cut SEGMENT, repair SEGMENT, flow NAME MEMBER FROM TO WANT,"
-        + " stop NAME, drop MEMBER CALL or status\n"
+    expect command("cut") == unknown_command
     expect command("load\nstation\nend").starts_with("error line 1: expected station NAME")
     expect command("cut east\nrepair west") == "ok\nok\n"
     expect command("status") == before
@@ -286,7 +386,7 @@ test "a mistaken or repeated command changes nothing" {
 // ## Pairing
 
 test "a caller is paired with its own member's longest waiting caller at another station" {
-  with_relay(() => {
+  with_triangle(() => {
     expect dial("other member", "redwood", "oregon") == ""
     expect dial("other call", "kaiyo", "oregon", "mail") == ""
     expect dial("first", "kaiyo", "tokyo") == ""
@@ -301,7 +401,7 @@ test "a caller is paired with its own member's longest waiting caller at another
 }
 
 test "of callers who dial at once, only one gets the waiting partner" {
-  with_relay(() => {
+  with_triangle(() => {
     _ = dial("waiter", "kaiyo", "tokyo")
     replies =
       simulate(only: [], () => tasks.map_index(3, i => dial("rival {i}", "kaiyo", "oregon")))
@@ -311,7 +411,7 @@ test "of callers who dial at once, only one gets the waiting partner" {
 }
 
 test "members who dial the same call at once each hear only their own caller" {
-  with_relay(() => {
+  with_triangle(() => {
     members = ["kaiyo", "redwood", "moana"]
     stations = ["tokyo", "oregon"]
     simulate(only: [], () => tasks.each_index(6, i => {
@@ -331,7 +431,7 @@ type CallerStep = dial(Member, Station, Call) | give_up(Position) | drop(Member,
 
 // Each caller says who it is as it dials, so a stream that went to the wrong caller would show.
 test "callers are paired as a plain list of those waiting says" (steps: [CallerStep; 18]) {
-  with_relay(() => {
+  with_triangle(() => {
     var waiting = List<(Text, Member, Station, Call)>(), pairs = List<(Text, Member, Text, Call)>()
     for number, step in steps {
       match step {
@@ -383,14 +483,13 @@ test "callers are paired as a plain list of those waiting says" (steps: [CallerS
     }
 
     for (name, _, _, _) in waiting { expect receive(name) == "" }
-    listed = command("status").lines().filter(line => line.starts_with("waiting"))
-    expect listed.map(line => Text(line))
+    expect lines_in(command("status"), "waiting")
       == waiting.map(((_, member, at, call)) => "waiting member={member} call={call} at={at}")
   })
 }
 
 test "a caller who hung up isn't paired" {
-  with_relay(() => {
+  with_triangle(() => {
     _ = dial("gone", "kaiyo", "tokyo")
     close("gone")
     wait(1s)
@@ -400,12 +499,12 @@ test "a caller who hung up isn't paired" {
 
 test "a bad dial is refused" {
   expected_dial = "error expected dial TOKEN STATION CALL [WANT]\n"
-  with_relay(() => {
+  with_triangle(() => {
     (greeting, error) = each(
       ("dial guess tokyo chat", "error wrong token\n"),
       ("dial {token("operator")} tokyo chat", "error wrong token\n"),
       ("dial {token("kaiyo")} atlantis chat", "error there's no station atlantis\n"),
-      ("dial {token("kaiyo")} tokyo a=b", "error {map_text.SyntaxError.bad_name}\n"),
+      ("dial {token("kaiyo")} tokyo a=b", bad_name),
       ("dial guess tokyo chat 5", "error wrong token\n"),
       ("dial {token("kaiyo")} tokyo chat 1Mbps 1Mbps", expected_dial),
       ("cut direct", expected_dial),
@@ -417,7 +516,7 @@ test "a bad dial is refused" {
 }
 
 test "a new map drops only the callers whose stations it lacks, and their partners" {
-  with_relay(() => {
+  with_triangle(() => {
     pair_up("kaiyo", "stays")
     pair_up("kaiyo", "goes", to: "hawaii")
     _ = dial("waiter", "kaiyo", "hawaii")
@@ -430,7 +529,7 @@ test "a new map drops only the callers whose stations it lacks, and their partne
 }
 
 test "a caller who is paired just as its station is dropped gets no error in its stream" {
-  with_relay(() => {
+  with_triangle(() => {
     _ = dial("waiter", "kaiyo", "tokyo")
     _ = send("partner", "dial {token("kaiyo")} oregon chat")
     simulate(only: [], () => {
@@ -445,20 +544,8 @@ test "a caller who is paired just as its station is dropped gets no error in its
 
 // ## Carrying bytes
 
-fn post(connection: Str, bytes: [u8]) { _ = write_bytes_until(connection, bytes, 0s, _ => true) }
-
-fn receive_bytes(connection: Str, count: Int, limit: Duration = 30s) -> List<u8> {
-  write_bytes_until(connection, "", limit, reply => reply.bytes().size >= count).bytes()
-}
-
-// No stretch of these looks like another, so any that's moved shows.
-fn numbered_bytes(count: Int, seed: Int = 0) -> List<u8> {
-  var rng = random.new(seed)
-  List.filled_by(count, _ => u8(rng.below(256)))
-}
-
 test "any bytes cross in both directions, even those sent before the partner came" {
-  with_relay(() => {
+  with_triangle(() => {
     request = "GET / HTTP/1.1\r\nHost: oregon\r\n\r\n"
     expect send("west", "dial {token("kaiyo")} tokyo web\n{request}") == ""
     expect dial("east", "kaiyo", "oregon", "web") == "paired tokyo\n{request}"
@@ -468,7 +555,7 @@ test "any bytes cross in both directions, even those sent before the partner cam
 }
 
 test "a stream arrives in order when a repair shortens its route" {
-  with_relay(() => {
+  with_triangle(() => {
     pair_up("kaiyo", "chat")
     _ = command("cut direct")
     bytes = numbered_bytes(20_000)
@@ -480,7 +567,7 @@ test "a stream arrives in order when a repair shortens its route" {
 }
 
 test "bytes wait out an outage, and the close comes after them" {
-  with_relay(() => {
+  with_triangle(() => {
     pair_up("redwood", "chat")
     _ = command("cut direct")
     post("chat tokyo", "still there?")
@@ -494,22 +581,8 @@ test "bytes wait out an outage, and the close comes after them" {
   })
 }
 
-// Returns how many milliseconds it takes for this many bytes to get from Tokyo to Oregon.
-fn crossing_time(call: Str, size: Int) -> Int {
-  start = checkpoint().at
-  (_, end) = tasks.all(
-    () => post("{call} tokyo", numbered_bytes(size)),
-    () => {
-      expect receive_bytes("{call} oregon", size).size == size
-      checkpoint().at
-    },
-  )
-
-  end - start - 150  // A scene adds this much even to a reply that the relay sends at once.
-}
-
 test "bytes suffer the delay and the crowding of the current route" {
-  with_relay(() => {
+  with_triangle(() => {
     pair_up("kaiyo", "chat")
     expect 40 <= crossing_time("chat", 1) <= 45
     expect 340 <= crossing_time("chat", 30_000) <= 345
@@ -523,13 +596,8 @@ test "bytes suffer the delay and the crowding of the current route" {
   })
 }
 
-// A simulation's runs share a budget of steps, and a scene spends many on bytes that aren't text.
-// These take 600 ms by way of Hawaii, so they still outlast the cuts and repairs below.
-const letter_streams: List<List<u8>> =
-  List.filled_by(3, seed => numbered_bytes(3000, seed).map(byte => 'a' + byte % 26))
-
 test "streams stay whole while an operator cuts and repairs under them" {
-  with_relay(() => {
+  with_triangle(() => {
     calls = ["one", "two", "three"]
     for i, member in ["kaiyo", "kaiyo", "redwood"] { pair_up(member, calls[i]) }
 
@@ -550,7 +618,7 @@ test "streams stay whole while an operator cuts and repairs under them" {
 }
 
 test "a caller's last words arrive, though its partner writes to it after it has gone" {
-  with_relay(() => {
+  with_triangle(() => {
     pair_up("kaiyo", "chat")
     _ = command("cut direct")
     post("chat oregon", numbered_bytes(5000))
@@ -565,23 +633,11 @@ test "a caller's last words arrive, though its partner writes to it after it has
   })
 }
 
-const backlog: List<u8> = numbered_bytes(120_000).map(byte => 'a' + byte % 26)
-
-// Sends Oregon more than its socket holds, and returns those bytes.
-fn overfill_socket(call: Str) -> List<u8> {
-  for chunk in backlog.chunks(40_000) {
-    post("{call} tokyo", chunk)
-    wait(1s)
-  }
-
-  backlog
-}
-
 test "a caller who stops reading holds up nobody else, and its partner's bytes wait for it" {
-  with_relay(() => {
+  with_triangle(() => {
     pair_up("kaiyo", "deaf")
     pair_up("kaiyo", "chat")
-    bytes = overfill_socket("deaf")
+    bytes = build_backlog("deaf")
     close("deaf tokyo")
 
     expect crossing_time("chat", 1) <= 45
@@ -600,7 +656,7 @@ test "a pair outlasts a cut or a flow that keeps a caller from reading" {
       ("flow bulk redwood tokyo oregon 100Mbps", 90s, "stop bulk"),
     )
     pair_up("kaiyo", "job")
-    requests = overfill_socket("job")
+    requests = build_backlog("job")
     _ = command(start)
     wait(time, jumps: 10)
 
@@ -619,15 +675,15 @@ type Hitch = catch_up | pause(Hours) | crowding(Hours) | outage(ShortBreak)
 test "however long a caller goes without reading, its pair stays and it gets every byte" (
   hitches: [Hitch; 4],
 ) {
-  with_relay(() => {
+  with_triangle(() => {
     pair_up("kaiyo", "chat")
     _ = command("cut east")
-    bytes = overfill_socket("chat")
+    bytes = build_backlog("chat")
     for hitch in hitches {
       match hitch {
         :catch_up => {
           expect receive_bytes("chat oregon", bytes.size) == bytes
-          _ = overfill_socket("chat")
+          _ = build_backlog("chat")
         }
         :pause(hours) => wait(1h * hours, jumps: 10)
         :crowding(hours) => {
@@ -660,20 +716,14 @@ const slow_cables = """
   end
   """
 
-// Sends Oregon all that its socket holds, so that the next write to it has to wait.
-fn fill_socket(call: Str) {
-  post("{call} tokyo", List.filled(64 << 10, u8('.')))
-  wait(1s)
-}
-
 fn letters_received(connection: Str) -> Int {
   write_bytes_until(connection, "", 2s, _ => false).bytes().count(byte => byte.is_letter())
 }
 
 test "nothing crosses a cut segment while the partner isn't reading" {
-  with_relay(() => {
+  with_triangle(() => {
     pair_up("kaiyo", "chat")
-    fill_socket("chat")
+    fill_socket_exactly("chat")
     _ = command("{slow_cables}\ncut near")
 
     // These take 8 s to send, and the segment is cut after 2 s.
@@ -692,9 +742,9 @@ test "just as much crosses as each moment's rate allows, whether or not the part
   is_behind: Bool,
   steps: [SlowCable; 4],
 ) {
-  with_relay(() => {
+  with_triangle(() => {
     pair_up("kaiyo", "chat")
-    if is_behind { fill_socket("chat") }
+    if is_behind { fill_socket_exactly("chat") }
     _ = command("{slow_cables}\ncut near\ncut far")
     post("chat tokyo", "b".repeat(1400))
 
@@ -718,7 +768,7 @@ test "just as much crosses as each moment's rate allows, whether or not the part
 }
 
 test "a pair is dropped once its bytes have been stranded for 15 minutes, but not for being idle" {
-  with_relay(() => {
+  with_triangle(() => {
     pair_up("redwood", "idle")
     pair_up("redwood", "busy")
     _ = command("cut direct")
@@ -734,10 +784,10 @@ test "a pair is dropped once its bytes have been stranded for 15 minutes, but no
 }
 
 test "the 15 minutes run while a caller isn't reading, but only for bytes that have yet to cross" {
-  with_relay(() => {
+  with_triangle(() => {
     pair_up("redwood", "chat")
     has_more = each(false, true)
-    fill_socket("chat")
+    fill_socket_exactly("chat")
     post("chat tokyo", "crossed")
     wait(1h, jumps: 10)
     _ = command("cut direct")
@@ -753,9 +803,9 @@ test "the 15 minutes run while a caller isn't reading, but only for bytes that h
 }
 
 test "the 15 minutes neither start again nor end sooner when a caller catches up" {
-  with_relay(() => {
+  with_triangle(() => {
     pair_up("redwood", "chat")
-    _ = overfill_socket("chat")
+    _ = build_backlog("chat")
     _ = command("cut direct")
     wait(9m)
     _ = receive("chat oregon")
@@ -768,19 +818,6 @@ test "the 15 minutes neither start again nor end sooner when a caller catches up
 
 // ## Wants
 
-const video = "pair 1 member=kaiyo call=video from=tokyo to=oregon"
-
-const bad_want =
-  "error a want is a whole number of kbps, Mbps, Gbps or Tbps, from 1kbps to 1000Tbps\n"
-
-// Starts the relay with the map in maps/pacific.map.
-fn with_pacific(scenario: fn()) {
-  with_relay(() => {
-    _ = load(pacific_file.utf8_lossy())
-    scenario()
-  })
-}
-
 test "a pair gets the lesser of its callers' wants, and leaves the rest to others" {
   with_pacific(() => {
     (first, second) = each(("5Mbps", "2Mbps"), ("2Mbps", "5Mbps"), ("2Mbps", ""), ("", "2Mbps"))
@@ -792,16 +829,16 @@ test "a pair gets the lesser of its callers' wants, and leaves the rest to other
 
     expect dial("hawaii", "moana", "hawaii", "feed {second}") == "paired guam\n"
     feed = "pair 2 member=moana call=feed from=guam to=hawaii want=2Mbps"
-    expect pair_lines_in(command("status")) == [
+    expect lines_in(command("status"), "pair") == [
       "{video} route=mariana,central,aloha delay=65.5ms rate=38Mbps limit=central",
       "{feed} route=central delay=31ms rate=2Mbps",
     ]
-    expect pair_lines_in(command("cut central\ncut coral")).last() == "{feed} stranded"
+    expect lines_in(command("cut central\ncut coral"), "pair").last() == "{feed} stranded"
   })
 }
 
 test "a pair's bytes cross no faster than it wants" {
-  with_relay(() => {
+  with_triangle(() => {
     _ = dial("chat tokyo", "kaiyo", "tokyo", "chat")
     expect dial("chat oregon", "kaiyo", "oregon", "chat 80kbps") == "paired tokyo\n"
     expect receive("chat tokyo") == "paired oregon\n"
@@ -821,15 +858,6 @@ test "a dial with a bad want is refused, and neither waits nor takes a partner" 
 
 // ## Flows
 
-fn flow_lines_in(reply: Str) -> List<Text> {
-  reply.lines().filter(line => line.starts_with("flow ")).map(line => Text(line))
-}
-
-// Returns what follows `rate=` on each line that has it.
-fn rates_in(reply: Str) -> List<Text> {
-  reply.lines().filter_map(line => Text(try line.cut_text(" rate=").1))
-}
-
 test "a flow crowds a pair until it's replaced or stopped" {
   with_pacific(() => {
     pair_up("kaiyo", "video")
@@ -839,8 +867,9 @@ test "a flow crowds a pair until it's replaced or stopped" {
         + " route=central delay=31ms rate=40Mbps limit=central",
       "ok",
     ]
-    expect rates_in(command("cut northern")) == ["10Mbps limit=central", "30Mbps limit=central"]
-    expect rates_in(command("flow bulk moana guam hawaii 12Mbps"))
+    expect tails_in(command("cut northern"), "rate")
+      == ["10Mbps limit=central", "30Mbps limit=central"]
+    expect tails_in(command("flow bulk moana guam hawaii 12Mbps"), "rate")
       == ["28Mbps limit=central", "12Mbps"]
     expect command("status").contains("segment central capacity=40Mbps assigned=40Mbps\n")
     expect command("stop bulk")
@@ -854,14 +883,14 @@ test "a member's flows split its part as far as they want it, and keep their ord
     _ = command("cut northern")
     _ = command("flow big moana guam hawaii 100Mbps")
     _ = command("flow small moana guam hawaii 1Mbps")
-    expect rates_in(command("flow mid moana guam hawaii 12Mbps"))
+    expect tails_in(command("flow mid moana guam hawaii 12Mbps"), "rate")
       == ["10Mbps limit=central", "17Mbps limit=central", "1Mbps", "12Mbps"]
 
     _ = command("flow big moana guam hawaii 20Mbps")
     reply = command("flow mid moana guam hawaii 20Mbps")
-    expect rates_in(reply)
+    expect tails_in(reply, "rate")
       == ["10Mbps limit=central", "14.5Mbps limit=central", "1Mbps", "14.5Mbps limit=central"]
-    expect flow_lines_in(reply).filter_map(line => Text(try line.words().get(1)))
+    expect lines_in(reply, "flow").filter_map(line => Text(try line.words().get(1)))
       == ["big", "small", "mid"]
   })
 }
@@ -871,11 +900,13 @@ test "flows grow until they reach their wants or fill the segment" {
     _ = load("station a\nstation b\nsegment x a b 1000km 100Mbps kaiyo=1 redwood=1 tui=2")
     _ = command("flow t tui a b 10Mbps")
     _ = command("flow k kaiyo a b 30Mbps")
-    expect rates_in(command("flow r redwood a b 100Mbps")) == ["10Mbps", "30Mbps", "60Mbps limit=x"]
-    expect rates_in(command("flow k kaiyo a b 45Mbps")) == ["10Mbps", "45Mbps", "45Mbps limit=x"]
-    expect rates_in(command("flow k kaiyo a b 46Mbps"))
+    expect tails_in(command("flow r redwood a b 100Mbps"), "rate")
+      == ["10Mbps", "30Mbps", "60Mbps limit=x"]
+    expect tails_in(command("flow k kaiyo a b 45Mbps"), "rate")
+      == ["10Mbps", "45Mbps", "45Mbps limit=x"]
+    expect tails_in(command("flow k kaiyo a b 46Mbps"), "rate")
       == ["10Mbps", "45Mbps limit=x", "45Mbps limit=x"]
-    expect rates_in(command("stop r")) == ["10Mbps", "46Mbps"]
+    expect tails_in(command("stop r"), "rate") == ["10Mbps", "46Mbps"]
     expect command("status").starts_with("segment x capacity=100Mbps assigned=56Mbps\n")
   })
 }
@@ -889,7 +920,7 @@ test "a flow is rerouted and stranded, and only a map without its station drops 
       == "{flow} route=mariana,coral,southern,aloha delay=109.5ms rate=20Mbps limit=coral\nok\n"
     expect command("cut coral") == "{flow} stranded\nok\n"
     wait(1h, jumps: 10)
-    expect load(pacific_file.utf8_lossy()) == "{at_first}ok stations=5 segments=6\n"
+    expect load(pacific) == "{at_first}ok stations=5 segments=6\n"
     expect load("station tokyo") == "ok stations=1 segments=0\n"
     expect command("stop r") == "error there's no flow r\n"
   })
@@ -897,16 +928,16 @@ test "a flow is rerouted and stranded, and only a map without its station drops 
 
 test "a pair with a want may show its ceiling, but a flow never does" {
   with_relay(() => {
-    _ = load(pacific_file.utf8_lossy().replace("Mbps", "Gbps"))
+    _ = load(pacific.replace("Mbps", "Gbps"))
     _ = dial("tokyo", "kaiyo", "tokyo", "video 1Gbps")
     _ = dial("oregon", "kaiyo", "oregon", "video")
-    expect rates_in(command("flow r redwood tokyo oregon 200Gbps"))
+    expect tails_in(command("flow r redwood tokyo oregon 200Gbps"), "rate")
       == ["1Gbps ceiling=838.8608Mbps", "99Gbps limit=northern"]
   })
 }
 
 test "flows come after the pairs and before the waiting callers, and use up no pair's number" {
-  with_relay(() => {
+  with_triangle(() => {
     _ = command("flow video nobody tokyo oregon 1500kbps")
     pair_up("kaiyo", "video")
     _ = dial("waiter", "moana", "hawaii")
@@ -931,7 +962,7 @@ test "a refused flow or stop changes nothing" {
     }
 
     for line in ["flow f= moana guam hawaii 1Mbps", "flow f m= guam hawaii 1Mbps", "stop f="] {
-      expect command(line) == "error {map_text.SyntaxError.bad_name}\n"
+      expect command(line) == bad_name
     }
 
     expect command("flow f moana guam hawaii").starts_with("error expected load")
@@ -940,7 +971,7 @@ test "a refused flow or stop changes nothing" {
 }
 
 test "a live stream follows the rate that a flow leaves it" {
-  with_relay(() => {
+  with_triangle(() => {
     pair_up("kaiyo", "chat")
     _ = command("flow bulk redwood tokyo oregon 1Mbps")
     expect 440 <= crossing_time("chat", 30_000) <= 445
@@ -950,11 +981,10 @@ test "a live stream follows the rate that a flow leaves it" {
 }
 
 test "a stream stays whole while operators add, replace and stop flows at once" {
-  with_relay(() => {
+  with_triangle(() => {
     pair_up("kaiyo", "chat")
     _ = command("cut direct")
-    connect_to("second operator", control_port)
-    _ = send("second operator", "login {token("operator")}\n")
+    sign_in("second operator")
 
     simulate(only: [], () => tasks.each_index(3, i => {
       if i == 2 {
@@ -974,7 +1004,7 @@ test "a stream stays whole while operators add, replace and stop flows at once" 
     }))
 
     _ = write_bytes_until("operator", "", 2s, _ => false)
-    expect rates_in(command("status")) == ["50kbps limit=east", "30kbps"]
+    expect tails_in(command("status"), "rate") == ["50kbps limit=east", "30kbps"]
   })
 }
 
@@ -984,7 +1014,7 @@ test "a pair that a flow crowds down to nothing isn't dropped for that" {
     _ = load("station a\nstation b\nsegment x a b 1km 1kbps kaiyo=1 moana=1000000")
     _ = command("flow bulk moana a b 1Mbps")
     pair_up("kaiyo", "chat", from: "a", to: "b")
-    expect rates_in(command("status")) == ["0bps limit=x", "1kbps limit=x"]
+    expect tails_in(command("status"), "rate") == ["0bps limit=x", "1kbps limit=x"]
     post("chat a", "hello")
     wait(20m, jumps: 10)
 
@@ -1006,11 +1036,6 @@ test "a pair that a flow crowds down to nothing isn't dropped for that" {
 
 const thin_cable = "segment old a b 1000km 1Mbps kaiyo=1"
 
-// Returns what follows `route=` on each line that has it.
-fn routes_in(reply: Str) -> List<Text> {
-  reply.lines().filter_map(line => Text(try line.cut_text(" route=").1))
-}
-
 // Loads the thin cable and this one, in either order, and returns the reply to a second flow.
 fn add_flows_beside(cable: Str) -> Text {
   segments = each("{thin_cable}\n{cable}", "{cable}\n{thin_cable}")
@@ -1023,17 +1048,18 @@ const on_old: Text = "old delay=5ms rate=500kbps limit=old"
 const on_new: Text = "new delay=5ms rate=10Mbps"
 
 test "of two equally short cables, traffic takes the wide one while it's whole" {
-  with_relay(() => {
-    expect routes_in(add_flows_beside("segment new a b 1000km 100Mbps kaiyo=1")) == [on_new, on_new]
-    expect routes_in(command("cut new")) == [on_old, on_old]
-    expect routes_in(command("repair new")) == [on_new, on_new]
+  with_triangle(() => {
+    expect tails_in(add_flows_beside("segment new a b 1000km 100Mbps kaiyo=1"), "route")
+      == [on_new, on_new]
+    expect tails_in(command("cut new"), "route") == [on_old, on_old]
+    expect tails_in(command("repair new"), "route") == [on_new, on_new]
   })
 }
 
 test "a wide cable isn't taken if it's longer, or another member's" {
-  with_relay(() => {
+  with_triangle(() => {
     cable = each("segment new a b 1001km 100Mbps kaiyo=1", "segment new a b 1000km 100Mbps moana=1")
-    expect routes_in(add_flows_beside(cable)) == [on_old, on_old]
+    expect tails_in(add_flows_beside(cable), "route") == [on_old, on_old]
   })
 }
 
@@ -1070,20 +1096,13 @@ test "of routes that are still tied, the same one is taken whichever caller dial
     pair_up("kaiyo", "back", from: "b", to: "a")
 
     status = command("status")
-    routes = routes_in(status).map(line => Text(line.cut(' ').0))
+    routes = values_in(status, "route")
     expect routes is ["an,nb", "nb,an", "an,nb", "nb,an"] | ["as,sb", "sb,as", "as,sb", "sb,as"]
-    expect rates_in(status).map(rate => Text(rate.cut(' ').0))
-      == ["40Mbps", "40Mbps", "10Mbps", "10Mbps"]
+    expect values_in(status, "rate") == ["40Mbps", "40Mbps", "10Mbps", "10Mbps"]
   })
 }
 
 // ## Dropping a call
-
-const dropped_line = "error an operator dropped this call\n"
-
-fn waiter_lines_in(reply: Str) -> List<Text> {
-  reply.lines().filter(line => line.starts_with("waiting ")).map(line => Text(line))
-}
 
 test "a drop tells the call's waiting callers, and leaves other members and calls waiting" {
   with_pacific(() => {
@@ -1094,7 +1113,7 @@ test "a drop tells the call's waiting callers, and leaves other members and call
 
     expect command("drop moana feed") == "ok pairs=0 waiting=2\n"
     expect last_words("first") == dropped_line and last_words("last") == dropped_line
-    expect waiter_lines_in(command("status"))
+    expect lines_in(command("status"), "waiting")
       == ["waiting member=kaiyo call=feed at=guam", "waiting member=moana call=Feed at=guam"]
   })
 }
@@ -1103,7 +1122,8 @@ test "a drop gives a pair's rate to the others, and puts no words in its streams
   with_pacific(() => {
     pair_up("kaiyo", "video")
     pair_up("moana", "feed", from: "guam", to: "hawaii")
-    expect rates_in(command("cut northern")) == ["10Mbps limit=central", "30Mbps limit=central"]
+    expect tails_in(command("cut northern"), "rate")
+      == ["10Mbps limit=central", "30Mbps limit=central"]
 
     expect command("drop moana feed").lines() == [
       "{video} route=mariana,central,aloha delay=65.5ms rate=40Mbps limit=central",
@@ -1120,7 +1140,7 @@ test "a drop clears a pair whose callers both closed while it was stranded" {
     close("old tokyo")
     close("old oregon")
     wait(1s)
-    expect pair_lines_in(command("status"))
+    expect lines_in(command("status"), "pair")
       == ["pair 1 member=redwood call=old from=tokyo to=oregon stranded"]
 
     expect command("drop redwood old") == "ok pairs=1 waiting=0\n"
@@ -1148,7 +1168,7 @@ test "a drop leaves a flow and another member's stream that have the call's name
     expect command("drop moana feed") == "error there's no call feed for moana\n"
     post("feed tokyo", bytes[2000..])
 
-    expect flow_lines_in(command("status")) == [flow]
+    expect lines_in(command("status"), "flow") == [flow]
     expect receive_bytes("feed oregon", bytes.size) == bytes
   })
 }
@@ -1158,7 +1178,7 @@ test "a dropped call can be dialed again at once, and finds none of its old call
     _ = dial("dropped", "moana", "guam", "feed")
     expect command("drop moana feed") == "ok pairs=0 waiting=1\n"
     expect dial("second", "moana", "hawaii", "feed") == ""
-    expect waiter_lines_in(command("status")) == ["waiting member=moana call=feed at=hawaii"]
+    expect lines_in(command("status"), "waiting") == ["waiting member=moana call=feed at=hawaii"]
     expect dial("third", "moana", "sydney", "feed") == "paired hawaii\n"
   })
 }
@@ -1167,24 +1187,19 @@ test "a refused drop changes nothing" {
   with_pacific(() => {
     _ = dial("waiter", "moana", "guam", "feed")
     expect command("drop tui feed") == "error there's no call feed for tui\n"
-    for line in ["drop moana fe!d", "drop mo!na feed"] {
-      expect command(line)
-        == "error a name is 1 to 64 letters, digits, hyphens, underscores or dots\n"
-    }
+    for line in ["drop moana fe!d", "drop mo!na feed"] { expect command(line) == bad_name }
 
-    expect command("drop moana")
-      == "error expected load, cut SEGMENT, repair SEGMENT, flow NAME MEMBER FROM TO WANT,"
-        + " stop NAME, drop MEMBER CALL or status\n"
+    expect command("drop moana") == unknown_command
     connect_to("stranger", control_port)
     expect send("stranger", "drop moana feed\n") == "error expected login TOKEN\n"
 
-    expect waiter_lines_in(command("status")) == ["waiting member=moana call=feed at=guam"]
+    expect lines_in(command("status"), "waiting") == ["waiting member=moana call=feed at=guam"]
     expect receive("waiter") == "" and not is_closed("waiter")
   })
 }
 
 test "a caller whose partner dials just as it's dropped is either told so or paired, never both" {
-  with_relay(() => {
+  with_triangle(() => {
     _ = dial("waiter", "kaiyo", "tokyo")
     _ = send("partner", "dial {token("kaiyo")} oregon chat")
     (heard, reply, _) = simulate(only: [], () => {
@@ -1198,7 +1213,7 @@ test "a caller whose partner dials just as it's dropped is either told so or pai
     if heard == dropped_line {
       expect reply == "ok pairs=0 waiting=1\n"
       expect receive("partner") == ""
-      expect waiter_lines_in(command("status")) == ["waiting member=kaiyo call=chat at=oregon"]
+      expect lines_in(command("status"), "waiting") == ["waiting member=kaiyo call=chat at=oregon"]
     } else {
       // A reset discards what hasn't been taken, which may be the greeting.
       expect reply == "ok pairs=1 waiting=0\n"
@@ -1209,13 +1224,12 @@ test "a caller whose partner dials just as it's dropped is either told so or pai
 }
 
 test "of operators who drop a call at once, one drops it all, and another stream stays whole" {
-  with_relay(() => {
+  with_triangle(() => {
     pair_up("kaiyo", "old")
     pair_up("kaiyo", "chat")
     _ = dial("waiter", "kaiyo", "hawaii", "old")
     _ = command("cut direct")
-    connect_to("second operator", control_port)
-    _ = send("second operator", "login {token("operator")}\n")
+    sign_in("second operator")
     post("old tokyo", letter_streams[1])
     post("chat tokyo", letter_streams[0])
 
@@ -1232,7 +1246,7 @@ test "of operators who drop a call at once, one drops it all, and another stream
 }
 
 test "a waiting caller is told of whichever came first, a drop or a map without its station" {
-  with_relay(() => {
+  with_triangle(() => {
     _ = dial("waiter", "kaiyo", "tokyo")
     (commands, line) = each(
       ("drop kaiyo chat\nload\nend", dropped_line),
@@ -1255,7 +1269,7 @@ test "the relay doesn't start with tokens that can't work" {
 }
 
 test "a shutdown doesn't wait for operators or callers" {
-  with_relay(() => {
+  with_triangle(() => {
     pair_up("kaiyo", "chat")
     _ = dial("waiter", "kaiyo", "hawaii")
     since = checkpoint()
@@ -1265,14 +1279,8 @@ test "a shutdown doesn't wait for operators or callers" {
   })
 }
 
-fn last_words(connection: Str) -> Text {
-  reply = write_bytes_until(connection, "", 2s, _ => false)
-  expect reply.is_closed()
-  reply.bytes().utf8_lossy()
-}
-
 test "a shutdown is explained to a waiting caller, and to nobody else" {
-  with_relay(() => {
+  with_triangle(() => {
     pair_up("kaiyo", "chat")
     _ = dial("waiter", "kaiyo", "hawaii")
     post("waiter", each("", "request"))
@@ -1285,7 +1293,7 @@ test "a shutdown is explained to a waiting caller, and to nobody else" {
 }
 
 test "a caller whose partner dials just as the relay shuts down gets one line" {
-  with_relay(() => {
+  with_triangle(() => {
     _ = dial("waiter", "kaiyo", "tokyo")
     _ = send("partner", "dial {token("kaiyo")} oregon chat")
 
@@ -1301,7 +1309,7 @@ test "a caller whose partner dials just as the relay shuts down gets one line" {
 
 // Work takes no time in a scene, so this looks at the order.
 test "a shutdown tells the waiting callers before it spends its time on ending pairs" {
-  with_relay(() => {
+  with_triangle(() => {
     pair_up("kaiyo", "chat")
     _ = dial("waiter", "kaiyo", "hawaii")
     wait(each(0ms, 150ms, 300ms))
