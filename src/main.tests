@@ -11,7 +11,7 @@ with scenarios
 
 // ## Starting the relay
 
-const control_port = 9001
+pub const control_port = 9001
 
 // The direct route takes 40 ms, and the one by Hawaii 100 ms. Only kaiyo may use both.
 const triangle = """
@@ -23,12 +23,12 @@ const triangle = """
   segment east hawaii oregon 8000km 80kbps kaiyo=50 moana=50
   """
 
-const pacific: Text = pacific_file.utf8_lossy()
+pub const pacific: Text = pacific_file.utf8_lossy()
 
-fn token(owner: Str) -> Text { "{owner}-token-0123456789" }
+pub fn token(owner: Str) -> Text { "{owner}-token-0123456789" }
 
 // Starts the relay with no map, and signs in the connection "operator".
-fn with_relay(scenario: fn()) {
+pub fn with_relay(scenario: fn()) {
   settings = [
     "--listen=127.0.0.1:8090",
     "--control=127.0.0.1:{control_port}",
@@ -41,14 +41,14 @@ fn with_relay(scenario: fn()) {
   })
 }
 
-fn with_triangle(scenario: fn()) {
+pub fn with_triangle(scenario: fn()) {
   with_relay(() => {
     expect load(triangle) == "ok stations=3 segments=3\n"
     scenario()
   })
 }
 
-fn with_pacific(scenario: fn()) {
+pub fn with_pacific(scenario: fn()) {
   with_relay(() => {
     expect load(pacific) == "ok stations=5 segments=6\n"
     scenario()
@@ -58,7 +58,7 @@ fn with_pacific(scenario: fn()) {
 // ## Sending and receiving
 
 // Sends text on the named connection, which stays open, and returns what arrives within a second.
-fn send(connection: Str, text: Str) -> Text {
+pub fn send(connection: Str, text: Str) -> Text {
   write_bytes(connection, text, 1s).bytes().utf8_lossy()
 }
 
@@ -87,33 +87,33 @@ fn sign_in(connection: Str) {
   expect send(connection, "login {token("operator")}\n") == "ok\n"
 }
 
-fn command(line: Str) -> Text { send("operator", "{line}\n") }
+pub fn command(line: Str) -> Text { send("operator", "{line}\n") }
 
-fn load(map: Str) -> Text { command("load\n{map}\nend") }
+pub fn load(map: Str) -> Text { command("load\n{map}\nend") }
 
 // Returns the lines that start with this word, such as `pair` or `waiting`.
-fn lines_in(reply: Str, kind: Str) -> List<Text> {
+pub fn lines_in(reply: Str, kind: Str) -> List<Text> {
   reply.lines().filter(line => line.starts_with("{kind} ")).map(line => Text(line))
 }
 
 // Returns the value of each field that has this name.
-fn values_in(reply: Str, field: Str) -> List<Text> {
+pub fn values_in(reply: Str, field: Str) -> List<Text> {
   reply.words().filter_map(word => Text(try word.strip_prefix("{field}=")))
 }
 
 // Returns the rest of each line that has this field, from the field's value on.
-fn tails_in(reply: Str, field: Str) -> List<Text> {
+pub fn tails_in(reply: Str, field: Str) -> List<Text> {
   reply.lines().filter_map(line => Text(try line.cut_text(" {field}=").1))
 }
 
 // ## Callers
 
-fn dial(connection: Str, member: Str, station: Str, call: Str = "chat") -> Text {
+pub fn dial(connection: Str, member: Str, station: Str, call: Str = "chat") -> Text {
   send(connection, "dial {token(member)} {station} {call}\n")
 }
 
 // Pairs the connections "CALL FROM" and "CALL TO".
-fn pair_up(member: Str, call: Str, from: Str = "tokyo", to: Str = "oregon") {
+pub fn pair_up(member: Str, call: Str, from: Str = "tokyo", to: Str = "oregon") {
   expect dial("{call} {from}", member, from, call) == ""
   expect dial("{call} {to}", member, to, call) == "paired {from}\n"
   expect receive("{call} {from}") == "paired {to}\n"
@@ -167,7 +167,7 @@ fn build_backlog(call: Str) -> List<u8> {
 
 // ## Lines that several tests expect
 
-const video = "pair 1 member=kaiyo call=video from=tokyo to=oregon"
+pub const video = "pair 1 member=kaiyo call=video from=tokyo to=oregon"
 
 const bad_name = "error a name is 1 to 64 letters, digits, hyphens, underscores or dots\n"
 
@@ -176,212 +176,8 @@ const bad_want =
 
 const dropped_line = "error an operator dropped this call\n"
 
-const unknown_command = "error expected load, cut SEGMENT, repair SEGMENT,"
+pub const unknown_command = "error expected load, cut SEGMENT, repair SEGMENT,"
   + " flow NAME MEMBER FROM TO WANT, stop NAME, drop MEMBER CALL or status\n"
-
-// ## Operators
-
-test "only an operator's token opens the control port" {
-  with_triangle(() => {
-    connect_to("stranger", control_port)
-    (greeting, error) = each(
-      ("login guess", "error wrong token\n"),
-      ("login {token("kaiyo")}", "error wrong token\n"),
-      ("load", "error expected login TOKEN\n"),
-      ("x".repeat(600), "error that line is too long\n"),
-    )
-    reply = write_bytes("stranger", "{greeting}\nload\nend\n", 1s)
-    expect reply.bytes() == error.bytes
-    expect reply.is_closed()
-  })
-}
-
-// What someone might send who has a member's token, and has guessed most of an operator's.
-table Attempt  | line: Text {
-  no_token     | "login"
-  member_login | "login {token("kaiyo")}"
-  short_token  | "login {token("operator").trim_suffix("9")}"
-  long_token   | "login {token("operator")}0"
-  blank        | ""
-  dial_tokyo   | "dial {token("kaiyo")} tokyo chat"
-  dial_oregon  | "dial {token("kaiyo")} oregon chat"
-  cut          | "cut direct"
-  repair       | "repair east"
-  load         | "load\nend"
-  flow         | "flow new kaiyo tokyo oregon 1kbps"
-  stop         | "stop old"
-  drop         | "drop moana old"
-  status       | "status"
-}
-
-type Visit = (Bool, [Attempt; 3])
-
-test "nothing that's sent without an operator's token changes the map or shows it" (
-  visits: [Visit; 6],
-) {
-  with_triangle(() => {
-    _ = command("cut east")
-    flows = lines_in(command("flow old moana tokyo hawaii 1kbps"), "flow")
-    _ = dial("waiter", "moana", "hawaii", "old")
-    for number, (is_on_control_port, attempts) in visits {
-      name = "stranger {number}"
-      if is_on_control_port { connect_to(name, control_port) }
-      reply = send(name, attempts.map(attempt => "{attempt.line}\n").join(""))
-      if is_on_control_port {
-        expect reply.starts_with("error") and reply.lines().size == 1
-      }
-
-      expect not reply.contains("capacity=")
-    }
-
-    segments = lines_in(command("status"), "segment")
-    expect segments.map(line => line.ends_with(" cut")) == [false, false, true]
-    expect lines_in(command("status"), "flow") == flows
-    expect lines_in(command("status"), "waiting").has("waiting member=moana call=old at=hawaii")
-  })
-}
-
-test "a bad map gets one error, which names its first bad line" {
-  with_triangle(() => {
-    expect command("load\nstation a\n\nstation a\nnonsense\nend")
-      == "error line 3: there's already a station a\n"
-    expect command("load\nend") == "ok stations=0 segments=0\n"
-  })
-}
-
-test "each cut and repair reports every pair's route, rate and limit" {
-  with_triangle(() => {
-    pair_up("kaiyo", "video")
-    pair_up("redwood", "backup")
-    pair_up("moana", "voice", to: "hawaii")
-    backup = "pair 2 member=redwood call=backup from=tokyo to=oregon"
-    voice = "pair 3 member=moana call=voice from=tokyo to=hawaii"
-
-    expect command("cut direct").lines() == [
-      "{video} route=west,east delay=100ms rate=80kbps limit=east",
-      "{backup} stranded",
-      "{voice} route=west delay=60ms rate=320kbps limit=west",
-      "ok",
-    ]
-    expect command("repair direct").lines() == [
-      "{video} route=direct delay=40ms rate=600kbps limit=direct",
-      "{backup} route=direct delay=40ms rate=200kbps limit=direct",
-      "{voice} route=west delay=60ms rate=400kbps limit=west",
-      "ok",
-    ]
-  })
-}
-
-test "every kind of report names the segment that stopped each pair" {
-  with_pacific(() => {
-    pair_up("moana", "one", from: "oregon", to: "tokyo")
-    pair_up("moana", "two", from: "oregon", to: "sydney")
-    pair_up("redwood", "three", from: "oregon", to: "tokyo")
-
-    limits: List<Text> = ["aloha", "southern", "southern"]
-    expect values_in(command("cut northern"), "limit") == limits
-    status = command("status")
-    expect values_in(status, "limit") == limits
-    expect status.contains("segment southern capacity=30Mbps assigned=30Mbps\n")
-
-    _ = command("cut coral")
-    expect values_in(command("repair coral"), "limit") == limits
-    without_northern = pacific.replace("segment northern", "# segment northern")
-    expect values_in(load(without_northern), "limit") == limits
-  })
-}
-
-// Checks that the reply has this many pairs, whose lines end alike, and that `status` agrees.
-fn expect_endings(reply: Str, ending: Str, count: Int = 1) {
-  lines = lines_in(reply, "pair")
-  expect lines.size == count
-  for line in lines { expect line.ends_with(ending) }
-  expect lines_in(command("status"), "pair") == lines
-}
-
-test "every kind of report says when a pair's rate is above its ceiling" {
-  with_relay(() => {
-    fast = pacific.replace("Mbps", "Gbps")
-    _ = load(fast)
-    pair_up("kaiyo", "video")
-    northern = " delay=40ms rate=100Gbps limit=northern ceiling=838.8608Mbps"
-    central = " delay=65.5ms rate=40Gbps limit=central ceiling=512.281404Mbps"
-
-    expect_endings(command("status"), northern)
-    expect_endings(command("cut northern"), central)
-    expect_endings(command("cut central"), " stranded")
-    expect_endings(command("repair central"), central)
-    expect_endings(load(pacific), " rate=100Mbps limit=northern")
-    expect_endings(load(fast), northern)
-  })
-}
-
-fn one_segment(length: Str, capacity: Str) -> Text {
-  "station a\nstation b\nsegment x a b {length} {capacity} kaiyo=1"
-}
-
-test "a rate that just meets its ceiling isn't above it" {
-  with_relay(() => {
-    _ = load(one_segment("32768km", "204800kbps"))
-    pair_up("kaiyo", "video", from: "a", to: "b")
-    expect_endings(command("status"), " rate=204.8Mbps limit=x")
-    expect_endings(
-      load(one_segment("32768km", "204801kbps")),
-      " rate=204.801Mbps limit=x ceiling=204.8Mbps",
-    )
-    expect_endings(
-      load(one_segment("1km", "1000Tbps")),
-      " rate=1000Tbps limit=x ceiling=6.7108864Tbps",
-    )
-  })
-}
-
-test "a ceiling changes no rate, and is only shown while a pair's own rate is above it" {
-  with_relay(() => {
-    _ = load(one_segment("40000km", "1Gbps"))
-    for number in 0..5 { pair_up("kaiyo", "call{number}", from: "a", to: "b") }
-    status = command("status")
-    expect_endings(status, " rate=200Mbps limit=x ceiling=167.77216Mbps", count: 5)
-    expect status.starts_with("segment x capacity=1Gbps assigned=1Gbps\n")
-
-    pair_up("kaiyo", "sixth", from: "a", to: "b")
-    expect_endings(command("status"), " limit=x", count: 6)
-  })
-}
-
-test "status shows segments, pairs and waiting callers, and not a pair that has ended" {
-  with_triangle(() => {
-    pair_up("kaiyo", "video")
-    pair_up("redwood", "backup")
-    _ = dial("waiter", "moana", "hawaii")
-    _ = command("cut east")
-    close("video tokyo")
-    close("video oregon")
-    wait(1s)
-
-    expect command("status").lines() == [
-      "segment direct capacity=800kbps assigned=800kbps",
-      "segment west capacity=400kbps assigned=0bps",
-      "segment east capacity=80kbps cut",
-      "pair 2 member=redwood call=backup from=tokyo to=oregon"
-        + " route=direct delay=40ms rate=800kbps limit=direct",
-      "waiting member=moana call=chat at=hawaii",
-      "ok",
-    ]
-  })
-}
-
-test "a mistaken or repeated command changes nothing" {
-  with_triangle(() => {
-    _ = command("cut east")
-    before = command("status")
-    expect command("cut atlantic") == "error there's no segment atlantic\n"
-    expect command("cut") == unknown_command
-    expect command("load\nstation\nend").starts_with("error line 1: expected station NAME")
-    expect command("cut east\nrepair west") == "ok\nok\n"
-    expect command("status") == before
-  })
-}
 
 // ## Pairing
 
@@ -923,30 +719,6 @@ test "a flow is rerouted and stranded, and only a map without its station drops 
     expect load(pacific) == "{at_first}ok stations=5 segments=6\n"
     expect load("station tokyo") == "ok stations=1 segments=0\n"
     expect command("stop r") == "error there's no flow r\n"
-  })
-}
-
-test "a pair with a want may show its ceiling, but a flow never does" {
-  with_relay(() => {
-    _ = load(pacific.replace("Mbps", "Gbps"))
-    _ = dial("tokyo", "kaiyo", "tokyo", "video 1Gbps")
-    _ = dial("oregon", "kaiyo", "oregon", "video")
-    expect tails_in(command("flow r redwood tokyo oregon 200Gbps"), "rate")
-      == ["1Gbps ceiling=838.8608Mbps", "99Gbps limit=northern"]
-  })
-}
-
-test "flows come after the pairs and before the waiting callers, and use up no pair's number" {
-  with_triangle(() => {
-    _ = command("flow video nobody tokyo oregon 1500kbps")
-    pair_up("kaiyo", "video")
-    _ = dial("waiter", "moana", "hawaii")
-    expect command("status").lines()[3..] == [
-      "{video} route=direct delay=40ms rate=800kbps limit=direct",
-      "flow video member=nobody from=tokyo to=oregon want=1.5Mbps stranded",
-      "waiting member=moana call=chat at=hawaii",
-      "ok",
-    ]
   })
 }
 
