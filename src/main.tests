@@ -63,22 +63,24 @@ pub fn send(connection: Str, text: Str) -> Text {
 }
 
 // Sends without reading, or waiting for a reply.
-fn post(connection: Str, bytes: [u8]) { _ = write_bytes_until(connection, bytes, 0s, _ => true) }
+pub fn post(connection: Str, bytes: [u8]) {
+  _ = write_bytes_until(connection, bytes, 0s, _ => true)
+}
 
-fn receive(connection: Str) -> Text { send(connection, "") }
+pub fn receive(connection: Str) -> Text { send(connection, "") }
 
-fn receive_bytes(connection: Str, count: Int, limit: Duration = 30s) -> List<u8> {
+pub fn receive_bytes(connection: Str, count: Int, limit: Duration = 30s) -> List<u8> {
   write_bytes_until(connection, "", limit, reply => reply.bytes().size >= count).bytes()
 }
 
 // Returns all that arrives, and expects the connection to end after it.
-fn last_words(connection: Str) -> Text {
+pub fn last_words(connection: Str) -> Text {
   reply = write_bytes_until(connection, "", 2s, _ => false)
   expect reply.is_closed()
   reply.bytes().utf8_lossy()
 }
 
-fn is_closed(connection: Str) -> Bool { write_bytes(connection, "", 1s).is_closed() }
+pub fn is_closed(connection: Str) -> Bool { write_bytes(connection, "", 1s).is_closed() }
 
 // ## Operators
 
@@ -131,7 +133,7 @@ const letter_streams: List<List<u8>> =
   List.filled_by(3, seed => numbered_bytes(3000, seed).map(byte => 'a' + byte % 26))
 
 // Returns how many milliseconds it takes for this many bytes to get from Tokyo to Oregon.
-fn crossing_time(call: Str, size: Int) -> Int {
+pub fn crossing_time(call: Str, size: Int) -> Int {
   start = checkpoint().at
   (_, end) = tasks.all(
     () => post("{call} tokyo", numbered_bytes(size)),
@@ -169,174 +171,15 @@ fn build_backlog(call: Str) -> List<u8> {
 
 pub const video = "pair 1 member=kaiyo call=video from=tokyo to=oregon"
 
-const bad_name = "error a name is 1 to 64 letters, digits, hyphens, underscores or dots\n"
+pub const bad_name = "error a name is 1 to 64 letters, digits, hyphens, underscores or dots\n"
 
-const bad_want =
+pub const bad_want =
   "error a want is a whole number of kbps, Mbps, Gbps or Tbps, from 1kbps to 1000Tbps\n"
 
-const dropped_line = "error an operator dropped this call\n"
+pub const dropped_line = "error an operator dropped this call\n"
 
 pub const unknown_command = "error expected load, cut SEGMENT, repair SEGMENT,"
   + " flow NAME MEMBER FROM TO WANT, stop NAME, drop MEMBER CALL or status\n"
-
-// ## Pairing
-
-test "a caller is paired with its own member's longest waiting caller at another station" {
-  with_triangle(() => {
-    expect dial("other member", "redwood", "oregon") == ""
-    expect dial("other call", "kaiyo", "oregon", "mail") == ""
-    expect dial("first", "kaiyo", "tokyo") == ""
-    expect dial("second", "kaiyo", "tokyo") == ""
-
-    expect dial("third", "kaiyo", "oregon") == "paired tokyo\n"
-    expect receive("first") == "paired oregon\n"
-    expect dial("fourth", "kaiyo", "hawaii") == "paired tokyo\n"
-    expect receive("second") == "paired hawaii\n"
-    expect receive("other member") == "" and receive("other call") == ""
-  })
-}
-
-test "of callers who dial at once, only one gets the waiting partner" {
-  with_triangle(() => {
-    _ = dial("waiter", "kaiyo", "tokyo")
-    replies =
-      simulate(only: [], () => tasks.map_index(3, i => dial("rival {i}", "kaiyo", "oregon")))
-    expect replies.sorted() == ["", "", "paired tokyo\n"]
-    expect receive("waiter") == "paired oregon\n"
-  })
-}
-
-test "members who dial the same call at once each hear only their own caller" {
-  with_triangle(() => {
-    members = ["kaiyo", "redwood", "moana"]
-    stations = ["tokyo", "oregon"]
-    simulate(only: [], () => tasks.each_index(6, i => {
-      (member, station, far_station) = (members[i / 2], stations[i % 2], stations[1 - i % 2])
-      post("{member} {station}", "dial {token(member)} {station} chat\n{member} in {station}")
-      expected = "paired {far_station}\n{member} in {far_station}"
-      expect receive_bytes("{member} {station}", expected.size) == expected.bytes
-    }))
-  })
-}
-
-type Member = kaiyo | redwood | moana
-type Station = tokyo | oregon
-type Call = chat | mail
-type Position = Int where 0 <= it <= 3
-type CallerStep = dial(Member, Station, Call) | give_up(Position) | drop(Member, Call)
-
-// Each caller says who it is as it dials, so a stream that went to the wrong caller would show.
-test "callers are paired as a plain list of those waiting says" (steps: [CallerStep; 18]) {
-  with_triangle(() => {
-    var waiting = List<(Text, Member, Station, Call)>(), pairs = List<(Text, Member, Text, Call)>()
-    for number, step in steps {
-      match step {
-        :dial(member, station, call) => {
-          name = "caller {number}"
-          reply = send(name, "dial {token(member.name)} {station} {call}\n{name}")
-          position = waiting.find_where(((_, its_member, its_station, its_call)) => {
-            its_member == member and its_call == call and its_station != station
-          })
-
-          if position is some(found) {
-            (partner, _, far_station, _) = waiting.remove(found)
-            expect reply + receive(name) == "paired {far_station}\n{partner}"
-            expect receive(partner) == "paired {station}\n{name}"
-            pairs.push((partner, member, name, call))
-          } else {
-            expect reply == ""
-            waiting.push((name, member, station, call))
-          }
-        }
-        :give_up(position) => if position < waiting.size {
-          (name, _, _, _) = waiting.remove(position)
-          expect receive(name) == ""
-          close(name)
-          wait(1s)
-        }
-        :drop(member, call) => {
-          waiters = waiting.filter(each => each.1 == member and each.3 == call)
-          ended = pairs.filter(each => each.1 == member and each.3 == call)
-          waiting.retain(each => not waiters.has(each))
-          pairs.retain(each => not ended.has(each))
-
-          reply = command("drop {member} {call}")
-          if waiters.is_empty() and ended.is_empty() {
-            expect reply == "error there's no call {call} for {member}\n"
-          } else {
-            expect reply.lines()[pairs.size..] == ["ok pairs={ended.size} waiting={waiters.size}"]
-          }
-
-          for (name, _, _, _) in waiters { expect last_words(name) == dropped_line }
-          for (one, _, other, _) in ended { expect last_words(one) + last_words(other) == "" }
-        }
-      }
-    }
-
-    for (one, _, other, _) in pairs {
-      post(one, "still here")
-      expect receive(other) == "still here"
-    }
-
-    for (name, _, _, _) in waiting { expect receive(name) == "" }
-    expect lines_in(command("status"), "waiting")
-      == waiting.map(((_, member, at, call)) => "waiting member={member} call={call} at={at}")
-  })
-}
-
-test "a caller who hung up isn't paired" {
-  with_triangle(() => {
-    _ = dial("gone", "kaiyo", "tokyo")
-    close("gone")
-    wait(1s)
-    expect dial("late", "kaiyo", "oregon") == ""
-  })
-}
-
-test "a bad dial is refused" {
-  expected_dial = "error expected dial TOKEN STATION CALL [WANT]\n"
-  with_triangle(() => {
-    (greeting, error) = each(
-      ("dial guess tokyo chat", "error wrong token\n"),
-      ("dial {token("operator")} tokyo chat", "error wrong token\n"),
-      ("dial {token("kaiyo")} atlantis chat", "error there's no station atlantis\n"),
-      ("dial {token("kaiyo")} tokyo a=b", bad_name),
-      ("dial guess tokyo chat 5", "error wrong token\n"),
-      ("dial {token("kaiyo")} tokyo chat 1Mbps 1Mbps", expected_dial),
-      ("cut direct", expected_dial),
-    )
-    reply = write_bytes("caller", "{greeting}\n", 1s)
-    expect reply.bytes() == error.bytes
-    expect reply.is_closed()
-  })
-}
-
-test "a new map drops only the callers whose stations it lacks, and their partners" {
-  with_triangle(() => {
-    pair_up("kaiyo", "stays")
-    pair_up("kaiyo", "goes", to: "hawaii")
-    _ = dial("waiter", "kaiyo", "hawaii")
-    _ = command("load\nstation oregon\nstation tokyo\nend")
-
-    expect receive("waiter") == "error the map no longer has hawaii\n"
-    expect is_closed("goes tokyo") and is_closed("goes hawaii")
-    expect not is_closed("stays tokyo") and not is_closed("stays oregon")
-  })
-}
-
-test "a caller who is paired just as its station is dropped gets no error in its stream" {
-  with_triangle(() => {
-    _ = dial("waiter", "kaiyo", "tokyo")
-    _ = send("partner", "dial {token("kaiyo")} oregon chat")
-    simulate(only: [], () => {
-      _ = tasks.all(() => post("partner", "\n"), () => post("operator", "load\nend\n"))
-    })
-
-    // Which it is depends on whether the load or the dial came first.
-    heard = write_bytes_until("waiter", "", 2s, _ => false).bytes().utf8_lossy()
-    expect heard is "error the map no longer has tokyo\n" | "paired oregon\n" | ""
-  })
-}
 
 // ## Carrying bytes
 
@@ -609,46 +452,6 @@ test "the 15 minutes neither start again nor end sooner when a caller catches up
     expect command("status").contains("call=chat")
     wait(10s)
     expect is_closed("chat tokyo") and is_closed("chat oregon")
-  })
-}
-
-// ## Wants
-
-test "a pair gets the lesser of its callers' wants, and leaves the rest to others" {
-  with_pacific(() => {
-    (first, second) = each(("5Mbps", "2Mbps"), ("2Mbps", "5Mbps"), ("2Mbps", ""), ("", "2Mbps"))
-    pair_up("kaiyo", "video")
-    _ = command("cut northern")
-    expect dial("guam", "moana", "guam", "feed {first}") == ""
-    shown = if first.is_empty() { "" } else { " want={first}" }
-    expect command("status").ends_with("\nwaiting member=moana call=feed at=guam{shown}\nok\n")
-
-    expect dial("hawaii", "moana", "hawaii", "feed {second}") == "paired guam\n"
-    feed = "pair 2 member=moana call=feed from=guam to=hawaii want=2Mbps"
-    expect lines_in(command("status"), "pair") == [
-      "{video} route=mariana,central,aloha delay=65.5ms rate=38Mbps limit=central",
-      "{feed} route=central delay=31ms rate=2Mbps",
-    ]
-    expect lines_in(command("cut central\ncut coral"), "pair").last() == "{feed} stranded"
-  })
-}
-
-test "a pair's bytes cross no faster than it wants" {
-  with_triangle(() => {
-    _ = dial("chat tokyo", "kaiyo", "tokyo", "chat")
-    expect dial("chat oregon", "kaiyo", "oregon", "chat 80kbps") == "paired tokyo\n"
-    expect receive("chat tokyo") == "paired oregon\n"
-    expect 3040 <= crossing_time("chat", 30_000) <= 3045
-  })
-}
-
-test "a dial with a bad want is refused, and neither waits nor takes a partner" {
-  with_pacific(() => {
-    _ = dial("waiter", "kaiyo", "tokyo")
-    before = command("status")
-    want = each("0kbps", "5", "2.5Mbps", "1001Tbps")
-    expect dial("caller", "kaiyo", "oregon", "chat {want}") == bad_want
-    expect command("status") == before
   })
 }
 
