@@ -122,14 +122,14 @@ pub fn pair_up(member: Str, call: Str, from: Str = "tokyo", to: Str = "oregon") 
 }
 
 // No stretch of these looks like another, so any that's moved shows.
-fn numbered_bytes(count: Int, seed: Int = 0) -> List<u8> {
+pub fn numbered_bytes(count: Int, seed: Int = 0) -> List<u8> {
   var rng = random.new(seed)
   List.filled_by(count, _ => u8(rng.below(256)))
 }
 
 // A simulation's runs share a budget of steps, and a scene spends many on bytes that aren't text.
 // These take 600 ms by way of Hawaii, so they still outlast a test's cuts and repairs.
-const letter_streams: List<List<u8>> =
+pub const letter_streams: List<List<u8>> =
   List.filled_by(3, seed => numbered_bytes(3000, seed).map(byte => 'a' + byte % 26))
 
 // Returns how many milliseconds it takes for this many bytes to get from Tokyo to Oregon.
@@ -150,7 +150,7 @@ pub fn crossing_time(call: Str, size: Int) -> Int {
 
 // Sends Oregon just what its socket holds. Nothing waits in the relay yet, but the next byte will.
 // These bytes aren't letters, so a test can count the letters that it sends after them.
-fn fill_socket_exactly(call: Str) {
+pub fn fill_socket_exactly(call: Str) {
   post("{call} tokyo", List.filled(64 << 10, u8('.')))
   wait(1s)
 }
@@ -158,7 +158,7 @@ fn fill_socket_exactly(call: Str) {
 const backlog: List<u8> = numbered_bytes(120_000).map(byte => 'a' + byte % 26)
 
 // Sends Oregon more than its socket holds, so that the rest waits in the relay. Returns the bytes.
-fn build_backlog(call: Str) -> List<u8> {
+pub fn build_backlog(call: Str) -> List<u8> {
   for chunk in backlog.chunks(40_000) {
     post("{call} tokyo", chunk)
     wait(1s)
@@ -180,280 +180,6 @@ pub const dropped_line = "error an operator dropped this call\n"
 
 pub const unknown_command = "error expected load, cut SEGMENT, repair SEGMENT,"
   + " flow NAME MEMBER FROM TO WANT, stop NAME, drop MEMBER CALL or status\n"
-
-// ## Carrying bytes
-
-test "any bytes cross in both directions, even those sent before the partner came" {
-  with_triangle(() => {
-    request = "GET / HTTP/1.1\r\nHost: oregon\r\n\r\n"
-    expect send("west", "dial {token("kaiyo")} tokyo web\n{request}") == ""
-    expect dial("east", "kaiyo", "oregon", "web") == "paired tokyo\n{request}"
-    post("east", [0, 255, 10])
-    expect receive_bytes("west", 17) == concat(["paired oregon\n", [0, 255, 10]])
-  })
-}
-
-test "a stream arrives in order when a repair shortens its route" {
-  with_triangle(() => {
-    pair_up("kaiyo", "chat")
-    _ = command("cut direct")
-    bytes = numbered_bytes(20_000)
-    post("chat tokyo", bytes)
-    wait(250ms)
-    post("operator", "repair direct\n")
-    expect receive_bytes("chat oregon", bytes.size) == bytes
-  })
-}
-
-test "bytes wait out an outage, and the close comes after them" {
-  with_triangle(() => {
-    pair_up("redwood", "chat")
-    _ = command("cut direct")
-    post("chat tokyo", "still there?")
-    close("chat tokyo")
-    wait(2m)
-    expect receive("chat oregon") == "" and not is_closed("chat oregon")
-
-    _ = command("repair direct")
-    reply = write_bytes("chat oregon", "", 1s)
-    expect reply.bytes() == "still there?" and reply.is_closed()
-  })
-}
-
-test "bytes suffer the delay and the crowding of the current route" {
-  with_triangle(() => {
-    pair_up("kaiyo", "chat")
-    expect 40 <= crossing_time("chat", 1) <= 45
-    expect 340 <= crossing_time("chat", 30_000) <= 345
-
-    pair_up("redwood", "rival")
-    expect 440 <= crossing_time("chat", 30_000) <= 445
-
-    _ = command("cut direct")
-    expect 100 <= crossing_time("chat", 1) <= 105
-    expect 3100 <= crossing_time("chat", 30_000) <= 3105
-  })
-}
-
-test "streams stay whole while an operator cuts and repairs under them" {
-  with_triangle(() => {
-    calls = ["one", "two", "three"]
-    for i, member in ["kaiyo", "kaiyo", "redwood"] { pair_up(member, calls[i]) }
-
-    simulate(only: [], () => tasks.each_index(4, i => {
-      if i < calls.size {
-        bytes = letter_streams[i]
-        post("{calls[i]} tokyo", bytes)
-        expect receive_bytes("{calls[i]} oregon", bytes.size) == bytes
-        return
-      }
-
-      for line in ["cut direct", "cut east", "repair east", "repair direct"] {
-        post("operator", "{line}\n")
-        wait(1ms * Sim.below(150))
-      }
-    }))
-  })
-}
-
-test "a caller's last words arrive, though its partner writes to it after it has gone" {
-  with_triangle(() => {
-    pair_up("kaiyo", "chat")
-    _ = command("cut direct")
-    post("chat oregon", numbered_bytes(5000))
-    wait(50ms)  // So the first of those bytes reach Tokyo while its goodbye is half way across.
-    post("chat tokyo", "goodbye")
-    close("chat tokyo")
-
-    reply = write_bytes_until("chat oregon", "", 2s, _ => false)
-    expect reply.bytes() == "goodbye" and reply.is_closed()
-    wait(1s)
-    expect not command("status").contains("pair")
-  })
-}
-
-test "a caller who stops reading holds up nobody else, and its partner's bytes wait for it" {
-  with_triangle(() => {
-    pair_up("kaiyo", "deaf")
-    pair_up("kaiyo", "chat")
-    bytes = build_backlog("deaf")
-    close("deaf tokyo")
-
-    expect crossing_time("chat", 1) <= 45
-    wait(each(200s, 24h), jumps: 10)
-    expect command("status").contains("call=deaf")
-    expect last_words("deaf oregon").bytes == bytes
-  })
-}
-
-// A blocking server doesn't read while its replies are held up.
-test "a pair outlasts a cut or a flow that keeps a caller from reading" {
-  with_pacific(() => {
-    (start, time, end) = each(
-      ("cut northern\ncut central", 90s, "repair northern"),
-      ("cut northern\ncut central", 10m, "repair northern"),
-      ("flow bulk redwood tokyo oregon 100Mbps", 90s, "stop bulk"),
-    )
-    pair_up("kaiyo", "job")
-    requests = build_backlog("job")
-    _ = command(start)
-    wait(time, jumps: 10)
-
-    _ = command(end)
-    expect receive_bytes("job oregon", requests.size) == requests
-    post("job oregon", "reply")
-    expect receive("job tokyo") == "reply"
-  })
-}
-
-type Hours = Int where 1 <= it <= 1000
-type ShortBreak = Int where 1 <= it <= 14  // In minutes.
-type Hitch = catch_up | pause(Hours) | crowding(Hours) | outage(ShortBreak)
-
-// Oregon is behind through every hitch, and only reads when it catches up.
-test "however long a caller goes without reading, its pair stays and it gets every byte" (
-  hitches: [Hitch; 4],
-) {
-  with_triangle(() => {
-    pair_up("kaiyo", "chat")
-    _ = command("cut east")
-    bytes = build_backlog("chat")
-    for hitch in hitches {
-      match hitch {
-        :catch_up => {
-          expect receive_bytes("chat oregon", bytes.size) == bytes
-          _ = build_backlog("chat")
-        }
-        :pause(hours) => wait(1h * hours, jumps: 10)
-        :crowding(hours) => {
-          _ = command("flow bulk redwood tokyo oregon 1Mbps")
-          wait(1h * hours, jumps: 10)
-          _ = command("stop bulk")
-        }
-        :outage(minutes) => {
-          _ = command("cut direct")
-          wait(1m * minutes, jumps: 10)
-          _ = command("repair direct")
-        }
-      }
-
-      expect command("status").contains("call=chat")
-    }
-
-    close("chat tokyo")
-    expect last_words("chat oregon").bytes == bytes
-  })
-}
-
-// At 2 kbps a byte takes 4 ms to send, and at 1 kbps 8 ms.
-const slow_cables = """
-  load
-  station tokyo
-  station oregon
-  segment near tokyo oregon 1km 2kbps kaiyo=1
-  segment far tokyo oregon 2km 1kbps kaiyo=1
-  end
-  """
-
-fn letters_received(connection: Str) -> Int {
-  write_bytes_until(connection, "", 2s, _ => false).bytes().count(byte => byte.is_letter())
-}
-
-test "nothing crosses a cut segment while the partner isn't reading" {
-  with_triangle(() => {
-    pair_up("kaiyo", "chat")
-    fill_socket_exactly("chat")
-    _ = command("{slow_cables}\ncut near")
-
-    // These take 8 s to send, and the segment is cut after 2 s.
-    post("chat tokyo", "b".repeat(1000))
-    wait(2s)
-    _ = command("cut far")
-    wait(20s)
-    expect 250 <= letters_received("chat oregon") <= 300
-  })
-}
-
-type SlowCable = near | far
-
-// Each step cuts a cable if it's whole, and repairs it if it's cut.
-test "just as much crosses as each moment's rate allows, whether or not the partner keeps up" (
-  is_behind: Bool,
-  steps: [SlowCable; 4],
-) {
-  with_triangle(() => {
-    pair_up("kaiyo", "chat")
-    if is_behind { fill_socket_exactly("chat") }
-    _ = command("{slow_cables}\ncut near\ncut far")
-    post("chat tokyo", "b".repeat(1400))
-
-    var whole = Set<SlowCable>(), bits = 0
-    for cable in steps {
-      start = checkpoint().at
-      is_repair = whole.add(cable)
-      if not is_repair { whole.swap_remove(cable) }
-      _ = command("{if is_repair { "repair" } else { "cut" }} {cable}")
-      wait(1s)
-      kbps = if whole.has(:near) { 2 } else if whole.has(:far) { 1 } else { 0 }
-      bits += kbps * (checkpoint().at - start)
-    }
-
-    _ = command("cut near\ncut far")
-    wait(20s)
-
-    // In a scene, each of the five changes may reach the stream a millisecond off, which is 2 bits.
-    expect (bits - 10) / 8 <= letters_received("chat oregon") <= (bits + 10) / 8
-  })
-}
-
-test "a pair is dropped once its bytes have been stranded for 15 minutes, but not for being idle" {
-  with_triangle(() => {
-    pair_up("redwood", "idle")
-    pair_up("redwood", "busy")
-    _ = command("cut direct")
-    post("busy tokyo", "hello")
-    wait(14m, jumps: 10)
-    expect not is_closed("busy oregon")
-    wait(2m, jumps: 10)
-    expect is_closed("busy tokyo") and is_closed("busy oregon")
-
-    _ = command("repair direct")
-    expect crossing_time("idle", 1) <= 45
-  })
-}
-
-test "the 15 minutes run while a caller isn't reading, but only for bytes that have yet to cross" {
-  with_triangle(() => {
-    pair_up("redwood", "chat")
-    has_more = each(false, true)
-    fill_socket_exactly("chat")
-    post("chat tokyo", "crossed")
-    wait(1h, jumps: 10)
-    _ = command("cut direct")
-    wait(each(0s, 5m))
-    if has_more { post("chat tokyo", "stranded") }
-
-    wait(14m + 55s, jumps: 10)
-    expect command("status").contains("call=chat")
-    wait(10s)
-    expect command("status").contains("call=chat") != has_more
-    expect is_closed("chat tokyo") == has_more
-  })
-}
-
-test "the 15 minutes neither start again nor end sooner when a caller catches up" {
-  with_triangle(() => {
-    pair_up("redwood", "chat")
-    _ = build_backlog("chat")
-    _ = command("cut direct")
-    wait(9m)
-    _ = receive("chat oregon")
-    wait(5m + 55s)
-    expect command("status").contains("call=chat")
-    wait(10s)
-    expect is_closed("chat tokyo") and is_closed("chat oregon")
-  })
-}
 
 // ## Flows
 
@@ -580,30 +306,6 @@ test "a stream stays whole while operators add, replace and stop flows at once" 
 
     _ = write_bytes_until("operator", "", 2s, _ => false)
     expect tails_in(command("status"), "rate") == ["50kbps limit=east", "30kbps"]
-  })
-}
-
-// The segment is so lopsided that a flow of moana's leaves kaiyo's pair no whole bit a second.
-test "a pair that a flow crowds down to nothing isn't dropped for that" {
-  with_relay(() => {
-    _ = load("station a\nstation b\nsegment x a b 1km 1kbps kaiyo=1 moana=1000000")
-    _ = command("flow bulk moana a b 1Mbps")
-    pair_up("kaiyo", "chat", from: "a", to: "b")
-    expect tails_in(command("status"), "rate") == ["0bps limit=x", "1kbps limit=x"]
-    post("chat a", "hello")
-    wait(20m, jumps: 10)
-
-    // Only the time that it has no route counts, flows or not.
-    _ = command("cut x")
-    wait(14m, jumps: 10)
-    expect not is_closed("chat b")
-    if each(false, true) {
-      wait(2m, jumps: 10)
-      expect is_closed("chat b")
-    } else {
-      _ = command("repair x\nstop bulk")
-      expect receive_bytes("chat b", 5) == "hello"
-    }
   })
 }
 
