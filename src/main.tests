@@ -25,12 +25,15 @@ pub const pacific: Text = pacific_file.utf8_lossy()
 
 pub fn token(owner: Str) -> Text { "{owner}-token-0123456789" }
 
+const three_members: Text =
+  "kaiyo:{token("kaiyo")},redwood:{token("redwood")},moana:{token("moana")}"
+
 // Starts the relay with no map, and signs in the connection "operator".
-pub fn with_relay(scenario: fn()) {
+pub fn with_relay(scenario: fn(), members: Str = three_members) {
   settings = [
     "--listen=127.0.0.1:8090",
     "--control=127.0.0.1:{control_port}",
-    "MEMBERS=kaiyo:{token("kaiyo")},redwood:{token("redwood")},moana:{token("moana")}",
+    "MEMBERS={members}",
     "OPERATORS=olga:{token("operator")}",
   ]
   scenarios.run(main, settings: settings, () => {

@@ -134,3 +134,32 @@ test "a stream stays whole while operators add, replace and stop flows at once" 
     expect tails_in(command("status"), "rate") == ["50kbps limit=east", "30kbps"]
   })
 }
+
+test "of several mistakes in a flow, a bad name is reported, then a bad want, then a station" {
+  with_pacific(() => {
+    expect command("flow f! moana mars mars 5") == bad_name
+    expect command("flow f moana mars mars 5") == bad_want
+    expect command("flow f moana mars mars 1Mbps") == "error there's no station mars\n"
+    expect command("flow f moana mars venus 1Mbps") == "error there's no station mars\n"
+  })
+}
+
+test "a flow that's replaced keeps its position, and one that's stopped and added comes last" {
+  with_pacific(() => {
+    _ = command("flow a kaiyo guam hawaii 100Mbps")
+    _ = command("flow b moana guam hawaii 100Mbps")
+    on_central = "from=guam to=hawaii want=100Mbps route=central delay=31ms"
+    expect command("flow a redwood sydney guam 5Mbps").lines() == [
+      "flow a member=redwood from=sydney to=guam want=5Mbps route=coral delay=32.5ms rate=5Mbps",
+      "flow b member=moana {on_central} rate=40Mbps limit=central",
+      "ok",
+    ]
+
+    _ = command("stop a")
+    expect command("flow a kaiyo guam hawaii 100Mbps").lines() == [
+      "flow b member=moana {on_central} rate=30Mbps limit=central",
+      "flow a member=kaiyo {on_central} rate=10Mbps limit=central",
+      "ok",
+    ]
+  })
+}

@@ -2,8 +2,8 @@
 import tasks
 import server/scenarios { close, wait, write_bytes, write_bytes_until }
 import ../main {
-  bad_name, command, dial, dropped_line, is_closed, last_words, lines_in, pair_up, post, receive,
-  receive_bytes, send, token, with_triangle,
+  bad_name, bad_want, command, dial, dropped_line, is_closed, last_words, lines_in, load, pacific,
+  pair_up, post, receive, receive_bytes, send, token, with_pacific, with_relay, with_triangle,
 }
 
 with scenarios
@@ -162,5 +162,30 @@ test "a caller who is paired just as its station is dropped gets no error in its
     // Which it is depends on whether the load or the dial came first.
     heard = write_bytes_until("waiter", "", 2s, _ => false).bytes().utf8_lossy()
     expect heard is "error the map no longer has tokyo\n" | "paired oregon\n" | ""
+  })
+}
+
+test "of several mistakes in a dial, a bad name is reported, then a bad want, then the station" {
+  with_pacific(() => {
+    (ending, error) = each(
+      ("mars a! 5", bad_name),
+      ("mars a 5", bad_want),
+      ("mars a 1Mbps", "error there's no station mars\n"),
+    )
+    post("caller", "dial {token("kaiyo")} {ending}\n")
+    expect last_words("caller") == error
+  })
+}
+
+test "callers with different tokens of one member are paired" {
+  with_relay(members: "kaiyo:{token("first")},kaiyo:{token("second")}", scenario: () => {
+    _ = load(pacific)
+    expect send("tokyo", "dial {token("first")} tokyo c\n") == ""
+    expect send("oregon", "dial {token("second")} oregon c\n") == "paired tokyo\n"
+    expect receive("tokyo") == "paired oregon\n"
+    expect lines_in(command("status"), "pair") == [
+      "pair 1 member=kaiyo call=c from=tokyo to=oregon"
+        + " route=northern delay=40ms rate=100Mbps limit=northern",
+    ]
   })
 }

@@ -83,3 +83,24 @@ test "flows come after the pairs and before the waiting callers, and use up no p
     ]
   })
 }
+
+test "a pair is reported from the station that dialed first, and a new map has nothing cut" {
+  with_pacific(() => {
+    pair_up("kaiyo", "video", from: "oregon", to: "tokyo")
+    expect command("cut northern  # a trawler").lines() == [
+      "pair 1 member=kaiyo call=video from=oregon to=tokyo"
+        + " route=aloha,central,mariana delay=65.5ms rate=40Mbps limit=central",
+      "ok",
+    ]
+
+    _ = command("drop kaiyo video")
+    close("video tokyo")
+    close("video oregon")
+    pair_up("kaiyo", "video", from: "tokyo", to: "oregon")
+    expect load(pacific).lines() == [
+      "pair 2 member=kaiyo call=video from=tokyo to=oregon"
+        + " route=northern delay=40ms rate=100Mbps limit=northern",
+      "ok stations=5 segments=6",
+    ]
+  })
+}

@@ -2,7 +2,7 @@
 import server/scenarios { wait }
 import ../main {
   build_backlog, command, crossing_time, fill_socket_exactly, is_closed, load, pair_up, post,
-  receive, receive_bytes, tails_in, with_relay, with_triangle,
+  receive, receive_bytes, tails_in, values_in, with_relay, with_triangle,
 }
 
 with scenarios
@@ -77,5 +77,26 @@ test "a pair that a flow crowds down to nothing isn't dropped for that" {
       _ = command("repair x\nstop bulk")
       expect receive_bytes("chat b", 5) == "hello"
     }
+  })
+}
+
+test "with no rate, the 15 minutes run only while the relay has no flow" {
+  with_relay(() => {
+    _ = load("station a\nstation b\nsegment x a b 1km 1kbps kaiyo=1 moana=1000000")
+    pair_up("moana", "bulk", from: "a", to: "b")
+    pair_up("kaiyo", "chat", from: "a", to: "b")
+    expect values_in(command("status"), "rate") == ["1kbps", "0bps"]
+    post("chat a", "hello")
+    if each(false, true) {
+      wait(14m, jumps: 10)
+      _ = command("flow elsewhere nobody a b 1kbps")
+      wait(20m, jumps: 10)
+      _ = command("stop elsewhere")
+    }
+
+    wait(14m + 55s, jumps: 10)
+    expect not is_closed("chat b")
+    wait(10s)
+    expect is_closed("chat a") and is_closed("chat b")
   })
 }
