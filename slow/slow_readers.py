@@ -13,18 +13,16 @@ import time
 from concurrent.futures import ThreadPoolExecutor
 
 sys.path.insert(0, str(pathlib.Path(__file__).parent.parent / "test"))
-import run
-from run import TWO_ROUTES, is_connected, pacific_map, pair, read_to_ending, reset, send_and_close
+from harness import (
+    FIRST_PORT, TWO_ROUTES, a_shutdown_tells_waiters_and_resets_pairs, is_connected, pacific_map,
+    read_until_close_or_reset, reset, run_checks, send_and_close,
+)
 
 POOL = ThreadPoolExecutor(3)
 
 
-def pair_count(operator):
-    return sum(line.startswith("pair") for line in operator.command("status"))
-
-
-def patient_pair(call):
-    callers = pair("member0", "tokyo", "oregon", call)
+def patient_pair(relay, call):
+    callers = relay.pair("member0", "tokyo", "oregon", call)
     for caller in callers:
         caller.settimeout(20 * 60)
     return callers
@@ -39,12 +37,12 @@ def reply_in_hexadecimal(server):
 class Job:
     """A blocking server at oregon answers tokyo's 100 MB, and has been at it for two seconds."""
 
-    def __init__(self):
+    def __init__(self, relay):
         self.requests = random.randbytes(100_000_000)
-        self.tokyo, self.oregon = patient_pair("job")
+        self.tokyo, self.oregon = patient_pair(relay, "job")
         self.server = POOL.submit(reply_in_hexadecimal, self.oregon)
         POOL.submit(send_and_close, self.tokyo, self.requests)
-        self.replies = POOL.submit(read_to_ending, self.tokyo)
+        self.replies = POOL.submit(read_until_close_or_reset, self.tokyo)
         time.sleep(2)
 
     def expect_finished(self):
@@ -52,37 +50,37 @@ class Job:
         assert received == binascii.hexlify(self.requests) and ending == "close", (len(received), ending)
 
 
-def strand_a_job(operator):
-    operator.load(pacific_map())
-    job = Job()
-    operator.command("cut northern")
-    operator.command("cut central")
+def strand_a_job(relay):
+    relay.load(pacific_map())
+    job = Job(relay)
+    relay.command("cut northern")
+    relay.command("cut central")
     return job
 
 
-def a_job_outlasts_a_break(operator, seconds):
-    job = strand_a_job(operator)
+def a_job_outlasts_a_break(relay, seconds):
+    job = strand_a_job(relay)
     time.sleep(seconds)
-    operator.command("repair northern")
+    relay.command("repair northern")
     job.expect_finished()
 
 
-def a_job_is_reset_after_15_minutes_without_a_route(operator):
-    job = strand_a_job(operator)
+def a_job_is_reset_after_15_minutes_without_a_route(relay):
+    job = strand_a_job(relay)
     time.sleep(15 * 60 - 5)
-    assert pair_count(operator) == 1
+    assert relay.count_listed("pair") == 1
     time.sleep(10)
-    assert pair_count(operator) == 0 and not is_connected(job.tokyo)
+    assert relay.count_listed("pair") == 0 and not is_connected(job.tokyo)
     assert isinstance(job.server.exception(65), ConnectionError)
 
 
-def a_job_outlasts_a_flow(operator):
+def a_job_outlasts_a_flow(relay):
     segment = "segment x tokyo oregon 8000km 100Mbps member0=1 member1=999"
-    operator.load(["station tokyo", "station oregon", segment])
-    job = Job()
-    assert " rate=100kbps " in operator.command("flow bulk member1 tokyo oregon 100Mbps")[0]
+    relay.load(["station tokyo", "station oregon", segment])
+    job = Job(relay)
+    assert " rate=100kbps " in relay.command("flow bulk member1 tokyo oregon 100Mbps")[0]
     time.sleep(90)
-    operator.command("stop bulk")
+    relay.command("stop bulk")
     job.expect_finished()
 
 
@@ -94,44 +92,44 @@ def read_slowly(caller, bytes_a_second, seconds):
     return received
 
 
-def a_slow_reader_gets_everything(operator, bytes_a_second):
-    operator.load(pacific_map())
-    tokyo, oregon = patient_pair("slow")
+def a_slow_reader_gets_everything(relay, bytes_a_second):
+    relay.load(pacific_map())
+    tokyo, oregon = patient_pair(relay, "slow")
     data = random.randbytes(30_000_000)
     POOL.submit(send_and_close, tokyo, data)
     first = read_slowly(oregon, bytes_a_second, 200)
-    assert pair_count(operator) == 1
-    rest, ending = read_to_ending(oregon)
+    assert relay.count_listed("pair") == 1
+    rest, ending = read_until_close_or_reset(oregon)
     assert first + rest == data and ending == "close", (len(first + rest), ending)
 
 
-def a_slow_reader_gets_the_last_bytes(operator):
+def a_slow_reader_gets_the_last_bytes(relay):
     """Both callers have closed, and about half of these bytes wait in the relay's socket."""
-    operator.load(pacific_map())
-    tokyo, oregon = patient_pair("slow")
+    relay.load(pacific_map())
+    tokyo, oregon = patient_pair(relay, "slow")
     data = random.randbytes(250_000)
     send_and_close(oregon, b"")
     send_and_close(tokyo, data)
     time.sleep(600)
-    received, ending = read_to_ending(oregon)
+    received, ending = read_until_close_or_reset(oregon)
     assert received == data and ending == "close", (len(received), ending)
 
 
-def a_slow_reader_can_be_dropped(operator):
-    operator.load(pacific_map())
-    tokyo, oregon = patient_pair("slow")
+def a_slow_reader_can_be_dropped(relay):
+    relay.load(pacific_map())
+    tokyo, oregon = patient_pair(relay, "slow")
     POOL.submit(send_and_close, tokyo, bytes(30_000_000))
     read_slowly(oregon, 1000, 100)
-    assert operator.command("drop member0 slow") == ["ok pairs=1 waiting=0"]
+    assert relay.command("drop member0 slow") == ["ok pairs=1 waiting=0"]
     time.sleep(1)
     assert not is_connected(tokyo) and not is_connected(oregon)
-    assert read_to_ending(oregon)[1] == "reset"
+    assert read_until_close_or_reset(oregon)[1] == "reset"
 
 
-def only_a_reset_gives_up_on_a_caller_who_reads_nothing(operator):
+def only_a_reset_gives_up_on_a_caller_who_reads_nothing(relay):
     """A write waits for the first of these callers, and a reset for the second."""
-    operator.load(TWO_ROUTES)
-    (sender, first), (broken_sender, second) = pair("member0"), pair("member0")
+    relay.load(TWO_ROUTES)
+    (sender, first), (broken_sender, second) = relay.pair("member0"), relay.pair("member0")
     sender.sendall(bytes(900_000))
     broken_sender.sendall(bytes(250_000))
     time.sleep(1)
@@ -139,7 +137,7 @@ def only_a_reset_gives_up_on_a_caller_who_reads_nothing(operator):
 
     time.sleep(50)
     assert is_connected(first) and is_connected(second)
-    assert pair_count(operator) == 1
+    assert relay.count_listed("pair") == 1
     time.sleep(15)
     assert is_connected(sender) and is_connected(first) and not is_connected(second)
 
@@ -158,13 +156,11 @@ CASES = [
 
 
 def run_on_own_relay(number, check, *arguments):
-    def case(operator):
-        check(operator, *arguments)
+    def case(relay):
+        check(relay, *arguments)
 
     case.__name__ = " ".join([check.__name__, *map(str, arguments)])
-    run.CALLER_PORT += 2 * number
-    run.CONTROL_PORT += 2 * number
-    run.main([case])
+    run_checks([case, a_shutdown_tells_waiters_and_resets_pairs], port=FIRST_PORT + 2 * number)
 
 
 if __name__ == "__main__":

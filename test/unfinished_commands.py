@@ -1,36 +1,38 @@
 #!/usr/bin/env python3
 """Checks clients who close their sending side partway through, which a scene can't do."""
-import socket
-
-from run import CALLER_PORT, CONTROL_PORT, main, pacific_map, read_to_ending, send_and_close, token
+from harness import (
+    a_shutdown_tells_waiters_and_resets_pairs, connect, pacific_map, read_until_close_or_reset,
+    run_checks, send_and_close, token,
+)
 
 LOGIN = f"login {token('operator')}\n"
 UNFINISHED = "error you closed before the command ended\n"
 
 
-def reply_to(script, port=CONTROL_PORT):
-    with socket.create_connection(("127.0.0.1", port), timeout=60) as client:
+def run_script(port, script):
+    """Sends it on a new connection, closes the sending side, and returns all that comes back."""
+    with connect(port) as client:
         send_and_close(client, script.encode())
-        received, ending = read_to_ending(client)
+        received, ending = read_until_close_or_reset(client)
     assert ending == "close", script
     return received.decode()
 
 
-def an_unfinished_command_is_refused(operator):
-    operator.load(pacific_map())
-    before = operator.command("status")
+def an_unfinished_command_is_refused(relay):
+    relay.load(pacific_map())
+    before = relay.command("status")
     for script in ["cut northern", "load\nstation a\n", "load\nstation a\nend"]:
-        assert reply_to(LOGIN + script) == "ok\n" + UNFINISHED, script
-        assert operator.command("status") == before
+        assert run_script(relay.control_port, LOGIN + script) == "ok\n" + UNFINISHED, script
+        assert relay.command("status") == before
 
 
-def closing_between_commands_is_no_error(operator):
-    operator.load(pacific_map())
-    assert reply_to(LOGIN + "cut northern\n") == "ok\nok\n"
-    assert operator.command("status")[0] == "segment northern capacity=100Mbps cut"
+def closing_between_commands_is_no_error(relay):
+    relay.load(pacific_map())
+    assert run_script(relay.control_port, LOGIN + "cut northern\n") == "ok\nok\n"
+    assert relay.command("status")[0] == "segment northern capacity=100Mbps cut"
 
 
-def a_script_that_is_cut_off_anywhere_does_just_its_whole_commands(operator):
+def a_script_that_is_cut_off_anywhere_does_just_its_whole_commands(relay):
     """The relay ends up as those commands alone leave it, and any bytes after them get the error."""
     commands = [
         "cut northern\n",
@@ -47,8 +49,8 @@ def a_script_that_is_cut_off_anywhere_does_just_its_whole_commands(operator):
     ]
 
     def outcome(script):
-        operator.load(pacific_map())
-        return reply_to(LOGIN + script), operator.command("status")
+        relay.load(pacific_map())
+        return run_script(relay.control_port, LOGIN + script), relay.command("status")
 
     for count, command in enumerate(commands):
         whole = "".join(commands[:count])
@@ -58,14 +60,15 @@ def a_script_that_is_cut_off_anywhere_does_just_its_whole_commands(operator):
             assert outcome(whole + command[:size]) == (replies + UNFINISHED, status), command[:size]
 
 
-def an_unfinished_login_or_dial_gets_no_reply(operator):
-    assert reply_to(LOGIN.strip()) == ""
-    assert reply_to(f"dial {token('member0')} tokyo call", CALLER_PORT) == ""
+def an_unfinished_login_or_dial_gets_no_reply(relay):
+    assert run_script(relay.control_port, LOGIN.strip()) == ""
+    assert run_script(relay.caller_port, f"dial {token('member0')} tokyo call") == ""
 
 
-main([
+run_checks([
     an_unfinished_command_is_refused,
     closing_between_commands_is_no_error,
     a_script_that_is_cut_off_anywhere_does_just_its_whole_commands,
     an_unfinished_login_or_dial_gets_no_reply,
+    a_shutdown_tells_waiters_and_resets_pairs,
 ])
