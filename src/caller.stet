@@ -226,7 +226,7 @@ fn is_dropped(id: CallerId) -> Bool { shared_state.read(Shared, state => state.i
 
 fn has_pair_ended(partner: Partner) -> Bool {
   shared_state.read(Shared, state => {
-    not state.traffic.pairs.any(pair => pair.id == :callers(partner.pair_id))
+    not state.traffic.pairs.any(pair => pair.id() == :callers(partner.pair_id))
   })
 }
 

@@ -2,7 +2,7 @@
 // the relay's.
 import big { Integer }
 import ./cable_map { CableMap, Segment }
-import ./sharing { Pair }
+import ./pair { Pair }
 
 // The least that the README promises a pair.
 pub fn promised(map: CableMap, pairs: [Pair], own: Pair) -> Int {

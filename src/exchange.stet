@@ -3,8 +3,8 @@ import net
 import shared_state { SharedState, Table, Tx, Visitor }
 import tasks
 import ./cable_map { CableMap, Capacity, MapError, Name, differs_by_cut }
+import ./pair { Pair }
 import ./places { Places }
-import ./sharing { Pair }
 import ./traffic { Flow, Traffic, are_same_pairs, has_pair, is_on_call }
 
 // Any change may move any pair's rate, so each change wakes every caller.
@@ -39,8 +39,10 @@ pub type Exchange {
   pub readonly history: ProofOnly<List<Arrival>> = proof_only([]),
 }
   claim @history.size == @callers_so_far
-  claim every pair in @traffic.pairs { pair.id is not :callers(number) or number <= @pairs_so_far }
-  claim @traffic.pairs.all_distinct(pair => pair.id)
+  claim every pair in @traffic.pairs {
+    pair.kind is not :callers(number, _) or number <= @pairs_so_far
+  }
+  claim @traffic.pairs.all_distinct(pair => pair.id())
   claim every id: CallerId {
     if @callers.get(id) is some(caller) {
       arrival_of(@history, id) == Arrival { dial: caller.dial, socket: caller.socket }
@@ -86,7 +88,9 @@ pub type Exchange {
   claim every method except [load, set_cut] { identical(@traffic.map, old @traffic.map) }
   // Only a new map, a drop or one of its own callers ends a pair.
   claim every method except [load, drop_call, end_pair, leave] {
-    every pair in old @traffic.pairs { pair.id is :flow(_) or has_pair(@traffic.pairs, pair.id) }
+    every pair in old @traffic.pairs {
+      pair.kind is :flow(_) or has_pair(@traffic.pairs, pair.id())
+    }
   }
   // Nothing that a caller does adds a flow or ends one.
   claim every method except [load, set_flow, stop_flow] {
@@ -131,9 +135,9 @@ pub spec fn is_fit_partner(
     and other.dial.call == own.dial.call
     and other.dial.station != own.dial.station
     and every pair in pairs {
-      if pair.id == :callers(partner.pair_id) {
+      if pair.id() == :callers(partner.pair_id) {
         pair.member == own.dial.member
-          and pair.call == own.dial.call
+          and pair.kind == :callers(partner.pair_id, own.dial.call)
           and is_lesser_want(pair.want, own.dial.want, other.dial.want)
           and ((pair.from == own.dial.station and pair.to == other.dial.station)
             or (pair.from == other.dial.station and pair.to == own.dial.station))
@@ -198,7 +202,7 @@ pub fn Exchange.stop_flow(edit self, edit tx: Tx, name: Name) {
   claim identical(@places, old @places), identical(@callers, old @callers)
   claim not has_pair(@traffic.pairs, :flow(name))
   claim every pair in old @traffic.pairs {
-    pair.id == :flow(name) or has_pair(@traffic.pairs, pair.id)
+    pair.id() == :flow(name) or has_pair(@traffic.pairs, pair.id())
   }
 
   @traffic.edit_value(traffic => traffic.stop_flow(name))
@@ -313,7 +317,7 @@ spec fn are_released(before: Places, after: Places, member: Name, ids: [CallerId
 }
 
 spec fn is_pair_of(pair: Pair, member: Name, call: Name) -> Bool {
-  pair.id is not :flow(_) and pair.member == member and pair.call == call
+  pair.member == member and pair.kind is :callers(_, name) and name == call
 }
 
 spec fn has_dialed(
@@ -393,7 +397,7 @@ fn Exchange.pair_up(edit self, edit tx: Tx, first: CallerId, second: CallerId) {
   Dial { member, call, station: from, want: first_want } = @callers.at(first).dial
   Dial { station: to, want: second_want, .. } = @callers.at(second).dial
   want = lesser_want(first_want, second_want)
-  pair = Pair { id: :callers(pair_id), member, call, from, to, want }
+  pair = Pair { kind: :callers(pair_id, call), member, from, to, want }
   @traffic.edit_value(traffic => traffic.add_pair(pair))
   tx.wake_all(changed)
 }
@@ -446,7 +450,7 @@ fn remove(edit callers: Table<CallerId, Caller>, edit places: Frozen<Places>, id
 
 spec fn ends_just_own_pair(before: [Pair], after: [Pair], own: Partner?) -> Bool {
   every pair in before {
-    has_pair(after, pair.id) != (own is some(partner) and pair.id == :callers(partner.pair_id))
+    has_pair(after, pair.id()) != (own is some(partner) and pair.id() == :callers(partner.pair_id))
   }
 }
 

@@ -1,6 +1,7 @@
 import ./exact_rule { promised }
+import ./pair { Pair }
 import ./samples { SampleSegment, Wish, pair_over, sample_map, sample_pairs, written_map }
-import ./sharing { Pair }
+import ./sharing
 
 fn shared_out(map: CableMap, take pairs: List<Pair>) -> List<Pair> {
   sharing.share(map, edit pairs)

@@ -3,12 +3,12 @@ import ./cable_map { CableMap, Capacity }
 import ./exchange { Dial }
 import ./lane
 import ./map_text { capacity_units }
-import ./sharing { Pair }
+import ./pair { Pair }
 import ./traffic { Traffic }
 
 // The flows come after the other pairs.
 pub fn pair_lines(traffic: Traffic) -> Text {
-  pairs = traffic.pairs.sorted_by(pair => pair.id is :flow(_))
+  pairs = traffic.pairs.sorted_by(pair => pair.kind is :flow(_))
   pairs.map(pair => pair_line(traffic.map, pair)).join("")
 }
 
@@ -16,7 +16,7 @@ fn pair_line(map: CableMap, pair: Pair) -> Text {
   // If more than 4 MiB would have to be on its way, the line says so, and otherwise it doesn't.
   // A flow has no bytes to hold.
   claim if not pair.route.is_empty() {
-    if pair.id is :callers(_) and pair.rate * pair.delay.micros() > (4 << 20) * 8 * 1_000_000 {
+    if pair.kind is :callers(_, _) and pair.rate * pair.delay.micros() > (4 << 20) * 8 * 1_000_000 {
       result.ends_with(" ceiling={rate_text(lane.ceiling(pair.delay))}\n")
     } else if pair.limit is some(segment) {
       result.ends_with(" limit={map.segments[segment].name}\n")
@@ -25,20 +25,22 @@ fn pair_line(map: CableMap, pair: Pair) -> Text {
     }
   }
 
-  title = match pair.id {
-    :callers(number) => "pair {number}"
-    :flow(name) => "flow {name}"
+  title = match pair.kind {
+    :callers(number, call) => "pair {number} member={pair.member} call={call}"
+    :flow(name) => "flow {name} member={pair.member}"
   }
 
-  call = pair.call.map(name => " call={name}") else ""
-  demand = "{title} member={pair.member}{call} from={pair.from} to={pair.to}{want_field(pair.want)}"
+  demand = "{title} from={pair.from} to={pair.to}{want_field(pair.want)}"
   if pair.route.is_empty() { return "{demand} stranded\n" }
 
   route = pair.route.map(segment => map.segments[segment].name).join(",")
   var line = "{demand} route={route} delay={pair.delay} rate={rate_text(pair.rate)}"
   if pair.limit is some(segment) { line.add(" limit={map.segments[segment].name}") }
   ceiling = lane.ceiling(pair.delay)
-  if pair.id is :callers(_) and pair.rate > ceiling { line.add(" ceiling={rate_text(ceiling)}") }
+  if pair.kind is :callers(_, _) and pair.rate > ceiling {
+    line.add(" ceiling={rate_text(ceiling)}")
+  }
+
   line + "\n"
 }
 

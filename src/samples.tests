@@ -1,7 +1,7 @@
 // Small maps for tests. With few stations and members, generated segments often meet.
 import ./cable_map { CableMap, Capacity, Name, Segment }
 import ./map_text
-import ./sharing { Pair }
+import ./pair { Pair }
 
 pub type Station = a | b | c | d | e
 pub type Member = red | green | blue
@@ -35,9 +35,8 @@ pub fn sample_map(segments: [SampleSegment]) -> CableMap {
 
 pub fn pair_over(member: Name, route: [Size], want: Capacity? = none) -> Pair {
   Pair {
-    id: :callers(1),
+    kind: :callers(1, "call"),
     member,
-    call: "call",
     from: "a",
     to: "b",
     want,

@@ -1,28 +1,12 @@
 // Hands out the segments' capacity. Each pair first gets its guarantee. The fairness module
 // proposes how the rates grow from there, but whatever it says, this one never gives out more than
 // a segment has or a pair wants, and leaves nothing that a pair could use.
-import ./cable_map { CableMap, Capacity, Name, max_capacity }
+import ./cable_map { CableMap, max_capacity }
 import ./fairness { Demand, Growth, are_guarantees, part_of }
+import ./pair { Pair }
 import ./routing { Route }
 
 part proofs/sharing
-
-pub type PairId = callers(number: Int) | flow(name: Name)
-
-// Two callers of one member, who dialed the same call at different stations, or else a flow, which
-// is background traffic that an operator added. Routes and rates are the same for both.
-pub data Pair {
-  id: PairId,
-  member: Name,
-  call: Name? = none,  // A flow has none.
-  from: Name,
-  to: Name,
-  want: Capacity? = none,  // With none, it wants all that it can get.
-  route: Frozen<Route> = Frozen.of(Set()),
-  delay: Duration = 0s,
-  rate: Size = 0,       // Bits a second, in each direction.
-  limit: Size? = none,  // The segment that stopped the rate's growth short of the want.
-}
 
 pub spec fn load(pairs: [Pair], segment: Size) -> Int {
   pairs.sum(pair => if pair.route.has(segment) { pair.rate } else { 0 })
@@ -126,7 +110,7 @@ pub fn share(map: CableMap, edit pairs: List<Pair>) {
     if pairs[i].is_satisfied() { growth.stop(i, pairs[i].route) }
   }
 
-  while pairs.any(pair => pair.is_growing()) {
+  while pairs.any(pair => is_growing(pair)) {
     invariant has_same_routes(old pairs, pairs), idles_stranded_pairs(pairs)
     invariant every j, pair in pairs { pair.rate >= guarantees[j] }
 
@@ -141,15 +125,8 @@ pub fn share(map: CableMap, edit pairs: List<Pair>) {
   proof keeps_demands(old pairs, pairs)
 }
 
-fn Pair.is_growing(self) -> Bool {
-  @limit is none and not @route.is_empty() and not @is_satisfied()
-}
-
-fn Pair.is_satisfied(self) -> Bool { @want == @rate }
-
-// How much of `offer` the pair wants on top of its rate.
-fn Pair.wanted_of(self, offer: Size) -> Size {
-  if @want is some(want) { min(offer, want - @rate) } else { offer }
+fn is_growing(pair: Pair) -> Bool {
+  pair.limit is none and not pair.route.is_empty() and not pair.is_satisfied()
 }
 
 // Gives their wants to the pairs that reach them by the time the bottleneck fills, and stops them.
@@ -173,7 +150,7 @@ fn stop_at_wants(
 
   stopping = List.filled_by(pairs.size, i => Size(i)).filter(i => {
     want = pairs[i].want else return false
-    pairs[i].is_growing()
+    is_growing(pairs[i])
       and growth.gains_in_time(i, want - pairs[i].rate, bottleneck, spare[bottleneck])
   })
 
@@ -209,7 +186,7 @@ fn stop_at(
 
   stopping = List
     .filled_by(pairs.size, i => Size(i))
-    .filter(i => pairs[i].is_growing() and pairs[i].route.has(bottleneck))
+    .filter(i => is_growing(pairs[i]) and pairs[i].route.has(bottleneck))
   room = spare[bottleneck]
   for i in stopping {
     raise(edit pairs[i], edit spare, growth.part(i, bottleneck, room))

@@ -1,4 +1,5 @@
 import random
+import ./cable_map { Capacity, Name }
 import ./exact_rule { expect_rule_followed }
 import ./samples { SampleSegment, Wish, pair_over, sample_map, sample_pairs, written_map }
 

@@ -3,10 +3,10 @@
 import ./cable_map { CableMap, Capacity, MapError, Name, differs_by_cut }
 import ./fairness
 import ./lane { Link }
+import ./pair { Pair, PairId }
 import ./routing { is_delay_of, is_shortest, is_widest, may_use }
 import ./sharing {
-  Pair, PairId, fits_capacity, idles_stranded_pairs, meets_guarantees, respects_wants,
-  wastes_nothing,
+  fits_capacity, idles_stranded_pairs, meets_guarantees, respects_wants, wastes_nothing,
 }
 
 const max_flows = 500
@@ -51,13 +51,12 @@ pub spec fn are_same_pairs(before: [Pair], after: [Pair]) -> Bool {
 }
 
 pub spec fn has_pair(pairs: [Pair], id: PairId) -> Bool {
-  any pair in pairs { pair.id == id }
+  any pair in pairs { pair.id() == id }
 }
 
 spec fn is_same_pair(one: Pair, other: Pair) -> Bool {
-  one.id == other.id
+  one.kind == other.kind
     and one.member == other.member
-    and one.call == other.call
     and one.from == other.from
     and one.to == other.to
     and one.want == other.want
@@ -137,12 +136,12 @@ pub fn Traffic.add_pair(edit self, take pair: Pair) {
 
 pub fn Traffic.remove_pair(edit self, id: PairId) {
   claim identical(@map, old @map)
-  claim match (old @pairs).find_where(pair => pair.id == id) {
+  claim match (old @pairs).find_where(pair => pair.id() == id) {
     some(position) => are_same_pairs((old @pairs).without(position), @pairs)
     none => identical(@pairs, old @pairs)
   }
 
-  _ = @pairs.remove(@pairs.find_where(pair => pair.id == id) else return)
+  _ = @pairs.remove(@pairs.find_where(pair => pair.id() == id) else return)
   sharing.share(@map, edit @pairs)
 }
 
@@ -150,13 +149,14 @@ pub fn Traffic.remove_pair(edit self, id: PairId) {
 pub fn Traffic.remove_call(edit self, member: Name, call: Name) {
   claim identical(@map, old @map)
   claim are_same_pairs((old @pairs).filter(pair => not is_on_call(pair, member, call)), @pairs)
+  claim if (old @pairs).all_distinct(pair => pair.id()) { @pairs.all_distinct(pair => pair.id()) }
 
   @pairs.retain(pair => not is_on_call(pair, member, call))
   sharing.share(@map, edit @pairs)
 }
 
 pub fn is_on_call(pair: Pair, member: Name, call: Name) -> Bool {
-  pair.id is :callers(_) and pair.member == member and pair.call == call
+  pair.kind is :callers(_, dialed) and pair.member == member and dialed == call
 }
 
 pub data Flow { name: Name, member: Name, from: Name, to: Name, want: Capacity }
@@ -180,7 +180,7 @@ pub fn Traffic.set_flow(edit self, flow: Flow) {
       and @map.stations.has(flow.to)
       and flow.from != flow.to
       and (has_pair(old @pairs, :flow(flow.name))
-        or (old @pairs).count(pair => pair.id is :flow(_)) < 500))
+        or (old @pairs).count(pair => pair.kind is :flow(_)) < 500))
   claim identical(@map, old @map)
   claim if fails { identical(@pairs, old @pairs) } else { sets_flow(old @pairs, @pairs, flow) }
 
@@ -189,8 +189,8 @@ pub fn Traffic.set_flow(edit self, flow: Flow) {
   if not @map.stations.has(to) { fail MapError.unknown_station(to) }
   if from == to { fail FlowError.same_ends }
 
-  var pair = Pair { id: :flow(name), member, from, to, want }
-  if @pairs.find_where(each => each.id == pair.id) is some(position) {
+  var pair = Pair { kind: :flow(name), member, from, to, want }
+  if @pairs.find_where(each => each.id() == pair.id()) is some(position) {
     reroute(@map, edit pair)
     @pairs[position] = pair
     sharing.share(@map, edit @pairs)
@@ -203,8 +203,8 @@ pub fn Traffic.set_flow(edit self, flow: Flow) {
 
 spec fn sets_flow(before: [Pair], after: [Pair], flow: Flow) -> Bool {
   Flow { name, member, from, to, want } = flow
-  own = Pair { id: :flow(name), member, from, to, want }
-  match before.find_where(pair => pair.id == own.id) {
+  own = Pair { kind: :flow(name), member, from, to, want }
+  match before.find_where(pair => pair.id() == own.id()) {
     some(position) => are_same_pairs(before.with_item_at(position, own), after)
     none => are_same_pairs(before + [own], after)
   }
@@ -213,29 +213,29 @@ spec fn sets_flow(before: [Pair], after: [Pair], flow: Flow) -> Bool {
 pub fn Traffic.stop_flow(edit self, name: Name) {
   claim succeeds == has_pair(old @pairs, :flow(name))
   claim identical(@map, old @map)
-  claim match (old @pairs).find_where(pair => pair.id == :flow(name)) {
+  claim match (old @pairs).find_where(pair => pair.id() == :flow(name)) {
     some(position) => are_same_pairs((old @pairs).without(position), @pairs)
     none => identical(@pairs, old @pairs)
   }
 
-  if not @pairs.any(pair => pair.id == :flow(name)) { fail FlowError.unknown_flow(name) }
+  if not @pairs.any(pair => pair.id() == :flow(name)) { fail FlowError.unknown_flow(name) }
   @remove_pair(:flow(name))
 }
 
-pub fn Traffic.flow_count(self) -> Size { @pairs.count(pair => pair.id is :flow(_)) }
+pub fn Traffic.flow_count(self) -> Size { @pairs.count(pair => pair.kind is :flow(_)) }
 
 pub fn Traffic.has_route(self, id: PairId) -> Bool {
-  @pairs.any(pair => pair.id == id and not pair.route.is_empty())
+  @pairs.any(pair => pair.id() == id and not pair.route.is_empty())
 }
 
 pub data PairEnded {}
 
 // Returns none while the pair can't send.
 pub fn Traffic.link(self, id: PairId) -> Link? {
-  claim fails == not @pairs.any(pair => pair.id == id)
+  claim fails == not @pairs.any(pair => pair.id() == id)
   claim if succeeds {
     any pair in @pairs {
-      pair.id == id and match result {
+      pair.id() == id and match result {
         some(link) =>
           link.rate == pair.rate and link.delay == pair.delay and not pair.route.is_empty()
         none => pair.rate == 0
@@ -243,7 +243,7 @@ pub fn Traffic.link(self, id: PairId) -> Link? {
     }
   }
 
-  pair = @pairs.first_where(each => each.id == id) else fail PairEnded {}
+  pair = @pairs.first_where(each => each.id() == id) else fail PairEnded {}
   if pair.rate == 0 { none } else { Link { rate: pair.rate, delay: pair.delay } }
 }
 

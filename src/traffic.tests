@@ -13,8 +13,8 @@ test "a cut crowds the pairs that weren't on the segment, too" {
     "ab a b 5km 80kbps red=1 blue=3",
     "bc b c 5km 80kbps red=1",
   ]))
-  traffic.add_pair(Pair { id: :callers(1), member: "red", call: "x", from: "a", to: "c" })
-  traffic.add_pair(Pair { id: :callers(2), member: "blue", call: "x", from: "a", to: "b" })
+  traffic.add_pair(Pair { kind: :callers(1, "x"), member: "red", from: "a", to: "c" })
+  traffic.add_pair(Pair { kind: :callers(2, "x"), member: "blue", from: "a", to: "b" })
   expect summary(traffic) == [([0], 100_000, 0), ([1], 80_000, 1)]
 
   traffic.set_cut("ac", true)
@@ -28,7 +28,7 @@ test "a cut crowds the pairs that weren't on the segment, too" {
 test "a pair's link has its route's delay and its rate, and a stranded pair is kept without one" {
   var traffic = Traffic.new()
   traffic.load(written_map(["near a b 200km 8kbps red=1", "far a b 1000km 2kbps red=1"]))
-  traffic.add_pair(Pair { id: :callers(7), member: "red", call: "x", from: "b", to: "a" })
+  traffic.add_pair(Pair { kind: :callers(7, "x"), member: "red", from: "b", to: "a" })
   expect traffic.link(:callers(7)) == Link { rate: 8000, delay: 1ms }
   traffic.set_cut("near", true)
   expect traffic.link(:callers(7)) == Link { rate: 2000, delay: 5ms }
@@ -43,11 +43,11 @@ test "removing a call ends all of its pairs and nothing else, and shares out wha
   traffic.load(written_map(["ab a b 5km 90kbps red=2 blue=1"]))
   traffic.set_flow(Flow { name: "x", member: "red", from: "a", to: "b", want: 10_000 })
   for id, (member, call) in [("red", "x"), ("blue", "x"), ("red", "X"), ("red", "x")] {
-    traffic.add_pair(Pair { id: :callers(id), member, call, from: "a", to: "b" })
+    traffic.add_pair(Pair { kind: :callers(id, call), member, from: "a", to: "b" })
   }
 
   traffic.remove_call("red", "x")
-  expect traffic.pairs.map(pair => pair.id) == [:flow("x"), :callers(1), :callers(2)]
+  expect traffic.pairs.map(pair => pair.id()) == [:flow("x"), :callers(1), :callers(2)]
   expect traffic.rates() == [10_000, 30_000, 50_000]
 }
 
@@ -70,16 +70,15 @@ test "routes and rates depend on how things stand, and not on how they came to" 
     match step {
       :add(member, from, to) => {
         pairs.push(Pair {
-          id: :callers(id),
+          kind: :callers(id, "x"),
           member: member.name,
-          call: "x",
           from: from.name,
           to: to.name,
         })
 
         traffic.add_pair(pairs[pairs.size - 1])
       }
-      :remove(at) => if at < pairs.size { traffic.remove_pair(pairs.remove(at).id) }
+      :remove(at) => if at < pairs.size { traffic.remove_pair(pairs.remove(at).id()) }
       :remove_call(member) => {
         traffic.remove_call(member.name, "x")
         pairs.retain(pair => pair.member != member.name)
@@ -136,10 +135,10 @@ test "flows are routed and given rates just as pairs with those wants are" (
     of_callers.load(map)
     for number, flow in flows {
       Flow { member, from, to, want, .. } = flow
-      of_callers.add_pair(Pair { id: :callers(number), member, call: "x", from, to, want })
+      of_callers.add_pair(Pair { kind: :callers(number, "x"), member, from, to, want })
     }
 
-    expect traffic.pairs.map(pair => pair.id) == flows.map(flow => PairId.flow(flow.name))
+    expect traffic.pairs.map(pair => pair.id()) == flows.map(flow => PairId.flow(flow.name))
     expect summary(traffic) == summary(of_callers)
   }
 }
@@ -151,7 +150,7 @@ fn with_pairs(map: CableMap, calls: [(Str, Str, Str)]) -> Traffic {
   var traffic = Traffic.new()
   traffic.load(map)
   for id, (member, from, to) in calls {
-    traffic.add_pair(Pair { id: :callers(id), member, call: "x", from, to })
+    traffic.add_pair(Pair { kind: :callers(id, "x"), member, from, to })
   }
 
   traffic
