@@ -1,5 +1,5 @@
 // An operator's connection. Each reply ends with a line that begins with `ok` or `error`.
-import shared_state
+import shared_state { Tx }
 import tasks
 import server/config
 import server/listener
@@ -83,24 +83,21 @@ fn load(edit connection: listener.Connection) -> Text {
   }
 
   if first_error is some(reply) { return reply }
-  shared_state.change(Shared, (state, tx) => {
+  change_and_report((state, tx) => {
     state.load(edit tx, map)
-    report.pair_lines(state.traffic)
-      + "ok stations={map.stations.size} segments={map.segments.size}\n"
+    "stations={map.stations.size} segments={map.segments.size}"
   })
 }
 
 fn set_cut(segment: Str, is_cut: Bool) -> Text {
-  shared_state.change(Shared, (state, tx) => {
+  change_and_report((state, tx) => {
     state.set_cut(edit tx, parse_name(segment), is_cut)
-    report.pair_lines(state.traffic) + "ok\n"
-  }) catch e {
-    "error {e}\n"
-  }
+    none
+  })
 }
 
 fn set_flow(name: Str, member: Str, from: Str, to: Str, want: Str) -> Text {
-  shared_state.change(Shared, (state, tx) => {
+  change_and_report((state, tx) => {
     state.set_flow(edit tx, Flow {
       name: parse_name(name),
       member: parse_name(member),
@@ -109,25 +106,30 @@ fn set_flow(name: Str, member: Str, from: Str, to: Str, want: Str) -> Text {
       want: parse_want(want),
     })
 
-    report.pair_lines(state.traffic) + "ok\n"
-  }) catch e {
-    "error {e}\n"
-  }
+    none
+  })
 }
 
 fn stop_flow(name: Str) -> Text {
-  shared_state.change(Shared, (state, tx) => {
+  change_and_report((state, tx) => {
     state.stop_flow(edit tx, parse_name(name))
-    report.pair_lines(state.traffic) + "ok\n"
-  }) catch e {
-    "error {e}\n"
-  }
+    none
+  })
 }
 
 fn drop_call(member: Str, call: Str) -> Text {
-  shared_state.change(Shared, (state, tx) => {
+  change_and_report((state, tx) => {
     dropped = state.drop_call(edit tx, parse_name(member), parse_name(call))
-    report.pair_lines(state.traffic) + "ok pairs={dropped.pairs} waiting={dropped.waiting}\n"
+    "pairs={dropped.pairs} waiting={dropped.waiting}"
+  })
+}
+
+// Returns the reply to a change: the pairs as it left them, and then `ok` with any counts that it
+// returned. A change that fails is undone, and gets just its error.
+fn change_and_report<E: Shown>(change: pure fn(edit Exchange, edit Tx) -> Text? fails E) -> Text {
+  shared_state.change(Shared, (state, tx) => {
+    counts = change(edit state, edit tx).map(text => " {text}") else ""
+    report.pair_lines(state.traffic) + "ok{counts}\n"
   }) catch e {
     "error {e}\n"
   }
