@@ -175,7 +175,7 @@ fn converse(
   while not session.is_ending()
       and ((outgoing is :whole and is_behind(partner.socket))
         or (incoming(id) is :whole and is_behind(connection.socket))) {
-    if has_pair_ended(partner) { return false }
+    if carry.current_passage(partner) is :ended { return false }
     if outgoing is :broken { discard_if_behind(connection.socket) }
     _ = tasks.sleep(backlog_poll_time)
   }
@@ -223,11 +223,5 @@ fn wait_for_partner(edit connection: listener.Connection, id: CallerId) -> WaitE
 fn is_waiting(id: CallerId) -> Bool { shared_state.read(Shared, state => state.is_waiting(id)) }
 
 fn is_dropped(id: CallerId) -> Bool { shared_state.read(Shared, state => state.is_dropped(id)) }
-
-fn has_pair_ended(partner: Partner) -> Bool {
-  shared_state.read(Shared, state => {
-    not state.traffic.pairs.any(pair => pair.id() == :callers(partner.pair_id))
-  })
-}
 
 fn incoming(id: CallerId) -> Stream { shared_state.read(Shared, state => state.incoming(id)) }

@@ -9,7 +9,7 @@ import server/listener
 import ./exchange { Partner, Shared, changed }
 import ./lane { Lane, Link }
 import ./session
-import ./traffic { Traffic }
+import ./traffic { Passage, Traffic }
 
 // TCP on Linux gives up after about this long too. Without it, callers who hung up while they had
 // no route would keep their places for ever.
@@ -22,18 +22,17 @@ pub type Outcome =
 
 type Input = open | closed | broken
 
-// Times how long a stream has been stuck without a break.
-type StuckTimer { since: MonotonicTime? = none }
-
-fn StuckTimer.has_run_out(edit self, is_stuck: Bool) -> Bool {
-  @since = if is_stuck { @since else Clock.monotonic() } else { none }
-  @since is some(since) and Clock.monotonic() - since >= max_time_stuck
-}
+// A stream's lane, and what it last heard of its pair.
+type Crossing { lane: Lane, passage: Passage, stuck_since: MonotonicTime? = none }
 
 pub fn carry(edit connection: listener.Connection, station: Str, partner: Partner) -> Outcome {
   // Each time that bytes are taken from the lane, it has been given the link last looked up.
   claim before Lane.set_link(_, link, _) {
-    last current_link(partner) returned found and found == link
+    last current_passage(partner) returned found and match found {
+      :open(open_link) => link == open_link
+      :no_route | :no_rate | :no_rate_among_flows => link is none
+      :ended => false
+    }
   }
 
   claim before Lane.take_arrived(_, now) {
@@ -53,14 +52,14 @@ pub fn carry(edit connection: listener.Connection, station: Str, partner: Partne
   }
 
   // Each batch is delivered once, before the next is taken.
-  claim before deliver(_, _, _, _, _) { deliver.calls.size == Lane.take_arrived.calls.size }
+  claim before deliver(_, _, _) { deliver.calls.size == Lane.take_arrived.calls.size }
   claim before Lane.take_arrived(_, _) { deliver.calls.size == Lane.take_arrived.calls.size + 1 }
 
   // A stream never goes on past a failed write, and is only whole once its last batch is written.
-  claim before Lane.take_arrived(_, _) { last deliver returned none }
+  claim before Lane.take_arrived(_, _) { last deliver returned _ }
   claim if result is :delivered {
     last Lane.has_ended returned true
-      and last deliver returned none
+      and last deliver returned _
       and deliver.calls.size == Lane.take_arrived.calls.size + 1
   }
 
@@ -88,62 +87,82 @@ pub fn carry(edit connection: listener.Connection, station: Str, partner: Partne
 
   // A stream that's cut short mustn't look complete.
   Net.reset_on_close(partner.socket)
-  var lane = Lane.new(Clock.monotonic()), input = Input.open
-  var timer = StuckTimer {}
+  var crossing = Crossing { lane: Lane.new(Clock.monotonic()), passage: current_passage(partner) }
+  var input = Input.open
   greeting = "paired {station}\n"
-  if deliver(partner, greeting, connection, edit lane, edit timer) is some(failure) {
-    return failure
+  deliver(partner, greeting, () => crossing.keep_up(connection, partner)) catch outcome {
+    return outcome
   }
 
   while not session.is_ending() {
     invariant input is not :closed or wait_and_read failed :closed
 
-    now = update_link(edit lane, partner) catch _ { return :abandoned }
-    arrived = lane.take_arrived(now)
-    if deliver(partner, arrived, connection, edit lane, edit timer) is some(failure) {
-      return failure
+    now = crossing.update(connection, partner) catch outcome { return outcome }
+    arrived = crossing.lane.take_arrived(now)
+    deliver(partner, arrived, () => crossing.keep_up(connection, partner)) catch outcome {
+      return outcome
     }
 
-    if lane.has_ended(now) {
+    if crossing.lane.has_ended(now) {
       return if input is :closed { :delivered } else { :abandoned }
     }
 
-    if timer.has_run_out(is_stuck(connection, lane, partner)) { return :abandoned }
-
-    link = lane.link
-    timeout = (lane.next_event() - Clock.monotonic()).clamp(0s, session.longest_wait)
+    passage = crossing.passage
+    timeout = (crossing.lane.next_event() - Clock.monotonic()).clamp(0s, session.longest_wait)
     if input is not :open {
-      _ = changed.wait_until(timeout, () => has_changed(partner, link))
+      _ = changed.wait_until(timeout, () => current_passage(partner) != passage)
       continue
     }
 
-    wait_and_read(edit connection, edit lane, timeout, () => has_changed(partner, link)) catch why {
+    wait_and_read(
+      edit connection,
+      edit crossing.lane,
+      timeout,
+      () => current_passage(partner) != passage,
+    ) catch why {
       input = if why is :closed { :closed } else { :broken }
-      lane.close(Clock.monotonic())
+      crossing.lane.close(Clock.monotonic())
     }
   }
 
   :abandoned
 }
 
-// Returns the time of the update.
-fn update_link(edit lane: Lane, partner: Partner) -> MonotonicTime {
+// Gives the lane its pair's present link, and returns the time of that. Fails if the pair has
+// ended, or the stream has been stuck for too long without a break.
+fn Crossing.update(edit self, connection: listener.Connection, partner: Partner) -> MonotonicTime {
   now = Clock.monotonic()
-  lane.set_link(current_link(partner), now)
+  @passage = current_passage(partner)
+  (link, is_timed): (Link?, Bool) = match @passage {
+    :open(link) => (link, false)
+    :no_route | :no_rate => (none, true)
+    :no_rate_among_flows => (none, false)  // No flow may end a pair.
+    :ended => fail Outcome.abandoned
+  }
+
+  @lane.set_link(link, now)
+  is_stuck = is_timed and has_something_to_send(connection, @lane)
+  @stuck_since = if is_stuck { @stuck_since else now } else { none }
+  if @stuck_since is some(since) and now - since >= max_time_stuck { fail Outcome.abandoned }
   now
 }
 
-// Keeps the lane's link up to date, until the task is canceled or the pair can't go on.
-fn follow_link(
-  connection: listener.Connection,
-  edit lane: Lane,
-  edit timer: StuckTimer,
-  partner: Partner,
-) {
-  while not session.is_ending() and not timer.has_run_out(is_stuck(connection, lane, partner)) {
-    _ = changed.wait_until(session.longest_wait, () => has_changed(partner, lane.link))
-    _ = update_link(edit lane, partner) catch _ { return }
+// A lane goes on sending while a write waits for the partner to read, so it still has to hear of
+// each cut and each new rate. Returns when the task is canceled, or the pair can't go on.
+fn Crossing.keep_up(edit self, connection: listener.Connection, partner: Partner) {
+  while not session.is_ending() {
+    _ = changed.wait_until(session.longest_wait, () => current_passage(partner) != @passage)
+    _ = @update(connection, partner) catch _ { return }
   }
+}
+
+// While the partner isn't reading, what the caller has sent may not have got as far as the lane.
+fn has_something_to_send(connection: listener.Connection, lane: Lane) -> Bool {
+  lane.has_unsent() or (lane.is_open() and has_unread_input(connection))
+}
+
+fn has_unread_input(connection: listener.Connection) -> Bool {
+  connection.buffered_size() > 0 or Net.peek(connection.socket) is not :quiet
 }
 
 fn wait_and_read(
@@ -172,14 +191,9 @@ fn wait_and_read(
   }
 }
 
-// Returns none if the bytes were sent.
-fn deliver(
-  partner: Partner,
-  bytes: [u8],
-  connection: listener.Connection,
-  edit lane: Lane,
-  edit timer: StuckTimer,
-) -> Outcome? {
+// Writes the bytes, however long the partner takes to read them. If it has to wait, it runs
+// `meanwhile`, and gives up when that returns.
+fn deliver(partner: Partner, bytes: [u8], meanwhile: fn()) {
   claim before Net.write_some(socket, written) { socket == partner.socket and written == bytes }
   claim before Net.write(socket, rest) {
     socket == partner.socket
@@ -188,63 +202,36 @@ fn deliver(
   }
 
   claim Net.write_some.calls.size <= 1, Net.write.calls.size <= 1
-  claim if result is none {
+  claim if succeeds {
     bytes.is_empty()
       or (any Net.write_some returned :sent(count) { count == bytes.size })
       or Net.write returned :sent
   }
 
-  if bytes.is_empty() { return none }
+  if bytes.is_empty() { return }
   count = match Net.write_some(partner.socket, bytes) {
     :sent(count) => count
-    :closed => return :partner_gone
+    :closed => fail Outcome.partner_gone
     :secured => panic("callers don't use TLS")
   }
 
-  if count == bytes.size { return none }
-
-  // The rest waits for the partner to read, however long that takes. The lane goes on sending
-  // meanwhile, so it still has to hear of each cut and each new rate.
+  if count == bytes.size { return }
   (_, written) = tasks.race(
-    () => follow_link(connection, edit lane, edit timer, partner),
+    meanwhile,
     () => tasks.idle_write_timeout(forever, () => Net.write(partner.socket, bytes[count..])),
   )
 
   match written {
-    :sent => none
-    :closed | :malformed => :partner_gone
-    :canceled | :timed_out => :abandoned
+    :sent => {}
+    :closed | :malformed => fail Outcome.partner_gone
+    :canceled | :timed_out => fail Outcome.abandoned
   }
 }
 
-fn current_link(partner: Partner) -> Link? {
-  claim if succeeds {
-    any Traffic.link(_, id) returned link { id == :callers(partner.pair_id) and link == result }
+pub fn current_passage(partner: Partner) -> Passage {
+  claim any Traffic.passage(_, id) returned passage {
+    id == :callers(partner.pair_id) and passage == result
   }
 
-  shared_state.read(Shared, state => state.traffic.link(:callers(partner.pair_id)))
-}
-
-// Whether the caller has sent something that has no way to cross. While its partner isn't reading,
-// that may not have got as far as the lane.
-fn is_stuck(connection: listener.Connection, lane: Lane, partner: Partner) -> Bool {
-  lane.link is none
-    and (lane.has_unsent() or (lane.is_open() and has_unread_input(connection)))
-    and not is_excused(partner)
-}
-
-fn has_unread_input(connection: listener.Connection) -> Bool {
-  connection.buffered_size() > 0 or Net.peek(connection.socket) is not :quiet
-}
-
-// A flow can crowd a pair's rate down to 0, and no flow may end a pair. So while there are flows,
-// only the time without a route counts against it.
-fn is_excused(partner: Partner) -> Bool {
-  shared_state.read(Shared, state => {
-    state.traffic.has_route(:callers(partner.pair_id)) and state.traffic.flow_count() > 0
-  })
-}
-
-fn has_changed(partner: Partner, link: Link?) -> Bool {
-  (current_link(partner) != link) catch _ { true }
+  shared_state.read(Shared, state => state.traffic.passage(:callers(partner.pair_id)))
 }

@@ -222,29 +222,30 @@ pub fn Traffic.stop_flow(edit self, name: Name) {
   @remove_pair(:flow(name))
 }
 
-pub fn Traffic.flow_count(self) -> Size { @pairs.count(pair => pair.kind is :flow(_)) }
+fn Traffic.flow_count(self) -> Size { @pairs.count(pair => pair.kind is :flow(_)) }
 
-pub fn Traffic.has_route(self, id: PairId) -> Bool {
-  @pairs.any(pair => pair.id() == id and not pair.route.is_empty())
-}
+// Whether a pair's bytes can cross, and if not, why.
+pub type Passage =
+  | open(Link)
+  | no_route
+  | no_rate              // It has a route, but other pairs leave it no whole bit a second.
+  | no_rate_among_flows  // The same, while there are flows, which may be the cause.
+  | ended
 
-pub data PairEnded {}
-
-// Returns none while the pair can't send.
-pub fn Traffic.link(self, id: PairId) -> Link? {
-  claim fails == not @pairs.any(pair => pair.id() == id)
-  claim if succeeds {
-    any pair in @pairs {
-      pair.id() == id and match result {
-        some(link) =>
-          link.rate == pair.rate and link.delay == pair.delay and not pair.route.is_empty()
-        none => pair.rate == 0
-      }
+pub fn Traffic.passage(self, id: PairId) -> Passage {
+  claim (result is :ended) == not has_pair(@pairs, id)
+  claim result is :ended or any pair in @pairs {
+    pair.id() == id and match result {
+      :open(link) =>
+        link.rate == pair.rate and link.delay == pair.delay and not pair.route.is_empty()
+      else => pair.rate == 0 and (result is :no_route) == pair.route.is_empty()
     }
   }
 
-  pair = @pairs.first_where(each => each.id() == id) else fail PairEnded {}
-  if pair.rate == 0 { none } else { Link { rate: pair.rate, delay: pair.delay } }
+  pair = @pairs.first_where(each => each.id() == id) else return :ended
+  if pair.route.is_empty() { return :no_route }
+  if pair.rate > 0 { return :open(Link { rate: pair.rate, delay: pair.delay }) }
+  if @flow_count() > 0 { :no_rate_among_flows } else { :no_rate }
 }
 
 fn rerouted(take map: Frozen<CableMap>, take pairs: List<Pair>) -> Traffic {
