@@ -5,7 +5,7 @@ import tasks
 import server/config
 import server/listener
 import ./carry
-import ./exchange { CallerId, Dial, Exchange, Partner, Shared, Stream, changed }
+import ./exchange { CallerId, Dial, Exchange, Partner, Shared, Stream, WaitResult, changed }
 import ./lane
 import ./map_text { parse_name, parse_want }
 import ./operator
@@ -37,6 +37,7 @@ const max_reset_wait = 60s  // For a caller who takes none of what was written t
 const backlog_poll_time = 50ms
 const discard_size = 1 << 20
 const waiters_head_start = 50ms
+const closed_line = "error you closed before a partner came\n"
 const shutdown_line = "error the relay is shutting down\n"
 
 // However the connection ends, even in a panic, its place and its pair's rate are given up.
@@ -46,7 +47,7 @@ fn join(dial: Dial, socket: net.ConnId) -> CallerId {
   shared_state.change(Shared, (state, tx) => state.join(edit tx, dial, socket))
 }
 
-fn stop_waiting(id: CallerId) -> Partner? {
+fn stop_waiting(id: CallerId) -> WaitResult {
   shared_state.change(Shared, (state, _) => state.stop_waiting(id))
 }
 
@@ -65,15 +66,16 @@ pub fn handle_connection(edit connection: listener.Connection, tokens: config.To
   // Its bytes are carried only to the partner that the exchange gave it.
   claim before carry.carry(_, _, partner) {
     any Exchange.join returned id {
-      any Exchange.stop_waiting(_, asked) returned some(found) { asked == id and found == partner }
+      any Exchange.stop_waiting(_, asked) returned :paired(found) {
+        asked == id and found == partner
+      }
     }
   }
 
   // A caller who has joined is only sent an error if it was never paired, and no longer can be.
   // Otherwise the error would pass for its partner's bytes.
   claim before listener.Connection.send(_, _) {
-    join never returned _
-      or (Exchange.leave never called and last Exchange.stop_waiting returned none)
+    join never returned _ or (Exchange.leave never called and is_left_unpaired())
   }
 
   // Nor does a caller who has been paired fail with a reason that `send_goodbye` would put in
@@ -82,49 +84,97 @@ pub fn handle_connection(edit connection: listener.Connection, tokens: config.To
     or fails :aborted
     or join never returned _
     or last is_waiting returned true
-    or last Exchange.stop_waiting returned none
+    or is_left_unpaired()
 
-  connection.mark_idle()
-  greeting = connection.read_line(session.max_greeting_size).utf8_lossy()
-  (token, station, call, want): (Str, Str, Str, Str?) = match greeting.words().list() {
-    ["dial", token, station, call] => (token, station, call, none)
-    ["dial", token, station, call, want] => (token, station, call, want)
-    else => return connection.send("error expected dial TOKEN STATION CALL [WANT]\n")
-  }
-
-  member = session.sign_in(edit connection, token, tokens) else return
-
-  // Those who are waiting may not have noticed yet, and a pairing now would cost them their line.
-  if session.is_ending() { return connection.send(shutdown_line) }
-  id = {
-    dial = Dial {
-      member: parse_name(member),
-      station: parse_name(station),
-      call: parse_name(call),
-      want: want.map(word => parse_want(word)),
-    }
-
-    join(dial, connection.socket)
-  } catch e {
-    return connection.send("error {e}\n")
-  }
-
+  dial = read_dial(edit connection, tokens) else return
+  id = join(dial, connection.socket) catch e { return connection.send("error {e}\n") }
   place = Place { id }
-  ending = wait_for_partner(edit connection, place.id)
-  partner = stop_waiting(place.id) else return connection.send(match ending {
-    _ if is_dropped(place.id) => "error an operator dropped this call\n"
-    :settled => "error the map no longer has {station}\n"
-    :closed => "error you closed before a partner came\n"
-    :shutdown => shutdown_line
-  })
+  partner = wait_for_partner(edit connection, place.id, dial.station) else return
 
   // The connection is now a raw stream. A reset is the only error that can't pass for its bytes.
-  if converse(edit connection, place.id, station, partner) { return }
+  if converse(edit connection, place.id, dial.station, partner) { return }
   if session.is_ending() { let_waiters_go_first() }
   shared_state.change(Shared, (state, tx) => state.end_pair(edit tx, place.id))
   wait_until_received(place.id, connection.socket)
   fail listener.EndReason.aborted
 }
+
+spec fn is_left_unpaired() -> Bool {
+  last Exchange.stop_waiting returned ending and ending is not :paired(_)
+}
+
+// ## Before a caller is paired
+
+// Returns none if the dial is refused, and tells the caller why.
+fn read_dial(edit connection: listener.Connection, tokens: config.Tokens) -> Dial? {
+  connection.mark_idle()
+  greeting = connection.read_line(session.max_greeting_size).utf8_lossy()
+  (token, station, call, want): (Str, Str, Str, Str?) = match greeting.words().list() {
+    ["dial", token, station, call] => (token, station, call, none)
+    ["dial", token, station, call, want] => (token, station, call, want)
+    else => {
+      connection.send("error expected dial TOKEN STATION CALL [WANT]\n")
+      return none
+    }
+  }
+
+  member = try session.sign_in(edit connection, token, tokens)
+
+  // Those who are waiting may not have noticed yet, and a pairing now would cost them their line.
+  if session.is_ending() {
+    connection.send(shutdown_line)
+    return none
+  }
+
+  parse_dial(member, station, call, want) catch e {
+    connection.send("error {e}\n")
+    none
+  }
+}
+
+fn parse_dial(member: Str, station: Str, call: Str, want: Str?) -> Dial {
+  Dial {
+    member: parse_name(member),
+    station: parse_name(station),
+    call: parse_name(call),
+    want: want.map(word => parse_want(word)),
+  }
+}
+
+// Returns none if no partner comes, and tells the caller why.
+fn wait_for_partner(edit connection: listener.Connection, id: CallerId, station: Str) -> Partner? {
+  claim if fails {
+    fails :aborted or last is_waiting returned true or is_left_unpaired()
+  }
+
+  // There's no telling whether a caller who has closed would still listen, and nobody wants a dead
+  // caller as a partner.
+  var has_closed = false
+  while is_waiting(id) and not has_closed and not session.is_ending() {
+    event = connection.wait_for(changed, session.longest_wait, () => {
+      not is_waiting(id) or session.is_ending()
+    }) catch why {
+      fail if is_waiting(id) { why } else { listener.EndReason.aborted }
+    }
+
+    has_closed = event is :peer_closed
+  }
+
+  connection.send(match stop_waiting(id) {
+    :paired(partner) => return partner
+    :dropped => "error an operator dropped this call\n"
+    :station_gone => if has_closed {
+      closed_line
+    } else {
+      "error the map no longer has {station}\n"
+    }
+    :withdrawn => if has_closed { closed_line } else { shutdown_line }
+  })
+
+  none
+}
+
+// ## Once it's paired
 
 // On a large map, ending the pairs can use up all of a shutdown's time.
 fn let_waiters_go_first() {
@@ -194,30 +244,6 @@ fn discard_if_behind(socket: net.ConnId) {
   var input = List<u8>()
   input.reserve(discard_size)
   _ = Net.read_some(socket, edit input, discard_size)
-}
-
-type WaitEnding =
-  | settled  // The caller was paired, or a new map or an operator dropped it.
-  | closed
-  | shutdown
-
-fn wait_for_partner(edit connection: listener.Connection, id: CallerId) -> WaitEnding {
-  claim if fails { fails :aborted or last is_waiting returned true }
-
-  while is_waiting(id) {
-    if session.is_ending() { return :shutdown }
-    event = connection.wait_for(changed, session.longest_wait, () => {
-      not is_waiting(id) or session.is_ending()
-    }) catch why {
-      fail if is_waiting(id) { why } else { listener.EndReason.aborted }
-    }
-
-    // There's no telling whether it would still listen, and nobody wants a dead caller as a
-    // partner.
-    if event is :peer_closed { return :closed }
-  }
-
-  :settled
 }
 
 fn is_waiting(id: CallerId) -> Bool { shared_state.read(Shared, state => state.is_waiting(id)) }

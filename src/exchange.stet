@@ -406,13 +406,25 @@ fn lesser_want(one: Capacity?, other: Capacity?) -> Capacity? {
   if one is some(first) and other is some(second) { min(first, second) } else { one else other }
 }
 
-// Returns the caller's partner. If it has none, it gives up its place, and so never gets one.
-pub fn Exchange.stop_waiting(edit self, id: CallerId) -> Partner? {
-  claim result == (old @callers).get(id)?.partner
-  claim result is not none or @callers.get(id) is none or @is_dropped(id)
+// What became of a caller's wait for a partner.
+pub type WaitResult =
+  | paired(Partner)
+  | dropped
+  | station_gone  // A new map lacks its station, and so took it off the list.
+  | withdrawn     // It was still waiting.
 
-  if @is_waiting(id) { remove(edit @callers, edit @places, id) }
-  @partner(id)
+// A caller who is still waiting gives up its place, and so never gets a partner.
+pub fn Exchange.stop_waiting(edit self, id: CallerId) -> WaitResult {
+  claim match (old @callers).get(id)?.partner {
+    some(partner) => result == :paired(partner)
+    none => result is not :paired(_) and (@callers.get(id) is none or @is_dropped(id))
+  }
+
+  caller = @callers.get(id) else return :station_gone
+  if @partner(id) is some(partner) { return :paired(partner) }
+  if caller.is_dropped { return :dropped }
+  remove(edit @callers, edit @places, id)
+  :withdrawn
 }
 
 // Notes how the stream to `receiver` ended, unless it already has.
