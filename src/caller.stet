@@ -1,11 +1,11 @@
-// A caller's connection: it dials in, waits for a partner, and then carries a raw stream.
+// A caller's connection. `handle_connection` has its stages, and they follow it in the same order.
 import net
 import shared_state
 import tasks
 import server/config
 import server/listener
 import ./carry
-import ./exchange { CallerId, Dial, Exchange, Partner, Shared, Stream, WaitResult, changed }
+import ./exchange { CallerId, Dial, Ending, Exchange, Partner, Shared, WaitResult, changed }
 import ./lane
 import ./map_text { parse_name, parse_want }
 import ./operator
@@ -43,18 +43,6 @@ const shutdown_line = "error the relay is shutting down\n"
 // However the connection ends, even in a panic, its place and its pair's rate are given up.
 unique type Place { id: CallerId } cleanup leave(id)
 
-fn join(dial: Dial, socket: net.ConnId) -> CallerId {
-  shared_state.change(Shared, (state, tx) => state.join(edit tx, dial, socket))
-}
-
-fn stop_waiting(id: CallerId) -> WaitResult {
-  shared_state.change(Shared, (state, _) => state.stop_waiting(id))
-}
-
-fn leave(id: CallerId) {
-  shared_state.change(Shared, (state, tx) => state.leave(edit tx, id))
-}
-
 pub fn handle_connection(edit connection: listener.Connection, tokens: config.Tokens) {
   // A caller joins with its own socket, as the member whose token it sent.
   claim before Exchange.join(_, _, dial, socket) {
@@ -91,11 +79,20 @@ pub fn handle_connection(edit connection: listener.Connection, tokens: config.To
   place = Place { id }
   partner = wait_for_partner(edit connection, place.id, dial.station) else return
 
-  // The connection is now a raw stream. A reset is the only error that can't pass for its bytes.
-  if converse(edit connection, place.id, dial.station, partner) { return }
-  if session.is_ending() { let_waiters_go_first() }
-  shared_state.change(Shared, (state, tx) => state.end_pair(edit tx, place.id))
-  wait_until_received(place.id, connection.socket)
+  // The connection is now a raw stream. It has to stay open until both directions have ended, since
+  // the partner's task writes to it.
+  match send_stream(edit connection, dial.station, partner) {
+    :whole => {
+      incoming = wait_for_partners_stream(place.id)
+      if wait_until_taken(connection.socket, partner, incoming) is :whole { return }
+    }
+    :receiver_gone => hear_out_partner(place.id, connection.socket, partner)
+    :abandoned => {}
+  }
+
+  // A reset is the only error that can't pass for the partner's bytes.
+  end_pair(place.id)
+  wait_before_reset(place.id, connection.socket)
   fail listener.EndReason.aborted
 }
 
@@ -174,17 +171,79 @@ fn wait_for_partner(edit connection: listener.Connection, id: CallerId, station:
   none
 }
 
-// ## Once it's paired
+// ## While it's paired
 
-// On a large map, ending the pairs can use up all of a shutdown's time.
-fn let_waiters_go_first() {
-  changed.wake_all()
-  _ = tasks.sleep(waiters_head_start)
+// Carries the caller's stream to its end, and tells the partner's task how it ended.
+fn send_stream(edit connection: listener.Connection, station: Str, partner: Partner) -> Ending {
+  // The partner is sent a close if the stream is whole, and never otherwise.
+  claim before Net.shutdown(socket) { socket == partner.socket and carry.carry returned :whole }
+  claim after carry.carry returned :whole { Net.shutdown called }
+
+  ending = carry.carry(edit connection, station, partner)
+
+  // The partner's task hears of this one from `end_pair`, which may have to wait its turn.
+  if ending is :abandoned { return ending }
+  if ending is :whole { Net.shutdown(partner.socket) }
+  shared_state.change(Shared, (state, tx) => state.end_stream(edit tx, partner.id, ending))
+  ending
+}
+
+fn wait_for_partners_stream(id: CallerId) -> Ending {
+  while incoming_ending(id) is none and not session.is_ending() {
+    _ = changed.wait_until(session.longest_wait, () => incoming_ending(id) is not none)
+  }
+
+  incoming_ending(id) else :abandoned
+}
+
+// Once a socket is closed, the system soon gives up on a slow reader. So the pair lasts until the
+// partner has taken this caller's whole stream, and this caller the incoming one if that's whole
+// too. Returns how the incoming one ended after all, since the pair may be dropped meanwhile.
+fn wait_until_taken(socket: net.ConnId, partner: Partner, incoming: Ending) -> Ending {
+  while not session.is_ending()
+      and (is_behind(partner.socket) or (incoming is :whole and is_behind(socket))) {
+    if has_pair_ended(partner) { return :abandoned }
+    _ = tasks.sleep(backlog_poll_time)
+  }
+
+  incoming
+}
+
+// The partner has gone, but its last bytes may still be crossing, or waiting to be taken. This wait
+// has no time limit, and a caller may not read until its own bytes are taken. So those are
+// discarded, or the two would wait for each other for ever.
+fn hear_out_partner(id: CallerId, socket: net.ConnId, partner: Partner) {
+  while not session.is_ending() {
+    incoming = incoming_ending(id)
+    has_more = match incoming {
+      none => true
+      some(:whole) => is_behind(socket) and not has_pair_ended(partner)
+      some(:receiver_gone | :abandoned) => false
+    }
+
+    if not has_more { return }
+    if is_behind(socket) { discard_input(socket) }
+    _ = changed.wait_until(backlog_poll_time, () => incoming_ending(id) != incoming)
+  }
+}
+
+// ## Before a reset
+
+// Gives up the pair's rate. On a large map that can use up all of a shutdown's time, so then the
+// waiting callers get their line first.
+fn end_pair(id: CallerId) {
+  if session.is_ending() {
+    changed.wake_all()
+    _ = tasks.sleep(waiters_head_start)
+  }
+
+  shared_state.change(Shared, (state, tx) => state.end_pair(edit tx, id))
 }
 
 // A reset discards what the caller's system hasn't taken yet, though those bytes have crossed. An
-// operator's drop doesn't wait for them.
-fn wait_until_received(id: CallerId, socket: net.ConnId) {
+// operator's drop doesn't wait for them. This wait needn't discard the caller's input as
+// `hear_out_partner` does, since it has a time limit, and the reset frees a caller who is blocked.
+fn wait_before_reset(id: CallerId, socket: net.ConnId) {
   var backlog = Net.unacked_bytes(socket), last_progress = Clock.monotonic()
   while is_behind(socket) and not session.is_ending() {
     if is_dropped(id) or Clock.monotonic() - last_progress >= max_reset_wait { return }
@@ -195,59 +254,37 @@ fn wait_until_received(id: CallerId, socket: net.ConnId) {
   }
 }
 
-// Returns whether the streams in both directions were delivered in full. The connection has to stay
-// open until both have ended, since the partner's task writes to it.
-fn converse(
-  edit connection: listener.Connection,
-  id: CallerId,
-  station: Str,
-  partner: Partner,
-) -> Bool {
-  // The partner is sent a close if the stream was delivered, and never otherwise.
-  claim before Net.shutdown(socket) { socket == partner.socket and carry.carry returned :delivered }
-
-  claim after carry.carry returned :delivered { Net.shutdown called }
-
-  outcome = carry.carry(edit connection, station, partner)
-  if outcome is :abandoned { return false }
-
-  outgoing: Stream = if outcome is :delivered { :whole } else { :broken }
-  if outgoing is :whole { Net.shutdown(partner.socket) }
-  shared_state.change(Shared, (state, tx) => state.end_stream(edit tx, partner.id, outgoing))
-  while incoming(id) is :open and not session.is_ending() {
-    timeout = if outgoing is :broken { backlog_poll_time } else { session.longest_wait }
-    if outgoing is :broken { discard_if_behind(connection.socket) }
-    _ = changed.wait_until(timeout, () => incoming(id) is not :open)
-  }
-
-  // Once a socket is closed, the system soon gives up on a slow reader. So the pair lasts until
-  // each whole stream has been taken.
-  while not session.is_ending()
-      and ((outgoing is :whole and is_behind(partner.socket))
-        or (incoming(id) is :whole and is_behind(connection.socket))) {
-    if carry.current_passage(partner) is :ended { return false }
-    if outgoing is :broken { discard_if_behind(connection.socket) }
-    _ = tasks.sleep(backlog_poll_time)
-  }
-
-  outgoing is :whole and incoming(id) is :whole
-}
+// ## The socket and the shared state
 
 // Whether bytes have been written to the caller that its system hasn't taken, and still could.
 fn is_behind(socket: net.ConnId) -> Bool {
   Net.unacked_bytes(socket) > 0 and Net.peek(socket) is not :broken
 }
 
-// A caller may not read until its own bytes are taken, though they have nobody left to go to.
-fn discard_if_behind(socket: net.ConnId) {
-  if not is_behind(socket) { return }
+fn discard_input(socket: net.ConnId) {
   var input = List<u8>()
   input.reserve(discard_size)
   _ = Net.read_some(socket, edit input, discard_size)
+}
+
+fn join(dial: Dial, socket: net.ConnId) -> CallerId {
+  shared_state.change(Shared, (state, tx) => state.join(edit tx, dial, socket))
+}
+
+fn stop_waiting(id: CallerId) -> WaitResult {
+  shared_state.change(Shared, (state, _) => state.stop_waiting(id))
+}
+
+fn leave(id: CallerId) {
+  shared_state.change(Shared, (state, tx) => state.leave(edit tx, id))
 }
 
 fn is_waiting(id: CallerId) -> Bool { shared_state.read(Shared, state => state.is_waiting(id)) }
 
 fn is_dropped(id: CallerId) -> Bool { shared_state.read(Shared, state => state.is_dropped(id)) }
 
-fn incoming(id: CallerId) -> Stream { shared_state.read(Shared, state => state.incoming(id)) }
+fn has_pair_ended(partner: Partner) -> Bool { carry.current_passage(partner) is :ended }
+
+fn incoming_ending(id: CallerId) -> Ending? {
+  shared_state.read(Shared, state => state.incoming(id))
+}

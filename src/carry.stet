@@ -6,7 +6,7 @@
 import shared_state
 import tasks
 import server/listener
-import ./exchange { Partner, Shared, changed }
+import ./exchange { Ending, Partner, Shared, changed }
 import ./lane { Lane, Link }
 import ./session
 import ./traffic { Passage, Traffic }
@@ -15,17 +15,10 @@ import ./traffic { Passage, Traffic }
 // no route would keep their places for ever.
 const max_time_stuck = 15m
 
-pub type Outcome =
-  | delivered     // The caller closed its side, and the partner has been sent all that came before.
-  | partner_gone  // The partner's connection broke. What it sent may still be on its way.
-  | abandoned     // The pair can't go on.
-
-type Input = open | closed | broken
-
 // A stream's lane, and what it last heard of its pair.
 type Crossing { lane: Lane, passage: Passage, stuck_since: MonotonicTime? = none }
 
-pub fn carry(edit connection: listener.Connection, station: Str, partner: Partner) -> Outcome {
+pub fn carry(edit connection: listener.Connection, station: Str, partner: Partner) -> Ending {
   // Each time that bytes are taken from the lane, it has been given the link last looked up.
   claim before Lane.set_link(_, link, _) {
     last current_passage(partner) returned found and match found {
@@ -57,14 +50,14 @@ pub fn carry(edit connection: listener.Connection, station: Str, partner: Partne
 
   // A stream never goes on past a failed write, and is only whole once its last batch is written.
   claim before Lane.take_arrived(_, _) { last deliver returned _ }
-  claim if result is :delivered {
+  claim if result is :whole {
     last Lane.has_ended returned true
       and last deliver returned _
       and deliver.calls.size == Lane.take_arrived.calls.size + 1
   }
 
   // A broken connection is never taken for a close.
-  claim if result is :delivered { wait_and_read failed :closed }
+  claim if result is :whole { wait_and_read failed :closed }
 
   // There's no other way into the lane, or out to a socket. The listener's reads and waits only
   // flush replies on the caller's own connection.
@@ -88,28 +81,26 @@ pub fn carry(edit connection: listener.Connection, station: Str, partner: Partne
   // A stream that's cut short mustn't look complete.
   Net.reset_on_close(partner.socket)
   var crossing = Crossing { lane: Lane.new(Clock.monotonic()), passage: current_passage(partner) }
-  var input = Input.open
+  var once_empty: Ending? = none  // How the stream will end, once the caller has stopped sending.
   greeting = "paired {station}\n"
-  deliver(partner, greeting, () => crossing.keep_up(connection, partner)) catch outcome {
-    return outcome
+  deliver(partner, greeting, () => crossing.keep_up(connection, partner)) catch ending {
+    return ending
   }
 
   while not session.is_ending() {
-    invariant input is not :closed or wait_and_read failed :closed
+    invariant once_empty is not some(:whole) or wait_and_read failed :closed
 
-    now = crossing.update(connection, partner) catch outcome { return outcome }
+    now = crossing.update(connection, partner) catch ending { return ending }
     arrived = crossing.lane.take_arrived(now)
-    deliver(partner, arrived, () => crossing.keep_up(connection, partner)) catch outcome {
-      return outcome
+    deliver(partner, arrived, () => crossing.keep_up(connection, partner)) catch ending {
+      return ending
     }
 
-    if crossing.lane.has_ended(now) {
-      return if input is :closed { :delivered } else { :abandoned }
-    }
+    if once_empty is some(ending) and crossing.lane.has_ended(now) { return ending }
 
     passage = crossing.passage
     timeout = (crossing.lane.next_event() - Clock.monotonic()).clamp(0s, session.longest_wait)
-    if input is not :open {
+    if once_empty is not none {
       _ = changed.wait_until(timeout, () => current_passage(partner) != passage)
       continue
     }
@@ -120,7 +111,7 @@ pub fn carry(edit connection: listener.Connection, station: Str, partner: Partne
       timeout,
       () => current_passage(partner) != passage,
     ) catch why {
-      input = if why is :closed { :closed } else { :broken }
+      once_empty = if why is :closed { :whole } else { :abandoned }
       crossing.lane.close(Clock.monotonic())
     }
   }
@@ -137,13 +128,13 @@ fn Crossing.update(edit self, connection: listener.Connection, partner: Partner)
     :open(link) => (link, false)
     :no_route | :no_rate => (none, true)
     :no_rate_among_flows => (none, false)  // No flow may end a pair.
-    :ended => fail Outcome.abandoned
+    :ended => fail Ending.abandoned
   }
 
   @lane.set_link(link, now)
   is_stuck = is_timed and has_something_to_send(connection, @lane)
   @stuck_since = if is_stuck { @stuck_since else now } else { none }
-  if @stuck_since is some(since) and now - since >= max_time_stuck { fail Outcome.abandoned }
+  if @stuck_since is some(since) and now - since >= max_time_stuck { fail Ending.abandoned }
   now
 }
 
@@ -211,7 +202,7 @@ fn deliver(partner: Partner, bytes: [u8], meanwhile: fn()) {
   if bytes.is_empty() { return }
   count = match Net.write_some(partner.socket, bytes) {
     :sent(count) => count
-    :closed => fail Outcome.partner_gone
+    :closed => fail Ending.receiver_gone
     :secured => panic("callers don't use TLS")
   }
 
@@ -223,8 +214,8 @@ fn deliver(partner: Partner, bytes: [u8], meanwhile: fn()) {
 
   match written {
     :sent => {}
-    :closed | :malformed => fail Outcome.partner_gone
-    :canceled | :timed_out => fail Outcome.abandoned
+    :closed | :malformed => fail Ending.receiver_gone
+    :canceled | :timed_out => fail Ending.abandoned
   }
 }
 

@@ -16,8 +16,12 @@ pub type CallerId = distinct Int
 pub data Dial { member: Name, station: Name, call: Name, want: Capacity? }
 pub data Partner { id: CallerId, socket: net.ConnId, pair_id: Int }
 
-// How far the stream from a caller's partner has got.
-pub type Stream = open | whole | broken
+// How one direction of a pair ended.
+pub type Ending =
+  | whole  // Its sender closed, and the receiver has been sent all that came before.
+  // The receiver's connection broke. What that caller sent may still be on its way.
+  | receiver_gone
+  | abandoned  // The sender's connection broke, or the pair can't go on.
 
 // A caller keeps its partner after that one has left, so it's never paired twice.
 // One who is dropped has no place and no pair, and only stays until its task has found that out.
@@ -25,7 +29,7 @@ data Caller {
   dial: Dial,
   socket: net.ConnId,
   partner: Partner? = none,
-  incoming: Stream = :open,
+  incoming: Ending? = none,  // None while the stream from its partner is open.
   is_dropped: Bool = false,
 }
 
@@ -428,8 +432,8 @@ pub fn Exchange.stop_waiting(edit self, id: CallerId) -> WaitResult {
 }
 
 // Notes how the stream to `receiver` ended, unless it already has.
-pub fn Exchange.end_stream(edit self, edit tx: Tx, receiver: CallerId, ending: Stream) {
-  if edit @callers.get_to_edit(receiver) is some(caller) and caller.incoming is :open {
+pub fn Exchange.end_stream(edit self, edit tx: Tx, receiver: CallerId, ending: Ending) {
+  if edit @callers.get_to_edit(receiver) is some(caller) and caller.incoming is none {
     caller.incoming = ending
     tx.wake_all(changed)
   }
@@ -440,7 +444,7 @@ pub fn Exchange.end_pair(edit self, edit tx: Tx, id: CallerId) {
   claim ends_just_own_pair(old @traffic.pairs, @traffic.pairs, old @partner(id))
 
   partner = @partner(id) else return
-  @end_stream(edit tx, partner.id, :broken)
+  @end_stream(edit tx, partner.id, :abandoned)
   @traffic.edit_value(traffic => traffic.remove_pair(:callers(partner.pair_id)))
   tx.wake_all(changed)
 }
@@ -481,4 +485,4 @@ pub fn Exchange.partner(self, id: CallerId) -> Partner? {
   (try @callers.get(id)).partner
 }
 
-pub fn Exchange.incoming(self, id: CallerId) -> Stream { @callers.at(id).incoming }
+pub fn Exchange.incoming(self, id: CallerId) -> Ending? { @callers.at(id).incoming }
