@@ -220,9 +220,9 @@ fn deliver(partner: Partner, bytes: [u8], meanwhile: fn()) {
 }
 
 pub fn current_passage(partner: Partner) -> Passage {
-  claim any Traffic.passage(_, id) returned passage {
-    id == :callers(partner.pair_id) and passage == result
+  claim any Traffic.passage(_, number) returned passage {
+    number == partner.pair_id and passage == result
   }
 
-  shared_state.read(Shared, state => state.traffic.passage(:callers(partner.pair_id)))
+  shared_state.read(Shared, state => state.traffic.passage(partner.pair_id))
 }

@@ -232,17 +232,19 @@ pub type Passage =
   | no_rate_among_flows  // The same, while there are flows, which may be the cause.
   | ended
 
-pub fn Traffic.passage(self, id: PairId) -> Passage {
-  claim (result is :ended) == not has_pair(@pairs, id)
+// Every stream asks this after every change, so it compares just the numbers.
+pub fn Traffic.passage(self, number: Int) -> Passage {
+  claim (result is :ended) == not has_pair(@pairs, :callers(number))
   claim result is :ended or any pair in @pairs {
-    pair.id() == id and match result {
+    pair.id() == :callers(number) and match result {
       :open(link) =>
         link.rate == pair.rate and link.delay == pair.delay and not pair.route.is_empty()
       else => pair.rate == 0 and (result is :no_route) == pair.route.is_empty()
     }
   }
 
-  pair = @pairs.first_where(each => each.id() == id) else return :ended
+  pair =
+    @pairs.first_where(each => each.kind is :callers(own, _) and own == number) else return :ended
   if pair.route.is_empty() { return :no_route }
   if pair.rate > 0 { return :open(Link { rate: pair.rate, delay: pair.delay }) }
   if @flow_count() > 0 { :no_rate_among_flows } else { :no_rate }

@@ -29,13 +29,13 @@ test "a pair's link has its route's delay and its rate, and a stranded pair is k
   var traffic = Traffic.new()
   traffic.load(written_map(["near a b 200km 8kbps red=1", "far a b 1000km 2kbps red=1"]))
   traffic.add_pair(Pair { kind: :callers(7, "x"), member: "red", from: "b", to: "a" })
-  expect traffic.passage(:callers(7)) == :open(Link { rate: 8000, delay: 1ms })
+  expect traffic.passage(7) == :open(Link { rate: 8000, delay: 1ms })
   traffic.set_cut("near", true)
-  expect traffic.passage(:callers(7)) == :open(Link { rate: 2000, delay: 5ms })
+  expect traffic.passage(7) == :open(Link { rate: 2000, delay: 5ms })
   traffic.set_cut("far", true)
-  expect traffic.passage(:callers(7)) is :no_route
+  expect traffic.passage(7) is :no_route
   traffic.remove_pair(:callers(7))
-  expect traffic.passage(:callers(7)) is :ended
+  expect traffic.passage(7) is :ended
 }
 
 test "removing a call ends all of its pairs and nothing else, and shares out what they had" {
