@@ -57,8 +57,8 @@ In rules 1 to 4, "pair" includes flows.
   has taken all that came before its partner's close.
 - **A broken connection.** The bytes that the relay was already carrying for the caller go on to the
   partner, and those that it hadn't yet queued for the cable may be lost. The pair stays until they've
-  been written, however slowly the partner reads. While the partner is behind, what it sends is
-  discarded, so that it isn't kept from reading.
+  been written, however slowly the partner reads. While the pair stays and the partner is
+  behind, what it sends is discarded, so that it isn't kept from reading.
 - **The 15 minutes.** A pair ends if it has had something to send, and no route or a rate of 0, for 15
   minutes on end, whether or not its callers are reading. Bytes that have crossed, and only wait to be
   read, don't count. Nor does a rate of 0 on a route while the relay has any flow, since a flow may be
