@@ -89,6 +89,7 @@ pub fn carry(edit connection: listener.Connection, station: Str, partner: Partne
 
   while not session.is_ending() {
     invariant once_empty is not some(:whole) or wait_and_read failed :closed
+    invariant deliver.calls.size == Lane.take_arrived.calls.size + 1
 
     now = crossing.update(connection, partner) catch ending { return ending }
     arrived = crossing.lane.take_arrived(now)
@@ -193,6 +194,7 @@ fn deliver(partner: Partner, bytes: [u8], meanwhile: fn()) {
   }
 
   claim Net.write_some.calls.size <= 1, Net.write.calls.size <= 1
+  claim not fails :whole
   claim if succeeds {
     bytes.is_empty()
       or (any Net.write_some returned :sent(count) { count == bytes.size })
