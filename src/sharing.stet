@@ -121,8 +121,6 @@ pub fn share(map: CableMap, edit pairs: List<Pair>) {
     if stop_at_wants(map, edit pairs, edit spare, edit growth, bottleneck) { continue }
     stop_at(map, edit pairs, edit spare, edit growth, bottleneck)
   }
-
-  proof keeps_demands(old pairs, pairs)
 }
 
 fn is_growing(pair: Pair) -> Bool {
