@@ -194,7 +194,7 @@ fn deliver(partner: Partner, bytes: [u8], meanwhile: fn()) {
   }
 
   claim Net.write_some.calls.size <= 1, Net.write.calls.size <= 1
-  claim not fails :whole
+  claim never fails :whole
   claim if succeeds {
     bytes.is_empty()
       or (any Net.write_some returned :sent(count) { count == bytes.size })
